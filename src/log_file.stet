@@ -1,0 +1,124 @@
+// The store's one file: a snapshot, and then a log of a fixed size.
+//
+//     magic | frame: log capacity, snapshot | frame: record | … | seal | zeros
+//
+// The zeros are really written, so adding a record needs no new space on the disk. A checkpoint
+// replaces the whole file by a rename, so the snapshot and the log always belong together.
+//
+// The seal is an empty frame. It's written once the record before it has been synced, and the next
+// record overwrites it. So a frame that follows a bad one shows that the bad one was once on the
+// disk whole, which tells damage from a write that a crash cut short.
+import io
+import ./frames
+
+const magic = "prepared store 1\n"
+const capacity_size = 8
+const seal_size = frames.header_size
+
+// The log is read into memory whole, which is the reason for the upper limit.
+pub type Capacity = Int where 1 <= it <= 1 << 30, "must be from 1 byte to 1G"
+
+// An empty record would be taken for the seal.
+pub type Payload = List<u8> where it.size > 0
+
+pub data Damaged { problem: Text }
+
+pub data Contents { snapshot: List<u8>, records: List<Payload> }
+
+pub type LogFile {
+  file: io.File,
+  start: Size,  // the log's offset in the file
+  pub readonly capacity: Capacity,
+  pub readonly used: Size,
+}
+
+// Returns how much of the log a record takes.
+pub fn space_for(record: [u8]) -> Int { frames.header_size + record.size }
+
+fn path_in(folder: Path) -> Path { "{folder}/store" }
+
+// Makes the file, and fails if there already is one.
+pub fn create(folder: Path, capacity: Capacity, contents: Contents) {
+  io.save_new(path_in(folder), image(capacity, contents))
+}
+
+// Replaces the file. Whether or not this succeeds, either file may have the name afterward, so an
+// open LogFile has to be opened again.
+pub fn rewrite(folder: Path, capacity: Capacity, contents: Contents) {
+  io.save(path_in(folder), image(capacity, contents))
+}
+
+fn image(capacity: Capacity, contents: Contents) -> List<u8> {
+  var file = copy magic.bytes
+  file.append(frames.encode(file.size, concat([u64(capacity).le_bytes(), contents.snapshot])))
+  end = file.size + capacity
+  for record in contents.records { file.append(frames.encode(file.size, record)) }
+  if file.size > end {
+    panic("the records that are carried over came from a log of this size")
+  }
+
+  file.append(frames.encode(file.size, []))
+  file.grow_to(end + seal_size, 0)
+  file
+}
+
+// Reads the file, and cleans up after a crash. All that it returns is durable.
+pub fn open(folder: Path) -> (LogFile, Contents) {
+  file = io.open_to_write(path_in(folder), create: false)
+  io.sync(folder)  // A checkpoint may have been interrupted just after its rename.
+  bytes = file.read_all()
+  if not bytes.starts_with(magic.bytes) { fail Damaged { problem: "it isn't a store's file" } }
+
+  head = frames.payload_at(bytes, magic.size) else fail Damaged { problem: "its snapshot is bad" }
+  start = magic.size + space_for(head)
+  capacity = capacity_in(head) else fail Damaged { problem: "its log has no valid size" }
+  if bytes.size != start + capacity + seal_size {
+    fail Damaged { problem: "it has the wrong size" }
+  }
+
+  var records = List<Payload>(), last = start, end = start
+  while frames.payload_at(bytes[..start + capacity], end) is some(record) and record.size > 0 {
+    records.push(copy record)
+    (last, end) = (end, end + space_for(record))
+  }
+
+  repair_end(file, bytes, last, end)
+  contents = Contents { snapshot: copy head[capacity_size..], records }
+  (LogFile { file, start, capacity, used: end - start }, contents)
+}
+
+fn capacity_in(head: [u8]) -> Capacity? { Capacity.of(try Size.of(try head.le64(0))) }
+
+// The last whole record is `bytes[last..end]`. Leaves only the seal and zeros after it.
+fn repair_end(file: io.File, bytes: [u8], last: Size, end: Size) {
+  written = (bytes.find_last_where(byte => byte != 0) else end) + 1
+  for at in end + 1..written {
+    if frames.payload_at(bytes, at) is not none {
+      fail Damaged { problem: "the record at byte {end} is bad" }
+    }
+  }
+
+  seal = frames.encode(end, [])
+  if bytes[end..].starts_with(seal) and written <= end + seal_size { return }
+
+  // If the record's sync failed, it reads back but isn't on the disk, and only writing it again
+  // makes another sync save it.
+  var tail = copy bytes[last..end]
+  tail.grow_to(max(written, end) - last, 0)
+  file.write_at(last, tail)
+  file.sync()
+  file.write_at(end, seal)
+}
+
+// Adds a record durably. If this fails, the record may or may not be there when the file is next
+// opened, and nothing more may be added until then.
+pub fn LogFile.append(edit self, record: Payload) {
+  require @used + space_for(record) <= @capacity
+
+  at = @start + @used
+  end = at + space_for(record)
+  @file.write_at(at, frames.encode(at, record))
+  @file.sync()
+  @file.write_at(end, frames.encode(end, []))
+  @used += space_for(record)
+}
