@@ -1,0 +1,69 @@
+// Parses a script, which has one statement on each line.
+
+// What a session asks of its transaction.
+pub type Action =
+  | begin
+  | get(key: Text)
+  | put(key: Text, value: Text)
+  | delete(key: Text)
+  | commit
+  | abort
+
+pub type Report = values | locks | space
+
+pub type Statement = work(session: Text, Action) | checkpoint | restart | show(Report)
+
+pub data SyntaxError { problem: Text }
+
+table Verb   | operands: Str {
+  begin      | " SESSION"
+  get        | " SESSION KEY"
+  put        | " SESSION KEY VALUE"
+  delete     | " SESSION KEY"
+  commit     | " SESSION"
+  abort      | " SESSION"
+  checkpoint | ""
+  restart    | ""
+  show       | " values|locks|space"
+}
+
+// Returns none for a blank line or a comment.
+pub fn parse(line: [u8]) -> Statement? {
+  text = (line.utf8() else fail SyntaxError { problem: "the line isn't UTF-8" }).trim()
+  if text.is_empty() or text.starts_with("#") { return none }
+
+  // Keys and values are printed as they are, so they mustn't be able to pass for another reply.
+  if text.chars.any(c => c is '\u{0}'..='\u{8}' | '\u{a}'..='\u{1f}' | '\u{7f}'..='\u{9f}') {
+    fail SyntaxError { problem: "the line has a control character" }
+  }
+
+  (word, rest) = first_word(text)
+  verb = Verb.from_name(word) else fail SyntaxError { problem: "there's no statement \"{word}\"" }
+  statement = statement_of(verb, rest)
+    else fail SyntaxError { problem: "expected {verb.name}{verb.operands}" }
+
+  statement
+}
+
+fn statement_of(verb: Verb, operands: Str) -> Statement? {
+  match (verb, operands.words().list()[..]) {
+    (:begin, [session]) => :work(session, :begin)
+    (:get, [session, key]) => :work(session, :get(key))
+    (:put, [session, key, _, ..]) => :work(session, :put(key, first_word(first_word(operands).1).1))
+    (:delete, [session, key]) => :work(session, :delete(key))
+    (:commit, [session]) => :work(session, :commit)
+    (:abort, [session]) => :work(session, :abort)
+    (:checkpoint, []) => :checkpoint
+    (:restart, []) => :restart
+    (:show, [report]) => :show(try Report.from_name(report))
+    else => none
+  }
+}
+
+const blank = ascii_set(" \t")
+
+// Splits text that doesn't start with a blank into its first word and the rest.
+fn first_word(text: Str) -> (Str, Str) {
+  end = text.find_in(blank) else text.size
+  (text[..end], text[end..].trim_start())
+}

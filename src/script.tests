@@ -1,0 +1,31 @@
+test "each statement parses" {
+  expect parse("begin t") == :work("t", :begin)
+  expect parse("  get\tt  clé ") == :work("t", :get("clé"))
+  expect parse("delete t k") == :work("t", :delete("k"))
+  expect parse("commit t") == :work("t", :commit)
+  expect parse("abort t") == :work("t", :abort)
+  expect parse("checkpoint") == :checkpoint
+  expect parse("restart") == :restart
+  expect parse("show locks") == :show(:locks)
+}
+
+test "a value is the rest of its line" {
+  expect parse("put  t\tk   two  words # and more ")
+    == :work("t", :put("k", "two  words # and more"))
+}
+
+test "blank lines and comments are skipped" { expect parse(each("", " \t", " # begin")) is none }
+
+test "a mistake says what was expected" {
+  expect parse("put t k") fails SyntaxError { problem: "expected put SESSION KEY VALUE" }
+  expect parse("restart now") fails SyntaxError { problem: "expected restart" }
+  expect parse("show") fails SyntaxError { .. }
+  expect parse("show all") fails SyntaxError { .. }
+  expect parse("start t") fails SyntaxError { problem: "there's no statement \"start\"" }
+  expect parse("put t k a\rb") fails SyntaxError { problem: "the line has a control character" }
+  expect parse([0xff]) fails SyntaxError { problem: "the line isn't UTF-8" }
+}
+
+test "no line makes the parser panic" (verb: Verb, rest: List<u8>) {
+  _ = parse(concat([verb.name, " ", rest])) catch SyntaxError { .. } { none }
+}
