@@ -10,7 +10,7 @@ import ./log_file { Capacity, Contents, Damaged, LogFile, Payload }
 
 pub type Refusal = no_room(needed: Int, available: Int) | checkpoint_failed(reason: Text)
 
-pub type Store { folder: Path, log: LogFile, pub readonly ledger: Ledger }
+pub type Store { pub readonly folder: Path, log: LogFile, pub readonly ledger: Ledger }
 
 pub fn create(folder: Path, capacity: Capacity) {
   io.make_folders(folder)
@@ -32,6 +32,8 @@ fn replay(contents: Contents) -> Ledger {
 
   ledger
 }
+
+pub fn Store.capacity(self) -> Int { @log.capacity }
 
 // Returns how much of the log can be used without a checkpoint.
 pub fn Store.free(self) -> Int { @log.capacity - @log.used }
