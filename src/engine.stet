@@ -9,6 +9,7 @@ import ./replies { Replies }
 import ./reports
 import ./script { Action, Statement }
 import ./store { Refusal, Store }
+import ./waits { Waits }
 
 data Transaction { held: Held = Map(), writes: Writes = Map() }
 
@@ -16,21 +17,30 @@ pub type Engine {
   store: Store,
   locks: LockTable,
   transactions: Map<Text, Transaction>,  // the open ones, by their session's name
+  waits: Waits,
 }
 
 pub fn Engine.open(folder: Path) -> Engine {
-  Engine { store: Store.open(folder), locks: LockTable.new(), transactions: Map() }
+  Engine {
+    store: Store.open(folder),
+    locks: LockTable.new(),
+    transactions: Map(),
+    waits: Waits.new(),
+  }
 }
 
 pub fn Engine.execute(edit self, statement: Statement, edit replies: Replies) {
   match statement {
-    :work(session, action) => @perform(session, action, edit replies)
+    :work(session, action) => @submit(session, action, edit replies)
+    :cancel(session) => @cancel(session, edit replies)
     :checkpoint => @checkpoint(edit replies)
     :restart => @restart(edit replies)
     :show(:values) => reports.show_values(@store.ledger, edit replies)
     :show(:locks) => reports.show_locks(@locks, edit replies)
     :show(:space) => reports.show_space(@store, edit replies)
   }
+
+  @resume_waiters(edit replies)
 }
 
 // Reports the transactions that the script has left open.
@@ -56,18 +66,71 @@ fn Engine.restart(edit self, edit replies: Replies) {
   replies.say("restart: done")
 }
 
+// A session is like a client that blocks: its statements run in order, and stall while it waits.
+fn Engine.submit(edit self, session: Str, action: Action, edit replies: Replies) {
+  if @waits.has(session) {
+    @waits.queue(session, action)
+    replies.say("{session}: queued")
+  } else {
+    @advance(session, Deque.of([action]), edit replies)
+  }
+}
+
+fn Engine.resume_waiters(edit self, edit replies: Replies) {
+  while @waits.next_ready(@locks) is some(session) {
+    replies.say("{session}: resumed")
+    actions = @waits.remove(session)
+    @advance(session, actions, edit replies)
+  }
+}
+
+// Unlike an abort, this doesn't wait for its turn.
+fn Engine.cancel(edit self, session: Str, edit replies: Replies) {
+  if not @transactions.has(session) { return replies.refuse(session, "no transaction is open") }
+  dropped = @waits.remove(session).size
+  _ = @end(session)
+  replies.say(
+    "{session}: canceled, with {dropped.with_noun("stalled statement", "stalled statements")}"
+  )
+}
+
+// Performs a session's actions until one has to wait.
+fn Engine.advance(edit self, session: Str, take actions: Deque<Action>, edit replies: Replies) {
+  while actions.pop_front() is some(action) {
+    is_open = @transactions.has(session)
+    if is_open and action is :begin {
+      replies.refuse(session, "a transaction is open")
+    } else if not is_open and action is not :begin {
+      replies.refuse(session, "no transaction is open")
+    } else if lock_for(action) is some((key, mode)) and not @lock(session, key, mode) {
+      if @waits.would_deadlock(session, key, mode, @locks) {
+        _ = @end(session)
+        replies.refuse(session, "waiting for {key} would deadlock; rolled back")
+      } else {
+        actions.push_front(action)
+        return @wait(session, key, mode, actions, edit replies)
+      }
+    } else {
+      @perform(session, action, edit replies)
+    }
+  }
+}
+
+fn Engine.wait(
+  edit self,
+  session: Str,
+  key: Str,
+  mode: Mode,
+  take actions: Deque<Action>,
+  edit replies: Replies,
+) {
+  blockers = @locks.blockers(:session(session), key, mode)
+  @waits.add(session, key, mode, actions)
+  replies.say("{session}: waits for {key}, held by {reports.owners_text(blockers)}")
+}
+
+// The session already has any lock that the action needs.
 fn Engine.perform(edit self, session: Str, action: Action, edit replies: Replies) {
-  is_open = @transactions.has(session)
-  if action is :begin and is_open { return replies.refuse(session, "a transaction is open") }
-  if action is not :begin and not is_open {
-    return replies.refuse(session, "no transaction is open")
-  }
-
-  if lock_for(action) is some((key, mode)) and not @lock(session, key, mode) {
-    _ = @end(session)
-    return replies.refuse(session, "{key} is locked; rolled back")
-  }
-
   match action {
     :begin => {
       @transactions[session] = Transaction {}
@@ -127,5 +190,6 @@ fn Engine.commit(edit self, session: Str, edit replies: Replies) {
 fn Engine.end(edit self, session: Str) -> Transaction {
   transaction = @transactions.swap_remove(session) else panic("the session has a transaction")
   @locks.release_all(:session(session), transaction.held)
+  for key, _ in transaction.held { @waits.note_release(key) }
   transaction
 }

@@ -49,3 +49,55 @@ test "a commit that can't be logged is rolled back" {
   expect play(edit engine, "commit t; show locks")
     == ["t: refused: it needs 36 bytes of log, and 30 are available; rolled back", "locks: 0"]
 }
+
+test "a session's statements stall behind a lock, and run in order once it's released" {
+  var engine = new_engine()
+  set_up(edit engine, "begin t; put t a 1; begin u")
+  expect play(edit engine, "get u a; put u b 2; commit u; begin u")
+    == ["u: waits for a, held by t", "u: queued", "u: queued", "u: queued"]
+  expect play(edit engine, "commit t")
+    == ["t: committed", "u: resumed", "u: a = 1", "u: wrote b", "u: committed", "u: begun"]
+}
+
+test "waiters resume in the order that they came, whatever their keys" {
+  var engine = new_engine()
+  set_up(edit engine, "begin t; put t a 1; put t b 1; begin u; begin v; begin w; begin x")
+  set_up(edit engine, "get u b; get v a; put w b 2; get x b")
+  expect play(edit engine, "abort t").filter(line => line.ends_with("resumed"))
+    == ["u: resumed", "v: resumed", "x: resumed"]
+  expect play(edit engine, "commit u; commit x")
+    == ["u: committed", "x: committed", "w: resumed", "w: wrote b"]
+}
+
+test "the request that would close a cycle is rolled back" {
+  var engine = new_engine()
+  set_up(
+    edit engine,
+    "begin t; begin u; begin v; put t a 1; put u b 1; put v c 1; get t b; get u c",
+  )
+  expect play(edit engine, "get v a; commit v") == [
+    "v: refused: waiting for a would deadlock; rolled back",
+    "u: resumed",
+    "u: c is absent",
+    "v: refused: no transaction is open",
+  ]
+}
+
+test "two readers that both upgrade don't lose an update" {
+  var engine = new_engine()
+  set_up(edit engine, "begin t; begin u; get t a; get u a; put t a 1")
+  expect play(edit engine, "put u a 2")
+    == ["u: refused: waiting for a would deadlock; rolled back", "t: resumed", "t: wrote a"]
+}
+
+test "a cancel gets a session out of its wait" {
+  var engine = new_engine()
+  set_up(edit engine, "begin t; put t a 1; begin u; put u b 1; put u a 2; commit u")
+  expect play(edit engine, "cancel u; commit t; show values; show locks") == [
+    "u: canceled, with 2 stalled statements",
+    "t: committed",
+    "values: 1",
+    "  a = 1",
+    "locks: 0",
+  ]
+}

@@ -11,7 +11,12 @@ pub type Action =
 
 pub type Report = values | locks | space
 
-pub type Statement = work(session: Text, Action) | checkpoint | restart | show(Report)
+pub type Statement =
+  | work(session: Text, Action)
+  | cancel(session: Text)
+  | checkpoint
+  | restart
+  | show(Report)
 
 pub data SyntaxError { problem: Text }
 
@@ -22,6 +27,7 @@ table Verb   | operands: Str {
   delete     | " SESSION KEY"
   commit     | " SESSION"
   abort      | " SESSION"
+  cancel     | " SESSION"
   checkpoint | ""
   restart    | ""
   show       | " values|locks|space"
@@ -53,6 +59,7 @@ fn statement_of(verb: Verb, operands: Str) -> Statement? {
     (:delete, [session, key]) => :work(session, :delete(key))
     (:commit, [session]) => :work(session, :commit)
     (:abort, [session]) => :work(session, :abort)
+    (:cancel, [session]) => :cancel(session)
     (:checkpoint, []) => :checkpoint
     (:restart, []) => :restart
     (:show, [report]) => :show(try Report.from_name(report))

@@ -4,6 +4,7 @@ test "each statement parses" {
   expect parse("delete t k") == :work("t", :delete("k"))
   expect parse("commit t") == :work("t", :commit)
   expect parse("abort t") == :work("t", :abort)
+  expect parse("cancel t") == :cancel("t")
   expect parse("checkpoint") == :checkpoint
   expect parse("restart") == :restart
   expect parse("show locks") == :show(:locks)

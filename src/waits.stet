@@ -1,0 +1,83 @@
+// The sessions that are waiting for a lock, with the statements that are stalled in each.
+import ./locks { LockTable, Mode }
+import ./script { Action }
+
+// The first of `actions` is the one that asked for the lock. Tickets rise in order of arrival.
+data Wait { ticket: Int, key: Text, mode: Mode, actions: Deque<Action> }
+
+pub type Waits {
+  by_session: Map<Text, Wait> = Map(),
+  by_key: Map<Text, List<Text>> = Map(),  // each key's sessions, in order of arrival
+  // Keys that have been released, each with a ticket that no waiter who can have it is ahead of.
+  // This saves looking at every waiter after every commit.
+  released: Heap<(Int, Text)> = Heap(),
+  last_ticket: Int = 0,
+}
+
+pub fn Waits.new() -> Waits { Waits {} }
+
+pub fn Waits.has(self, session: Str) -> Bool { @by_session.has(session) }
+
+pub fn Waits.add(edit self, session: Str, key: Str, mode: Mode, take actions: Deque<Action>) {
+  require not @by_session.has(session)
+
+  @last_ticket += 1
+  @by_session[session] = Wait { ticket: @last_ticket, key, mode, actions }
+  @by_key.get_or_insert(key, []).push(session)
+}
+
+// Puts an action behind those that a waiting session already has.
+pub fn Waits.queue(edit self, session: Str, action: Action) {
+  @by_session[session].actions.push_back(action)
+}
+
+// Ends a session's wait, if it has one, and returns its stalled actions.
+pub fn Waits.remove(edit self, session: Str) -> Deque<Action> {
+  wait = @by_session.swap_remove(session) else return Deque()
+  edit line = @by_key[wait.key]
+  _ = line.remove(line.find(session) else panic("a waiter is in its key's line"))
+  if line.is_empty() { @by_key.swap_remove(wait.key) }
+  take wait.actions
+}
+
+pub fn Waits.note_release(edit self, key: Str) {
+  if @by_key.has(key) { @released.push((0, key), is_earlier) }
+}
+
+// Returns the session that has waited longest, of those that can now have their locks.
+pub fn Waits.next_ready(edit self, table: LockTable) -> Text? {
+  while @released.pop(is_earlier) is some((bound, key)) {
+    session = @first_ready(key, table) else continue
+    ticket = @by_session[session].ticket
+    @released.push((ticket, key), is_earlier)  // It stays until none of its waiters can go on.
+    if ticket == bound { return session }
+  }
+
+  none
+}
+
+fn is_earlier(a: (Int, Text), b: (Int, Text)) -> Bool { a.0 < b.0 }
+
+fn Waits.first_ready(self, key: Str, table: LockTable) -> Text? {
+  if table.is_exclusive(key) { return none }
+  for session in try @by_key.get(key) {
+    if table.can_grant(:session(session), key, @by_session[session].mode) { return session }
+  }
+
+  none
+}
+
+// Returns whether `session` would be waiting for itself if it waited for this lock. A prepared
+// transaction waits for no lock, so it's never part of such a cycle.
+pub fn Waits.would_deadlock(self, session: Str, key: Str, mode: Mode, table: LockTable) -> Bool {
+  var pending = table.blockers(:session(session), key, mode), seen = Set<Text>()
+  while pending.pop() is some(owner) {
+    :session(name) = owner else continue
+    if name == session { return true }
+    if seen.add(name) and @by_session.get(name) is some(wait) {
+      pending.append(table.blockers(owner, wait.key, wait.mode))
+    }
+  }
+
+  false
+}
