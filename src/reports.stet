@@ -36,6 +36,8 @@ pub fn show_locks(table: LockTable, edit replies: Replies) {
 
 pub fn show_space(store: Store, edit replies: Replies) {
   replies.say("space: {store.capacity()} bytes of log")
+  replies.say("  {store.carried} carried for undecided transactions")
+  replies.say("  {store.ledger.reserved} reserved for finishing")
   replies.say("  {store.available() - store.free()} to be freed by a checkpoint")
   replies.say("  {store.free()} free")
 }

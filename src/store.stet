@@ -1,16 +1,24 @@
 // Keeps a Ledger on disk. A record is logged before it's applied, and a checkpoint makes room when
 // the log is full.
 //
+// Each promise takes log space in two ways: for its record, which every checkpoint carries into the
+// new log, and for a reservation, which only the steps that finish it may use.
+//
 // A call that fails with a Refusal has changed nothing. After any other failure, it isn't known
 // what the file holds, and the Store has to be dropped.
 import bytes
 import io
-import ./ledger { Ledger, Record, Snapshot }
+import ./ledger { Ledger, Record, Snapshot, Step }
 import ./log_file { Capacity, Contents, Damaged, LogFile, Payload }
 
 pub type Refusal = no_room(needed: Int, available: Int) | checkpoint_failed(reason: Text)
 
-pub type Store { pub readonly folder: Path, log: LogFile, pub readonly ledger: Ledger }
+pub type Store {
+  pub readonly folder: Path,
+  log: LogFile,
+  pub readonly ledger: Ledger,
+  pub readonly carried: Int,  // the log space that the promises' own records take
+}
 
 pub fn create(folder: Path, capacity: Capacity) {
   io.make_folders(folder)
@@ -20,40 +28,82 @@ pub fn create(folder: Path, capacity: Capacity) {
 // The caller has to keep other runs out of the folder.
 pub fn Store.open(folder: Path) -> Store {
   (log, contents) = log_file.open(folder)
-  Store { folder, log, ledger: replay(contents) }
+  ledger = replay(contents)
+  if log.used + ledger.reserved > log.capacity {
+    fail Damaged { problem: "its log has no room for what was promised" }
+  }
+
+  carried = promise_records(ledger).sum(payload => log_file.space_for(payload))
+  Store { folder, log, ledger, carried }
 }
 
 fn replay(contents: Contents) -> Ledger {
   unreadable = Damaged { problem: "it holds something that this version can't read" }
   var ledger = Ledger.restore(bytes.try_decode<Snapshot>(contents.snapshot) else fail unreadable)
   for payload in contents.records {
-    ledger.apply(bytes.try_decode<Record>(payload) else fail unreadable)
+    record = bytes.try_decode<Record>(payload) else fail unreadable
+    if not ledger.accepts(record) {
+      fail Damaged { problem: "its records contradict each other" }
+    }
+
+    ledger.apply(record)
   }
 
   ledger
 }
 
+fn encode(record: Record) -> Payload { bytes.encode(record) }
+
+fn promise_records(ledger: Ledger) -> List<Payload> {
+  ledger.promises.map((id, work) => encode(:prepared(id, work)))
+}
+
 pub fn Store.capacity(self) -> Int { @log.capacity }
 
 // Returns how much of the log can be used without a checkpoint.
-pub fn Store.free(self) -> Int { @log.capacity - @log.used }
+pub fn Store.free(self) -> Int { @log.capacity - @log.used - @ledger.reserved }
 
 // Returns how much of the log could be used after a checkpoint.
-pub fn Store.available(self) -> Int { @log.capacity }
+pub fn Store.available(self) -> Int { @log.capacity - @carried - @ledger.reserved }
 
+// Saves a record that has no reservation to draw on.
 pub fn Store.add(edit self, record: Record) {
-  payload: Payload = bytes.encode(record)
-  needed = log_file.space_for(payload)
+  require @ledger.accepts(record) and record is not :settled(_, _)
+
+  payload = encode(record)
+  space = log_file.space_for(payload)
+  needed = if record is :prepared(id, _) { space + ledger.reservation(id) } else { space }
   if needed > @available() { fail Refusal.no_room(needed, @available()) }
   if needed > @free() { @checkpoint() }
 
   @log.append(payload)
   @ledger.apply(record)
+  if record is :prepared(_, _) { @carried += space }
 }
 
-// Saves a snapshot and starts a new log.
+// Saves a step in the space that was reserved for it.
+pub fn Store.settle(edit self, id: Str, step: Step) {
+  require @ledger.accepts(:settled(id, step))
+
+  record: Record = :settled(id, step)
+  payload = encode(record)
+  if log_file.space_for(payload) > ledger.step_space(id) { panic("a step fits in its space") }
+
+  @log.append(payload)
+  if @ledger.promises.get(id) is some(work) {
+    @carried -= log_file.space_for(encode(:prepared(id, work)))
+  }
+
+  @ledger.apply(record)
+}
+
+// Saves a snapshot and starts a new log that has only the promises in it.
 pub fn Store.checkpoint(edit self) {
-  contents = Contents { snapshot: bytes.encode(@ledger.snapshot()), records: [] }
+  contents = Contents {
+    snapshot: bytes.encode(@ledger.snapshot()),
+    records: promise_records(@ledger),
+  }
+
   var problem: Text? = none
   log_file.rewrite(@folder, @log.capacity, contents) catch e { problem = "{e.reason}" }
 

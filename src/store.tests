@@ -1,5 +1,5 @@
 import system { FakeDisk }
-import ./ledger { Value }
+import ./ledger { Outcome, Value, Work }
 
 with Fs, Disk, FileInfo, FileControl = FakeDisk.new()
 
@@ -38,4 +38,61 @@ test "the store goes on after a checkpoint has failed" {
   expect store.checkpoint() fails Refusal.checkpoint_failed(_)
   store.add(commit_of("b", :present("2")))
   expect Store.open("db").ledger.values == Map.of_pairs([("a", "1"), ("b", "2")])
+}
+
+fn promise_of(id: Str) -> Record {
+  writes = Map.of_pairs([(copy id, Value.present("1"))])
+  :prepared(id, Work { held: Map.of_pairs([(copy id, :exclusive)]), writes })
+}
+
+// Prepares until that's refused, and returns the ids that were accepted.
+fn fill(edit store: Store) -> List<Text> {
+  var ids = List<Text>()
+  loop {
+    id = "g{ids.size}"
+    store.add(promise_of(id)) catch Refusal.no_room(_, _) { return ids }
+    ids.push(id)
+  }
+}
+
+test "a promise and its reservation are carried through checkpoints" {
+  var store = new_store(400)
+  store.add(promise_of("g"))
+  (promises, available) = (copy store.ledger.promises, store.available())
+  for i in 0..30 { store.add(commit_of("key{i}", :present("value"))) }
+  store.checkpoint()
+  expect store.free() == available
+
+  reopened = Store.open("db")
+  expect reopened.ledger.promises == promises and reopened.available() == available
+  expect not reopened.ledger.values.has("g")
+}
+
+test "every promise can be kept when both the log and the disk are full" {
+  var store = new_store(each(400..440))
+  ids = fill(edit store)
+  expect ids.size > 0
+  Fs.free_bytes = 0
+  store = Store.open("db")
+  for id in ids { store.settle(id, :verdict(:commit)) }
+  expect Store.open("db").ledger.values.keys() == ids
+  expect store.available() == store.capacity()
+}
+
+test "a prepare needs room for its record and its reservation, and no more" {
+  needed = log_file.space_for(encode(promise_of("g"))) + ledger.reservation("g")
+  spare = each(-1, 0)
+  var store = new_store(needed + spare)
+  if spare < 0 {
+    expect store.add(promise_of("g")) fails Refusal.no_room(_, _)
+  } else {
+    store.add(promise_of("g"))
+    expect store.add(commit_of("a", :absent)) fails Refusal.no_room(_, 0)
+    store.settle("g", :verdict(each(Outcome.all)))
+  }
+}
+
+test "a step's record fits in the space for it" (step: Step) {
+  id = "g".repeat(each(1, 23, 24, 256, 70_000))
+  expect log_file.space_for(encode(:settled(id, step))) <= ledger.step_space(id)
 }
