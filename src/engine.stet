@@ -1,38 +1,41 @@
 // Runs statements under strict two-phase locking. A transaction's writes stay in memory until it
-// commits, so rolling one back only takes forgetting it.
+// commits or is prepared, so rolling one back only takes forgetting it.
 //
 // A statement that's refused gets a reply. If a call fails, it's the disk that has failed, and the
 // Engine has to be dropped.
-import ./ledger { Value, Writes }
-import ./locks { Held, LockTable, Mode }
+import ./ledger { Step, Value, Work }
+import ./locks { Held, LockTable, Mode, Owner }
+import ./log_file { Damaged }
 import ./replies { Replies }
 import ./reports
 import ./script { Action, Statement }
 import ./store { Refusal, Store }
 import ./waits { Waits }
 
-data Transaction { held: Held = Map(), writes: Writes = Map() }
-
 pub type Engine {
   store: Store,
   locks: LockTable,
-  transactions: Map<Text, Transaction>,  // the open ones, by their session's name
+  transactions: Map<Text, Work>,  // the open ones, by their session's name
   waits: Waits,
 }
 
 pub fn Engine.open(folder: Path) -> Engine {
-  Engine {
-    store: Store.open(folder),
-    locks: LockTable.new(),
-    transactions: Map(),
-    waits: Waits.new(),
+  store = Store.open(folder)
+  var locks = LockTable.new()
+  for id, work in store.ledger.promises {
+    if not locks.acquire_all(:promise(id), work.held) {
+      fail Damaged { problem: "two prepared transactions have conflicting locks" }
+    }
   }
+
+  Engine { store, locks, transactions: Map(), waits: Waits.new() }
 }
 
 pub fn Engine.execute(edit self, statement: Statement, edit replies: Replies) {
   match statement {
     :work(session, action) => @submit(session, action, edit replies)
     :cancel(session) => @cancel(session, edit replies)
+    :settle(id, step) => @settle(id, step, edit replies)
     :checkpoint => @checkpoint(edit replies)
     :restart => @restart(edit replies)
     :show(:values) => reports.show_values(@store.ledger, edit replies)
@@ -133,7 +136,7 @@ fn Engine.wait(
 fn Engine.perform(edit self, session: Str, action: Action, edit replies: Replies) {
   match action {
     :begin => {
-      @transactions[session] = Transaction {}
+      @transactions[session] = Work {}
       replies.say("{session}: begun")
     }
     :get(key) => match @value_for(session, key) {
@@ -149,6 +152,7 @@ fn Engine.perform(edit self, session: Str, action: Action, edit replies: Replies
       replies.say("{session}: deleted {key}")
     }
     :commit => @commit(session, edit replies)
+    :prepare(id) => @prepare(session, id, edit replies)
     :abort => {
       _ = @end(session)
       replies.say("{session}: aborted")
@@ -160,7 +164,7 @@ fn lock_for(action: Action) -> (Str, Mode)? {
   match action {
     :get(key) => (key, :shared)
     :put(key, _) | :delete(key) => (key, :exclusive)
-    :begin | :commit | :abort => none
+    :begin | :commit | :abort | :prepare(_) => none
   }
 }
 
@@ -176,7 +180,7 @@ fn Engine.value_for(self, session: Str, key: Str) -> Value {
 }
 
 fn Engine.commit(edit self, session: Str, edit replies: Replies) {
-  Transaction { writes, .. } = @end(session)
+  Work { writes, .. } = @end(session)
   if not writes.is_empty() {
     @store.add(:committed(writes)) catch Refusal(refusal) {
       return replies.refuse(session, "{reports.refusal_text(refusal)}; rolled back")
@@ -186,10 +190,40 @@ fn Engine.commit(edit self, session: Str, edit replies: Replies) {
   replies.say("{session}: committed")
 }
 
+// A refusal is a vote against committing, so it rolls the transaction back.
+fn Engine.prepare(edit self, session: Str, id: Str, edit replies: Replies) {
+  work = @end(session)
+  if @store.ledger.knows(id) {
+    return replies.refuse(session, "the id {id} is in use; rolled back")
+  }
+
+  @store.add(:prepared(id, work)) catch Refusal(refusal) {
+    return replies.refuse(session, "{reports.refusal_text(refusal)}; rolled back")
+  }
+
+  // The locks pass to the promise before any waiter can resume.
+  if not @locks.acquire_all(:promise(id), work.held) { panic("the session had these locks") }
+  replies.say("{session}: prepared as {id}")
+}
+
+fn Engine.settle(edit self, id: Str, step: Step, edit replies: Replies) {
+  work = @store.ledger.promises.get(id)
+    else return replies.refuse("verdict {id}", "no such transaction is undecided")
+
+  @store.settle(id, step)
+  @release(:promise(id), work.held)
+  :verdict(outcome) = step
+  replies.say("verdict {id}: {outcome.past}")
+}
+
 // Removes a session's transaction, and releases its locks.
-fn Engine.end(edit self, session: Str) -> Transaction {
-  transaction = @transactions.swap_remove(session) else panic("the session has a transaction")
-  @locks.release_all(:session(session), transaction.held)
-  for key, _ in transaction.held { @waits.note_release(key) }
-  transaction
+fn Engine.end(edit self, session: Str) -> Work {
+  work = @transactions.swap_remove(session) else panic("the session has a transaction")
+  @release(:session(session), work.held)
+  work
+}
+
+fn Engine.release(edit self, owner: Owner, held: Held) {
+  @locks.release_all(owner, held)
+  for key, _ in held { @waits.note_release(key) }
 }

@@ -101,3 +101,56 @@ test "a cancel gets a session out of its wait" {
     "locks: 0",
   ]
 }
+
+const promise = "begin t; get t r; get t w; put t w 1; prepare t g"
+
+test "a prepared transaction keeps exactly its locks through restarts and checkpoints" {
+  var engine = new_engine()
+  set_up(edit engine, "{promise}; begin u; get u r; put u other 1")
+  for _ in 0..3 {
+    set_up(edit engine, each("restart", "checkpoint; restart"))
+    expect play(edit engine, "show locks; show values") == [
+      "locks: 2",
+      "  r: shared, held by prepared g",
+      "  w: exclusive, held by prepared g",
+      "values: 0",
+    ]
+  }
+}
+
+test "a verdict ends a promise, and those who waited see its outcome" {
+  var engine = new_engine()
+  set_up(edit engine, "{promise}; restart; begin u")
+  expect play(edit engine, "get u w") == ["u: waits for w, held by prepared g"]
+  if each(true, false) {
+    expect play(edit engine, "verdict g commit")
+      == ["verdict g: committed", "u: resumed", "u: w = 1"]
+  } else {
+    expect play(edit engine, "verdict g abort")
+      == ["verdict g: aborted", "u: resumed", "u: w is absent"]
+  }
+
+  expect play(edit engine, "verdict g commit")[0].starts_with("verdict g: refused")
+}
+
+test "a prepare doesn't let a waiter in" {
+  var engine = new_engine()
+  set_up(edit engine, "begin t; put t a 1; begin u; get u a")
+  expect play(edit engine, "prepare t g; commit u") == ["t: prepared as g", "u: queued"]
+}
+
+test "its session can't end a promise" {
+  var engine = new_engine()
+  set_up(edit engine, "begin t; put t a 1; prepare t t")
+  expect play(edit engine, each("abort t", "commit t", "cancel t"))
+    == ["t: refused: no transaction is open"]
+  expect play(edit engine, "begin t; get t a") == ["t: begun", "t: waits for a, held by prepared t"]
+}
+
+test "a prepare that's refused is rolled back" {
+  var engine = new_engine(250)
+  set_up(edit engine, "{promise}; begin u; put u a 1; begin v; put v b {"x".repeat(100)}")
+  expect play(edit engine, "prepare u g") == ["u: refused: the id g is in use; rolled back"]
+  expect play(edit engine, "prepare v h")[0].starts_with("v: refused: it needs")
+  expect play(edit engine, "show locks")[0] == "locks: 2"
+}

@@ -10,7 +10,10 @@ pub type Writes = Map<Text, Value>
 // What a transaction has done so far. Once it's prepared, this never changes.
 pub data Work { held: Held = Map(), writes: Writes = Map() }
 
-pub type Outcome = commit | abort
+pub table Outcome | past: Str {
+  commit          | "committed"
+  abort           | "aborted"
+}
 
 // What can happen to a transaction after it has been prepared.
 pub type Step = verdict(Outcome)

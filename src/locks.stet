@@ -61,6 +61,15 @@ pub fn LockTable.acquire(edit self, owner: Owner, key: Str, mode: Mode) -> Bool 
   true
 }
 
+// Returns false, with some of the locks granted, if another owner is in the way.
+pub fn LockTable.acquire_all(edit self, owner: Owner, held: Held) -> Bool {
+  for key, mode in held {
+    if not @acquire(owner, key, mode) { return false }
+  }
+
+  true
+}
+
 pub fn LockTable.release(edit self, owner: Owner, key: Str) {
   edit lock = @locks.get(key) else return
   is_free = match edit lock {

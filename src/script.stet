@@ -1,4 +1,5 @@
 // Parses a script, which has one statement on each line.
+import ./ledger { Outcome, Step }
 
 // What a session asks of its transaction.
 pub type Action =
@@ -8,12 +9,14 @@ pub type Action =
   | delete(key: Text)
   | commit
   | abort
+  | prepare(id: Text)
 
 pub type Report = values | locks | space
 
 pub type Statement =
   | work(session: Text, Action)
   | cancel(session: Text)
+  | settle(id: Text, Step)
   | checkpoint
   | restart
   | show(Report)
@@ -27,6 +30,8 @@ table Verb   | operands: Str {
   delete     | " SESSION KEY"
   commit     | " SESSION"
   abort      | " SESSION"
+  prepare    | " SESSION ID"
+  verdict    | " ID commit|abort"
   cancel     | " SESSION"
   checkpoint | ""
   restart    | ""
@@ -59,6 +64,8 @@ fn statement_of(verb: Verb, operands: Str) -> Statement? {
     (:delete, [session, key]) => :work(session, :delete(key))
     (:commit, [session]) => :work(session, :commit)
     (:abort, [session]) => :work(session, :abort)
+    (:prepare, [session, id]) => :work(session, :prepare(id))
+    (:verdict, [id, outcome]) => :settle(id, :verdict(try Outcome.from_name(outcome)))
     (:cancel, [session]) => :cancel(session)
     (:checkpoint, []) => :checkpoint
     (:restart, []) => :restart

@@ -4,6 +4,8 @@ test "each statement parses" {
   expect parse("delete t k") == :work("t", :delete("k"))
   expect parse("commit t") == :work("t", :commit)
   expect parse("abort t") == :work("t", :abort)
+  expect parse("prepare t g") == :work("t", :prepare("g"))
+  expect parse("verdict g abort") == :settle("g", :verdict(:abort))
   expect parse("cancel t") == :cancel("t")
   expect parse("checkpoint") == :checkpoint
   expect parse("restart") == :restart
@@ -20,6 +22,7 @@ test "blank lines and comments are skipped" { expect parse(each("", " \t", " # b
 test "a mistake says what was expected" {
   expect parse("put t k") fails SyntaxError { problem: "expected put SESSION KEY VALUE" }
   expect parse("restart now") fails SyntaxError { problem: "expected restart" }
+  expect parse("verdict g maybe") fails SyntaxError { problem: "expected verdict ID commit|abort" }
   expect parse("show") fails SyntaxError { .. }
   expect parse("show all") fails SyntaxError { .. }
   expect parse("start t") fails SyntaxError { problem: "there's no statement \"start\"" }
