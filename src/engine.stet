@@ -3,7 +3,7 @@
 //
 // A statement that's refused gets a reply. If a call fails, it's the disk that has failed, and the
 // Engine has to be dropped.
-import ./ledger { Step, Value, Work }
+import ./ledger { Outcome, Step, Value, Work }
 import ./locks { Held, LockTable, Mode, Owner }
 import ./log_file { Damaged }
 import ./replies { Replies }
@@ -35,11 +35,14 @@ pub fn Engine.execute(edit self, statement: Statement, edit replies: Replies) {
   match statement {
     :work(session, action) => @submit(session, action, edit replies)
     :cancel(session) => @cancel(session, edit replies)
-    :settle(id, step) => @settle(id, step, edit replies)
+    :settle(id, :verdict(verdict)) => @hear_verdict(id, verdict, edit replies)
+    :settle(id, :force(outcome)) => @force(id, outcome, edit replies)
+    :settle(id, :dismiss) => @dismiss(id, edit replies)
     :checkpoint => @checkpoint(edit replies)
     :restart => @restart(edit replies)
     :show(:values) => reports.show_values(@store.ledger, edit replies)
     :show(:locks) => reports.show_locks(@locks, edit replies)
+    :show(:forced) => reports.show_forced(@store.ledger, edit replies)
     :show(:space) => reports.show_space(@store, edit replies)
   }
 
@@ -206,14 +209,54 @@ fn Engine.prepare(edit self, session: Str, id: Str, edit replies: Replies) {
   replies.say("{session}: prepared as {id}")
 }
 
-fn Engine.settle(edit self, id: Str, step: Step, edit replies: Replies) {
-  work = @store.ledger.promises.get(id)
-    else return replies.refuse("verdict {id}", "no such transaction is undecided")
+fn Engine.hear_verdict(edit self, id: Str, verdict: Outcome, edit replies: Replies) {
+  subject = "verdict {id}"
+  if @store.ledger.promises.has(id) {
+    @decide(id, :verdict(verdict))
+    return replies.say("{subject}: {verdict.past}")
+  }
 
+  entry = @store.ledger.forced.get(id)
+    else return replies.refuse(subject, "it's neither undecided nor on record as forced")
+
+  // A verdict that's repeated is reported again, but it's only saved once.
+  if not entry.has_heard(verdict) { @store.settle(id, :verdict(verdict)) }
+  if verdict == entry.outcome {
+    replies.say("{subject}: agrees with the forced {verdict.name}")
+  } else {
+    replies.report_damage(
+      subject,
+      "told to {verdict.name}, but it was forced to {entry.outcome.name}",
+    )
+    reports.show_damage(entry, @store.ledger, edit replies)
+  }
+}
+
+fn Engine.force(edit self, id: Str, outcome: Outcome, edit replies: Replies) {
+  if not @store.ledger.promises.has(id) {
+    return replies.refuse("force {id}", "it isn't undecided")
+  }
+
+  @decide(id, :force(outcome))
+  replies.say("force {id}: {outcome.past}, and on record until dismissed")
+}
+
+fn Engine.dismiss(edit self, id: Str, edit replies: Replies) {
+  entry = @store.ledger.forced.get(id)
+    else return replies.refuse("dismiss {id}", "it isn't on record as forced")
+
+  @store.settle(id, :dismiss)
+  replies.say("dismiss {id}: done; it was {reports.forced_text(entry)}")
+  if not entry.is_confirmed and not entry.is_contradicted {
+    replies.say("  a verdict that comes now can't be checked against it")
+  }
+}
+
+// Ends a promise, and releases its locks.
+fn Engine.decide(edit self, id: Str, step: Step) {
+  held = @store.ledger.promises[id].held
   @store.settle(id, step)
-  @release(:promise(id), work.held)
-  :verdict(outcome) = step
-  replies.say("verdict {id}: {outcome.past}")
+  @release(:promise(id), held)
 }
 
 // Removes a session's transaction, and releases its locks.

@@ -148,9 +148,73 @@ test "its session can't end a promise" {
 }
 
 test "a prepare that's refused is rolled back" {
-  var engine = new_engine(250)
+  var engine = new_engine(350)
   set_up(edit engine, "{promise}; begin u; put u a 1; begin v; put v b {"x".repeat(100)}")
   expect play(edit engine, "prepare u g") == ["u: refused: the id g is in use; rolled back"]
   expect play(edit engine, "prepare v h")[0].starts_with("v: refused: it needs")
   expect play(edit engine, "show locks")[0] == "locks: 2"
+}
+
+test "a forced outcome frees the locks, and stays on record until it's dismissed" {
+  var engine = new_engine()
+  set_up(edit engine, "{promise}; begin u; get u w")
+  expect play(edit engine, "force g commit")
+    == ["force g: committed, and on record until dismissed", "u: resumed", "u: w = 1"]
+  set_up(edit engine, "restart; checkpoint; restart")
+  expect play(edit engine, "show forced")
+    == ["forced: 1", "  g: forced to commit, awaiting its verdict"]
+  expect play(edit engine, "verdict g commit; restart; show forced") == [
+    "verdict g: agrees with the forced commit",
+    "restart: done",
+    "forced: 1",
+    "  g: forced to commit, confirmed by its verdict",
+  ]
+  expect play(edit engine, "dismiss g; restart; show forced") == [
+    "dismiss g: done; it was forced to commit, confirmed by its verdict",
+    "restart: done",
+    "forced: 0",
+  ]
+}
+
+test "a contradicting verdict is reported each time, with its damage, and changes no value" {
+  var engine = new_engine()
+  set_up(edit engine, "begin t; put t a 0; commit t; begin t; put t b 1; delete t a; prepare t g")
+  set_up(edit engine, "force g abort; begin u; put u b 2; commit u; checkpoint; restart")
+  damage: List<Text> = [
+    `    a: was left "0", should have been absent, is now "0"`,
+    `    b: was left absent, should have been "1", is now "2"`,
+  ]
+  for _ in 0..10 {
+    replies = play(edit engine, "verdict g commit")
+    expect replies[0] == "verdict g: DAMAGE: told to commit, but it was forced to abort"
+    expect replies[1..] == damage
+  }
+
+  set_up(edit engine, each("restart", "checkpoint; restart"))
+  record = play(edit engine, "show forced")
+  expect record[1] == "  g: forced to abort, CONTRADICTED by its verdict" and record[2..] == damage
+}
+
+test "a verdict that agrees doesn't hide one that contradicts, in either order" {
+  var engine = new_engine()
+  set_up(edit engine, "{promise}; force g commit")
+  set_up(
+    edit engine,
+    each("verdict g commit; verdict g abort", "verdict g abort; verdict g commit"),
+  )
+  expect play(edit engine, "show forced")[1..] == [
+    "  g: forced to commit, both CONTRADICTED and confirmed by verdicts",
+    `    w: was left "1", should have been absent, is now "1"`,
+  ]
+}
+
+test "a forced outcome can't be forced again or prepared over, and a promise can't be dismissed" {
+  var engine = new_engine()
+  set_up(edit engine, promise)
+  expect play(edit engine, "dismiss g") == ["dismiss g: refused: it isn't on record as forced"]
+  set_up(edit engine, "force g abort; begin u")
+  expect play(edit engine, "force g commit; prepare u g")
+    == ["force g: refused: it isn't undecided", "u: refused: the id g is in use; rolled back"]
+  expect play(edit engine, "dismiss g")[1]
+    == "  a verdict that comes now can't be checked against it"
 }

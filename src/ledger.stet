@@ -16,44 +16,73 @@ pub table Outcome | past: Str {
 }
 
 // What can happen to a transaction after it has been prepared.
-pub type Step = verdict(Outcome)
+pub type Step = verdict(Outcome) | force(Outcome) | dismiss
+
+// One of a forced transaction's writes, with the value that it had to replace.
+pub data Change { key: Text, before: Value, promised: Value }
+
+// An outcome that an operator chose. A confused coordinator can both confirm and contradict it.
+pub data Forced {
+  outcome: Outcome,
+  changes: List<Change>,
+  is_confirmed: Bool = false,
+  is_contradicted: Bool = false,
+}
+
+pub fn Forced.has_heard(self, verdict: Outcome) -> Bool {
+  if verdict == @outcome { @is_confirmed } else { @is_contradicted }
+}
+
+// Counts the verdicts that would still be news, and the dismissal.
+fn Forced.steps_left(self) -> Int { Int(not @is_confirmed) + Int(not @is_contradicted) + 1 }
 
 pub type Record = committed(Writes) | prepared(id: Text, Work) | settled(id: Text, Step)
 pub Record is Bytes { is_saved = true }
 
 // What a checkpoint saves outside the log. Promises stay in the log.
-pub data Snapshot { values: Map<Text, Text> = Map() }
+pub data Snapshot { values: Map<Text, Text> = Map(), forced: Map<Text, Forced> = Map() }
 pub Snapshot is Bytes { is_saved = true }
 
 pub type Ledger {
   pub readonly values: Map<Text, Text>,
   pub readonly promises: Map<Text, Work> = Map(),  // the undecided transactions, by id
-  pub readonly reserved: Int = 0,  // the log space that all the steps still to come may need
+  pub readonly forced: Map<Text, Forced>,
+  pub readonly reserved: Int,  // the log space that all the steps still to come may need
 }
 
 // Returns the most log space that a step's record can take. Beside the id, it has three cases of 3
 // bytes each, and up to 9 bytes for the id's size.
 pub fn step_space(id: Str) -> Int { frames.header_size + 18 + id.size }
 
-// Returns the log space that a prepare sets aside.
-pub fn reservation(id: Str) -> Int { step_space(id) }
+// Returns the log space that a prepare sets aside. That's enough for the longest way to finish: a
+// forced outcome, a verdict each way, and a dismissal.
+pub fn reservation(id: Str) -> Int { 4 * step_space(id) }
 
-pub fn Ledger.restore(take snapshot: Snapshot) -> Ledger { Ledger { values: take snapshot.values } }
+pub fn Ledger.restore(take snapshot: Snapshot) -> Ledger {
+  Snapshot { values, forced } = take snapshot
+  var reserved = 0
+  for id, entry in forced { reserved += entry.steps_left() * step_space(id) }
+  Ledger { values, forced, reserved }
+}
 
-pub fn Ledger.snapshot(self) -> Snapshot { Snapshot { values: @values } }
+pub fn Ledger.snapshot(self) -> Snapshot { Snapshot { values: @values, forced: @forced } }
 
 pub fn Ledger.value_of(self, key: Str) -> Value {
   if @values.get(key) is some(text) { :present(text) } else { :absent }
 }
 
-pub fn Ledger.knows(self, id: Str) -> Bool { @promises.has(id) }
+pub fn Ledger.knows(self, id: Str) -> Bool { @promises.has(id) or @forced.has(id) }
 
 // Returns whether the record makes sense as the next one.
 pub fn Ledger.accepts(self, record: Record) -> Bool {
   match record {
     :committed(_) => true
     :prepared(id, _) => not @knows(id)
-    :settled(id, :verdict(_)) => @promises.has(id)
+    :settled(id, :verdict(verdict)) => {
+      if @forced.get(id) is some(entry) { not entry.has_heard(verdict) } else { @promises.has(id) }
+    }
+    :settled(id, :force(_)) => @promises.has(id)
+    :settled(id, :dismiss) => @forced.has(id)
   }
 }
 
@@ -66,8 +95,33 @@ pub fn Ledger.apply(edit self, record: Record) {
       @promises[id] = work
       @reserved += reservation(id)
     }
-    :settled(id, :verdict(outcome)) => @decide(id, outcome)
+    :settled(id, :verdict(verdict)) => if edit @forced.get(id) is some(entry) {
+      if verdict == entry.outcome {
+        entry.is_confirmed = true
+      } else {
+        entry.is_contradicted = true
+      }
+
+      @reserved -= step_space(id)
+    } else {
+      @decide(id, verdict)
+    }
+    :settled(id, :force(outcome)) => {
+      entry = Forced { outcome, changes: @changes_by(@promises[id].writes) }
+      @decide(id, outcome)
+      @reserved += entry.steps_left() * step_space(id)
+      @forced[id] = entry
+    }
+    :settled(id, :dismiss) => {
+      @reserved -= @forced[id].steps_left() * step_space(id)
+      @forced.swap_remove(id)
+    }
   }
+}
+
+fn Ledger.changes_by(self, writes: Writes) -> List<Change> {
+  changes = writes.map((key, promised) => Change { key, before: @value_of(key), promised })
+  changes.sorted_by(change => change.key[..])
 }
 
 fn Ledger.decide(edit self, id: Str, outcome: Outcome) {

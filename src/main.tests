@@ -112,3 +112,11 @@ test "two runs at once act as if one ran after the other" (first: Concurrent, se
     )
   })
 }
+
+test "a contradiction has its own exit code, which a refusal doesn't hide" with scenarios {
+  with_store(() => {
+    expect run_script("begin t; put t a 1; prepare t g").exit_code == 0
+    expect run_script("force g commit").exit_code == 0
+    expect run_script("commit nobody; verdict g abort; commit nobody").exit_code == 4
+  })
+}

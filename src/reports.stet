@@ -1,5 +1,5 @@
 // The answers to `show`, and the wording that they share with other replies.
-import ./ledger { Ledger }
+import ./ledger { Forced, Ledger, Value }
 import ./locks { LockTable, Owner }
 import ./replies { Replies }
 import ./store { Refusal, Store }
@@ -40,4 +40,44 @@ pub fn show_space(store: Store, edit replies: Replies) {
   replies.say("  {store.ledger.reserved} reserved for finishing")
   replies.say("  {store.available() - store.free()} to be freed by a checkpoint")
   replies.say("  {store.free()} free")
+}
+
+pub fn forced_text(entry: Forced) -> Text {
+  standing = match (entry.is_contradicted, entry.is_confirmed) {
+    (true, true) => "both CONTRADICTED and confirmed by verdicts"
+    (true, false) => "CONTRADICTED by its verdict"
+    (false, true) => "confirmed by its verdict"
+    (false, false) => "awaiting its verdict"
+  }
+
+  "forced to {entry.outcome.name}, {standing}"
+}
+
+// Lists what an operator needs to repair each key of a forced outcome that was wrong.
+pub fn show_damage(entry: Forced, ledger: Ledger, edit replies: Replies) {
+  for change in entry.changes {
+    (left, due) = match entry.outcome {
+      :commit => (value_text(change.promised), value_text(change.before))
+      :abort => (value_text(change.before), value_text(change.promised))
+    }
+
+    now = value_text(ledger.value_of(change.key))
+    replies.say("    {change.key}: was left {left}, should have been {due}, is now {now}")
+  }
+}
+
+fn value_text(value: Value) -> Text {
+  match value {
+    :present(text) => "\"{text}\""
+    :absent => "absent"
+  }
+}
+
+pub fn show_forced(ledger: Ledger, edit replies: Replies) {
+  replies.say("forced: {ledger.forced.size}")
+  for id in ledger.forced.keys().sorted() {
+    entry = ledger.forced[id]
+    replies.say("  {id}: {forced_text(entry)}")
+    if entry.is_contradicted { show_damage(entry, ledger, edit replies) }
+  }
 }

@@ -11,7 +11,7 @@ pub type Action =
   | abort
   | prepare(id: Text)
 
-pub type Report = values | locks | space
+pub type Report = values | locks | space | forced
 
 pub type Statement =
   | work(session: Text, Action)
@@ -32,10 +32,12 @@ table Verb   | operands: Str {
   abort      | " SESSION"
   prepare    | " SESSION ID"
   verdict    | " ID commit|abort"
+  force      | " ID commit|abort"
+  dismiss    | " ID"
   cancel     | " SESSION"
   checkpoint | ""
   restart    | ""
-  show       | " values|locks|space"
+  show       | " values|locks|space|forced"
 }
 
 // Returns none for a blank line or a comment.
@@ -66,6 +68,8 @@ fn statement_of(verb: Verb, operands: Str) -> Statement? {
     (:abort, [session]) => :work(session, :abort)
     (:prepare, [session, id]) => :work(session, :prepare(id))
     (:verdict, [id, outcome]) => :settle(id, :verdict(try Outcome.from_name(outcome)))
+    (:force, [id, outcome]) => :settle(id, :force(try Outcome.from_name(outcome)))
+    (:dismiss, [id]) => :settle(id, :dismiss)
     (:cancel, [session]) => :cancel(session)
     (:checkpoint, []) => :checkpoint
     (:restart, []) => :restart

@@ -6,6 +6,8 @@ test "each statement parses" {
   expect parse("abort t") == :work("t", :abort)
   expect parse("prepare t g") == :work("t", :prepare("g"))
   expect parse("verdict g abort") == :settle("g", :verdict(:abort))
+  expect parse("force g commit") == :settle("g", :force(:commit))
+  expect parse("dismiss g") == :settle("g", :dismiss)
   expect parse("cancel t") == :cancel("t")
   expect parse("checkpoint") == :checkpoint
   expect parse("restart") == :restart

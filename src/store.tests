@@ -74,7 +74,11 @@ test "every promise can be kept when both the log and the disk are full" {
   expect ids.size > 0
   Fs.free_bytes = 0
   store = Store.open("db")
-  for id in ids { store.settle(id, :verdict(:commit)) }
+  longest: List<Step> = [:force(:commit), :verdict(:commit), :verdict(:abort), :dismiss]
+  for step in if each(true, false) { longest } else { [:verdict(:commit)] } {
+    for id in ids { store.settle(id, step) }
+  }
+
   expect Store.open("db").ledger.values.keys() == ids
   expect store.available() == store.capacity()
 }
@@ -95,4 +99,18 @@ test "a prepare needs room for its record and its reservation, and no more" {
 test "a step's record fits in the space for it" (step: Step) {
   id = "g".repeat(each(1, 23, 24, 256, 70_000))
   expect log_file.space_for(encode(:settled(id, step))) <= ledger.step_space(id)
+}
+
+test "a forced outcome is carried through checkpoints, with what's left of its reservation" {
+  var store = new_store(400)
+  store.add(promise_of("g"))
+  store.settle("g", :force(:abort))
+  store.settle("g", :verdict(:commit))
+  if each(false, true) { store.checkpoint() }
+
+  reopened = Store.open("db")
+  changes = [ledger.Change { key: "g", before: :absent, promised: :present("1") }].list()
+  expect reopened.ledger.forced["g"]
+    == ledger.Forced { outcome: :abort, changes, is_contradicted: true }
+  expect reopened.ledger.reserved == 2 * ledger.step_space("g") and reopened.carried == 0
 }
