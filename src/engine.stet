@@ -6,6 +6,7 @@
 import ./ledger { Outcome, Step, Value, Work }
 import ./locks { Held, LockTable, Mode, Owner }
 import ./log_file { Damaged }
+import ./ranking
 import ./replies { Replies }
 import ./reports
 import ./script { Action, Statement }
@@ -42,6 +43,9 @@ pub fn Engine.execute(edit self, statement: Statement, edit replies: Replies) {
     :restart => @restart(edit replies)
     :show(:values) => reports.show_values(@store.ledger, edit replies)
     :show(:locks) => reports.show_locks(@locks, edit replies)
+    :show(:undecided) => {
+      reports.show_undecided(ranking.rank(@store.ledger, @transactions, @waits), edit replies)
+    }
     :show(:forced) => reports.show_forced(@store.ledger, edit replies)
     :show(:space) => reports.show_space(@store, edit replies)
   }
@@ -133,6 +137,12 @@ fn Engine.wait(
   blockers = @locks.blockers(:session(session), key, mode)
   @waits.add(session, key, mode, actions)
   replies.say("{session}: waits for {key}, held by {reports.owners_text(blockers)}")
+
+  ids = blockers.filter_map(owner => if owner is :promise(id) { copy id } else { none })
+  if ids.is_empty() { return }
+  @store.add(:blocked(ids)) catch Refusal(refusal) {
+    replies.say("  the wait wasn't counted: {reports.refusal_text(refusal)}")
+  }
 }
 
 // The session already has any lock that the action needs.

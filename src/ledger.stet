@@ -36,17 +36,28 @@ pub fn Forced.has_heard(self, verdict: Outcome) -> Bool {
 // Counts the verdicts that would still be news, and the dismissal.
 fn Forced.steps_left(self) -> Int { Int(not @is_confirmed) + Int(not @is_contradicted) + 1 }
 
-pub type Record = committed(Writes) | prepared(id: Text, Work) | settled(id: Text, Step)
+pub type Record =
+  | committed(Writes)
+  | prepared(id: Text, Work)
+  | settled(id: Text, Step)
+  | blocked(ids: List<Text>)
+
 pub Record is Bytes { is_saved = true }
 
 // What a checkpoint saves outside the log. Promises stay in the log.
-pub data Snapshot { values: Map<Text, Text> = Map(), forced: Map<Text, Forced> = Map() }
+pub data Snapshot {
+  values: Map<Text, Text> = Map(),
+  forced: Map<Text, Forced> = Map(),
+  blocked: Map<Text, Int> = Map(),
+}
+
 pub Snapshot is Bytes { is_saved = true }
 
 pub type Ledger {
   pub readonly values: Map<Text, Text>,
   pub readonly promises: Map<Text, Work> = Map(),  // the undecided transactions, by id
   pub readonly forced: Map<Text, Forced>,
+  blocked: Map<Text, Int>,     // how many requests have begun to wait for each promise
   pub readonly reserved: Int,  // the log space that all the steps still to come may need
 }
 
@@ -59,17 +70,21 @@ pub fn step_space(id: Str) -> Int { frames.header_size + 18 + id.size }
 pub fn reservation(id: Str) -> Int { 4 * step_space(id) }
 
 pub fn Ledger.restore(take snapshot: Snapshot) -> Ledger {
-  Snapshot { values, forced } = take snapshot
+  Snapshot { values, forced, blocked } = take snapshot
   var reserved = 0
   for id, entry in forced { reserved += entry.steps_left() * step_space(id) }
-  Ledger { values, forced, reserved }
+  Ledger { values, forced, blocked, reserved }
 }
 
-pub fn Ledger.snapshot(self) -> Snapshot { Snapshot { values: @values, forced: @forced } }
+pub fn Ledger.snapshot(self) -> Snapshot {
+  Snapshot { values: @values, forced: @forced, blocked: @blocked }
+}
 
 pub fn Ledger.value_of(self, key: Str) -> Value {
   if @values.get(key) is some(text) { :present(text) } else { :absent }
 }
+
+pub fn Ledger.requests_blocked_by(self, id: Str) -> Int { @blocked.get(id) else 0 }
 
 pub fn Ledger.knows(self, id: Str) -> Bool { @promises.has(id) or @forced.has(id) }
 
@@ -83,6 +98,7 @@ pub fn Ledger.accepts(self, record: Record) -> Bool {
     }
     :settled(id, :force(_)) => @promises.has(id)
     :settled(id, :dismiss) => @forced.has(id)
+    :blocked(ids) => ids.all(id => @promises.has(id))
   }
 }
 
@@ -116,6 +132,7 @@ pub fn Ledger.apply(edit self, record: Record) {
       @reserved -= @forced[id].steps_left() * step_space(id)
       @forced.swap_remove(id)
     }
+    :blocked(ids) => for id in ids { @blocked.increment(id) }
   }
 }
 
@@ -127,6 +144,7 @@ fn Ledger.changes_by(self, writes: Writes) -> List<Change> {
 fn Ledger.decide(edit self, id: Str, outcome: Outcome) {
   work = @promises.swap_remove(id) else panic("only a promise is decided")
   @reserved -= reservation(id)
+  @blocked.swap_remove(id)
   if outcome == :commit { write_all(edit @values, work.writes) }
 }
 

@@ -1,6 +1,7 @@
 // The answers to `show`, and the wording that they share with other replies.
 import ./ledger { Forced, Ledger, Value }
 import ./locks { LockTable, Owner }
+import ./ranking { Blocker }
 import ./replies { Replies }
 import ./store { Refusal, Store }
 
@@ -40,6 +41,18 @@ pub fn show_space(store: Store, edit replies: Replies) {
   replies.say("  {store.ledger.reserved} reserved for finishing")
   replies.say("  {store.available() - store.free()} to be freed by a checkpoint")
   replies.say("  {store.free()} free")
+}
+
+pub fn show_undecided(ranked: [Blocker], edit replies: Replies) {
+  replies.say("undecided: {ranked.size}")
+  for place, blocker in ranked {
+    statements = blocker.statements.with_noun("statement", "statements")
+    sessions = blocker.sessions.with_noun("session", "sessions")
+    requests = blocker.requests.with_noun("request", "requests")
+    held = blocker.locks.with_noun("lock", "locks")
+    cost = "stalls {statements} in {sessions}, has blocked {requests}, holds {held}"
+    replies.say("  {place + 1}. {blocker.id}: {cost}")
+  }
 }
 
 pub fn forced_text(entry: Forced) -> Text {

@@ -11,7 +11,7 @@ pub type Action =
   | abort
   | prepare(id: Text)
 
-pub type Report = values | locks | space | forced
+pub type Report = values | locks | space | undecided | forced
 
 pub type Statement =
   | work(session: Text, Action)
@@ -37,7 +37,7 @@ table Verb   | operands: Str {
   cancel     | " SESSION"
   checkpoint | ""
   restart    | ""
-  show       | " values|locks|space|forced"
+  show       | " values|locks|space|undecided|forced"
 }
 
 // Returns none for a blank line or a comment.

@@ -18,6 +18,14 @@ pub fn Waits.new() -> Waits { Waits {} }
 
 pub fn Waits.has(self, session: Str) -> Bool { @by_session.has(session) }
 
+pub fn Waits.stalled_in(self, session: Str) -> Int { @by_session[session].actions.size }
+
+// Returns the sessions that are waiting for `key` in a mode that conflicts with `held`.
+pub fn Waits.kept_out_by(self, key: Str, held: Mode) -> List<Text> {
+  line = @by_key.get(key) else return []
+  line.filter(session => locks.conflict(held, @by_session[session].mode))
+}
+
 pub fn Waits.add(edit self, session: Str, key: Str, mode: Mode, take actions: Deque<Action>) {
   require not @by_session.has(session)
 
