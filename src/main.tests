@@ -1,13 +1,14 @@
 // These tests run the real main on a simulated machine.
+import sim
 import server/scenarios {
-  CommandResult, check_concurrent, read_file_bytes, run_command, start_command, wait_for,
-  write_file,
+  CommandResult, check_all_or_nothing, check_concurrent, power_loss, read_file_bytes, run_command,
+  start_command, wait_for, write_file,
 }
 
 // Runs a test's commands on a machine that has an empty store in db.
-fn with_store(scene: fn()) {
+fn with_store(scene: fn(), log_size: Int = 1000) {
   scenarios.run(main, autostart: false, () => {
-    expect run_command("init db --log-size 1K") == CommandResult {}
+    expect run_command("init db --log-size {log_size}") == CommandResult {}
     scene()
   })
 }
@@ -118,5 +119,71 @@ test "a contradiction has its own exit code, which a refusal doesn't hide" with 
     expect run_script("begin t; put t a 1; prepare t g").exit_code == 0
     expect run_script("force g commit").exit_code == 0
     expect run_script("commit nobody; verdict g abort; commit nobody").exit_code == 4
+  })
+}
+
+const show_all = "show values\nshow locks\nshow undecided\nshow forced\n"
+
+table Change   | script: Str {
+  commit       | "begin t\nput t a 1\nput t b 2\ncommit t\n"
+  prepare      | "begin t\nget t a\nput t b 2\nprepare t new\n"
+  verdict      | "verdict g commit\n"
+  force        | "force g commit\n"
+  late_verdict | "verdict f abort\n"
+  dismiss      | "dismiss f\n"
+  checkpoint   | "checkpoint\n"
+}
+
+test "whatever fails, a change is made whole or not at all" with scenarios {
+  change = each(Change.all)
+  with_store(() => {
+    write_file("look", show_all)
+    expect run_script("begin t; put t c 1; prepare t f; force f abort").exit_code == 0
+    expect run_script("begin t; get t c; put t d 1; put t e 1; prepare t g").exit_code == 0
+    check_all_or_nothing("run db", input: change.script, reads: ["run db look"])
+  })
+}
+
+// Each part ends with the one statement in it that saves anything. The
+// values are long enough to cross the disk's blocks, and to make the log need a checkpoint.
+fn story() -> List<Text> {
+  long = "x".repeat(4200)
+  [
+    "begin t; get t r; put t a {long}; prepare t g",
+    "begin t; put t b {long}; commit t",
+    "begin t; put t b 2; put t c {long}; prepare t h",
+    "force g commit",
+    "verdict h commit",
+    "verdict g commit",
+  ]
+}
+
+test "whatever fails, all that was acknowledged is kept, and the store goes on" with scenarios {
+  with_store(log_size: 10_000, scene: () => {
+    // A store that meets no faults says what the state is after each part.
+    parts = story()
+    expect run_command("init calm").exit_code == 0
+    var states: List<Text> = [run_command("run calm", input: show_all).stdout]
+    for part in parts {
+      expect run_command("run calm", input: part.replace("; ", "\n")).exit_code == 0
+      states.push(run_command("run calm", input: show_all).stdout)
+    }
+
+    var done = 0
+    simulate(() => {
+      while done < parts.size and run_script(parts[done]).exit_code == 0 { done += 1 }
+    })
+
+    found = run_script(show_all)
+    expect found.exit_code == 0
+    at = states.find(found.stdout) else -1
+    expect at == done or at == done + 1
+
+    // What a run has seen can't be lost either.
+    power_loss()
+    expect run_script(show_all) == found
+    for part in parts[at..] { expect run_script(part).exit_code == 0 }
+    power_loss()
+    expect run_script(show_all).stdout == states[parts.size]
   })
 }
