@@ -60,6 +60,26 @@ pub type Ledger {
   blocked: Map<Text, Int>,     // how many requests have begun to wait for each promise
   pub readonly reserved: Int,  // the log space that all the steps still to come may need
 }
+  claim every id, _ in @promises { not @forced.has(id) }
+  claim @reserved
+    == @promises.keys().sum(id => 4 * exact_step_space(id))
+      + @forced.entry_list().sum(each => exact_steps_left(each.value) * exact_step_space(each.key))
+
+spec fn exact_step_space(id: Str) -> Int { 34 + id.size }
+
+spec fn exact_steps_left(entry: Forced) -> Int {
+  if entry.is_confirmed and entry.is_contradicted {
+    1
+  } else if entry.is_confirmed or entry.is_contradicted {
+    2
+  } else {
+    3
+  }
+}
+
+pub spec fn ends_promise(record: Record, id: Str) -> Bool {
+  record is :settled(named, :verdict(_) | :force(_)) and named == id
+}
 
 // Returns the most log space that a step's record can take. Beside the id, it has three cases of 3
 // bytes each, and up to 9 bytes for the id's size.
@@ -105,6 +125,41 @@ pub fn Ledger.accepts(self, record: Record) -> Bool {
 pub fn Ledger.apply(edit self, record: Record) {
   require @accepts(record)
 
+  // Only its verdict or a forced outcome ends a promise, and nothing changes one.
+  claim every id, work in old @promises {
+    if ends_promise(record, id) {
+      not @promises.has(id)
+    } else {
+      @promises.has(id) and identical(@promises[id], work)
+    }
+  }
+
+  claim if record is :prepared(id, work) { @promises.has(id) and identical(@promises[id], work) }
+
+  // A forced outcome goes on record, and stays there with its damage until it's dismissed.
+  claim if record is :settled(id, :force(outcome)) {
+    @forced.has(id) and @forced[id].outcome == outcome
+  }
+
+  claim every id, entry in old @forced {
+    (record is :settled(named, :dismiss) and named == id)
+      or (@forced.has(id)
+        and @forced[id].outcome == entry.outcome
+        and @forced[id].changes == entry.changes
+        and (@forced[id].is_contradicted
+          == (entry.is_contradicted
+            or (record is :settled(told, :verdict(verdict))
+              and told == id
+              and verdict != entry.outcome))))
+  }
+
+  // Each step gives back at least the space that its record can take.
+  claim match record {
+    :prepared(id, _) => @reserved == old @reserved + reservation(id)
+    :settled(id, _) => 0 <= @reserved <= old @reserved - step_space(id)
+    :committed(_) | :blocked(_) => @reserved == old @reserved
+  }
+
   match record {
     :committed(writes) => write_all(edit @values, writes)
     :prepared(id, work) => {
@@ -149,6 +204,14 @@ fn Ledger.decide(edit self, id: Str, outcome: Outcome) {
 }
 
 fn write_all(edit values: Map<Text, Text>, writes: Writes) {
+  claim every key: Text {
+    match writes.get(key) {
+      some(:present(text)) => values.get(key) == text
+      some(:absent) => not values.has(key)
+      none => values.get(key) == (old values).get(key)
+    }
+  }
+
   for key, value in writes {
     match value {
       :present(text) => values[key] = text

@@ -25,6 +25,11 @@ pub fn LockTable.mode(self, owner: Owner, key: Str) -> Mode? {
   }
 }
 
+// Nobody else holds a key that's held exclusively.
+pub proof fn exclusive_is_alone(table: LockTable, key: Str, a: Owner, b: Owner) {
+  claim if table.mode(a, key) == :exclusive and a != b { table.mode(b, key) is none }
+}
+
 pub fn LockTable.keys(self) -> List<Text> { @locks.keys() }
 
 pub fn LockTable.holders(self, key: Str) -> List<Owner> {
@@ -51,6 +56,14 @@ pub fn LockTable.blockers(self, owner: Owner, key: Str, mode: Mode) -> List<Owne
 
 // Grants or upgrades a lock, or returns false if another owner is in the way.
 pub fn LockTable.acquire(edit self, owner: Owner, key: Str, mode: Mode) -> Bool {
+  claim if result {
+    @mode(owner, key) == if (old self).mode(owner, key) == :exclusive { :exclusive } else { mode }
+  }
+
+  claim every other: Owner, at: Text {
+    (result and other == owner and at == key) or @mode(other, at) == (old self).mode(other, at)
+  }
+
   if not @can_grant(owner, key, mode) { return false }
   if mode == :exclusive {
     @locks[key] = :exclusive(owner)
@@ -63,6 +76,16 @@ pub fn LockTable.acquire(edit self, owner: Owner, key: Str, mode: Mode) -> Bool 
 
 // Returns false, with some of the locks granted, if another owner is in the way.
 pub fn LockTable.acquire_all(edit self, owner: Owner, held: Held) -> Bool {
+  claim if result {
+    every key: Text {
+      if (old self).mode(owner, key) is none { @mode(owner, key) == held.get(key) }
+    }
+  }
+
+  claim every other: Owner, key: Text {
+    other == owner or @mode(other, key) == (old self).mode(other, key)
+  }
+
   for key, mode in held {
     if not @acquire(owner, key, mode) { return false }
   }
@@ -71,6 +94,11 @@ pub fn LockTable.acquire_all(edit self, owner: Owner, held: Held) -> Bool {
 }
 
 pub fn LockTable.release(edit self, owner: Owner, key: Str) {
+  claim @mode(owner, key) is none
+  claim every other: Owner, at: Text {
+    (other == owner and at == key) or @mode(other, at) == (old self).mode(other, at)
+  }
+
   edit lock = @locks.get(key) else return
   is_free = match edit lock {
     :shared(owners) => {
@@ -84,5 +112,21 @@ pub fn LockTable.release(edit self, owner: Owner, key: Str) {
 }
 
 pub fn LockTable.release_all(edit self, owner: Owner, held: Held) {
-  for key, _ in held { @release(owner, key) }
+  claim every other: Owner, key: Text {
+    @mode(other, key)
+      == if other == owner and held.has(key) { none } else { (old self).mode(other, key) }
+  }
+
+  for key, _ in held {
+    invariant every other: Owner, at: Text {
+      @mode(other, at)
+        == if other == owner and held.has(at) and not _rest.has(at) {
+          none
+        } else {
+          (old self).mode(other, at)
+        }
+    }
+
+    @release(owner, key)
+  }
 }
