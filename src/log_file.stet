@@ -113,7 +113,9 @@ fn repair_end(file: io.File, bytes: [u8], last: Size, end: Size) {
 // Adds a record durably. If this fails, the record may or may not be there when the file is next
 // opened, and nothing more may be added until then.
 pub fn LogFile.append(edit self, record: Payload) {
-  require @used + space_for(record) <= @capacity
+  proved require @used + space_for(record) <= @capacity
+  claim @capacity == old @capacity
+  claim @used == if succeeds { old @used + space_for(record) } else { old @used }
 
   at = @start + @used
   end = at + space_for(record)

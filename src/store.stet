@@ -19,6 +19,8 @@ pub type Store {
   pub readonly ledger: Ledger,
   pub readonly carried: Int,  // the log space that the promises' own records take
 }
+  // The log always has room for every step that's still to come.
+  claim @log.used + @ledger.reserved <= @log.capacity
 
 pub fn create(folder: Path, capacity: Capacity) {
   io.make_folders(folder)
@@ -29,12 +31,15 @@ pub fn create(folder: Path, capacity: Capacity) {
 pub fn Store.open(folder: Path) -> Store {
   (log, contents) = log_file.open(folder)
   ledger = replay(contents)
+  check_room(log, ledger)
+  carried = promise_records(ledger).sum(payload => log_file.space_for(payload))
+  Store { folder, log, ledger, carried }
+}
+
+fn check_room(log: LogFile, ledger: Ledger) {
   if log.used + ledger.reserved > log.capacity {
     fail Damaged { problem: "its log has no room for what was promised" }
   }
-
-  carried = promise_records(ledger).sum(payload => log_file.space_for(payload))
-  Store { folder, log, ledger, carried }
 }
 
 fn replay(contents: Contents) -> Ledger {
@@ -69,12 +74,14 @@ pub fn Store.available(self) -> Int { @log.capacity - @carried - @ledger.reserve
 // Saves a record that has no reservation to draw on.
 pub fn Store.add(edit self, record: Record) {
   require @ledger.accepts(record) and record is not :settled(_, _)
+  claim if succeeds { LogFile.append returned _ } else { identical(@ledger, old @ledger) }
 
   payload = encode(record)
   space = log_file.space_for(payload)
   needed = if record is :prepared(id, _) { space + ledger.reservation(id) } else { space }
   if needed > @available() { fail Refusal.no_room(needed, @available()) }
   if needed > @free() { @checkpoint() }
+  if needed > @free() { panic("a checkpoint leaves only the promises in the log") }
 
   @log.append(payload)
   @ledger.apply(record)
@@ -84,6 +91,11 @@ pub fn Store.add(edit self, record: Record) {
 // Saves a step in the space that was reserved for it.
 pub fn Store.settle(edit self, id: Str, step: Step) {
   require @ledger.accepts(:settled(id, step))
+
+  // Only a write to the log can make it fail. It needs no checkpoint, and so no new disk space.
+  claim if fails { LogFile.append failed }
+  claim never uses files except [LogFile.append]
+  claim if succeeds { LogFile.append returned _ }
 
   record: Record = :settled(id, step)
   payload = encode(record)
@@ -99,6 +111,8 @@ pub fn Store.settle(edit self, id: Str, step: Step) {
 
 // Saves a snapshot and starts a new log that has only the promises in it.
 pub fn Store.checkpoint(edit self) {
+  claim identical(@ledger, old @ledger)
+
   contents = Contents {
     snapshot: bytes.encode(@ledger.snapshot()),
     records: promise_records(@ledger),
@@ -108,6 +122,8 @@ pub fn Store.checkpoint(edit self) {
   log_file.rewrite(@folder, @log.capacity, contents) catch e { problem = "{e.reason}" }
 
   // A rewrite can fail after its rename. Both files hold the same ledger, so either will do.
-  @log = log_file.open(@folder).0
+  (log, _) = log_file.open(@folder)
+  check_room(log, @ledger)
+  @log = log
   if problem is some(reason) { fail Refusal.checkpoint_failed(reason) }
 }
