@@ -3,7 +3,7 @@
 //
 // A statement that's refused gets a reply. If a call fails, it's the disk that has failed, and the
 // Engine has to be dropped.
-import ./ledger { Outcome, Step, Value, Work }
+import ./ledger { Ledger, Outcome, Step, Value, Work }
 import ./locks { Held, LockTable, Mode, Owner }
 import ./log_file { Damaged }
 import ./ranking
@@ -19,11 +19,35 @@ pub type Engine {
   transactions: Map<Text, Work>,  // the open ones, by their session's name
   waits: Waits,
 }
+  // A prepared transaction holds exactly the locks in its record, and none once it's decided.
+  claim every id: Text, key: Text {
+    @locks.mode(:promise(id), key) == promised_lock(@store.ledger, id, key)
+  }
+
+spec fn promised_lock(ledger: Ledger, id: Str, key: Str) -> Mode? {
+  if ledger.promises.get(id) is some(work) { work.held.get(key) } else { none }
+}
+
+spec fn keeps_promise(before: Ledger, after: Ledger, id: Str) -> Bool {
+  if before.promises.has(id) {
+    after.promises.has(id) and identical(after.promises[id], before.promises[id])
+  }
+}
+
+// This is all that ordinary work may do to promises and forced outcomes.
+spec fn only_adds_promises(before: Ledger, after: Ledger) -> Bool {
+  identical(after.forced, before.forced) and every id: Text { keeps_promise(before, after, id) }
+}
 
 pub fn Engine.open(folder: Path) -> Engine {
   store = Store.open(folder)
   var locks = LockTable.new()
   for id, work in store.ledger.promises {
+    invariant every other: Text, key: Text {
+      locks.mode(:promise(other), key)
+        == if _rest.has(other) { none } else { promised_lock(store.ledger, other, key) }
+    }
+
     if not locks.acquire_all(:promise(id), work.held) {
       fail Damaged { problem: "two prepared transactions have conflicting locks" }
     }
@@ -33,6 +57,37 @@ pub fn Engine.open(folder: Path) -> Engine {
 }
 
 pub fn Engine.execute(edit self, statement: Statement, edit replies: Replies) {
+  // A restart reads the ledger from the file, which these claims say nothing about.
+  claim every id: Text {
+    statement is :restart
+      or (statement is :settle(named, :verdict(_) | :force(_)) and named == id)
+      or keeps_promise(old @store.ledger, @store.ledger, id)
+  }
+
+  claim every id, entry in old @store.ledger.forced {
+    statement is :restart
+      or (statement is :settle(named, :dismiss) and named == id)
+      or (@store.ledger.forced.get(id) is some(kept)
+        and kept.outcome == entry.outcome
+        and kept.changes == entry.changes
+        and (kept.is_contradicted or not entry.is_contradicted))
+  }
+
+  claim if succeeds
+      and statement is :settle(id, :force(outcome))
+      and (old @store.ledger).promises.has(id) {
+    @store.ledger.forced.get(id) is some(entry) and entry.outcome == outcome
+  }
+
+  claim if succeeds
+      and statement is :settle(id, :verdict(verdict))
+      and (old @store.ledger).forced.get(id) is some(entry)
+      and verdict != entry.outcome {
+    replies.status == :contradicted
+      and @store.ledger.forced.get(id) is some(kept)
+      and kept.is_contradicted
+  }
+
   match statement {
     :work(session, action) => @submit(session, action, edit replies)
     :cancel(session) => @cancel(session, edit replies)
@@ -87,7 +142,12 @@ fn Engine.submit(edit self, session: Str, action: Action, edit replies: Replies)
 }
 
 fn Engine.resume_waiters(edit self, edit replies: Replies) {
+  claim only_adds_promises(old @store.ledger, @store.ledger)
+  claim if old replies.status == :contradicted { replies.status == :contradicted }
+
   while @waits.next_ready(@locks) is some(session) {
+    invariant only_adds_promises(old @store.ledger, @store.ledger)
+
     replies.say("{session}: resumed")
     actions = @waits.remove(session)
     @advance(session, actions, edit replies)
@@ -106,7 +166,12 @@ fn Engine.cancel(edit self, session: Str, edit replies: Replies) {
 
 // Performs a session's actions until one has to wait.
 fn Engine.advance(edit self, session: Str, take actions: Deque<Action>, edit replies: Replies) {
+  claim only_adds_promises(old @store.ledger, @store.ledger)
+  claim if old replies.status == :contradicted { replies.status == :contradicted }
+
   while actions.pop_front() is some(action) {
+    invariant only_adds_promises(old @store.ledger, @store.ledger)
+
     is_open = @transactions.has(session)
     if is_open and action is :begin {
       replies.refuse(session, "a transaction is open")
@@ -134,6 +199,8 @@ fn Engine.wait(
   take actions: Deque<Action>,
   edit replies: Replies,
 ) {
+  claim only_adds_promises(old @store.ledger, @store.ledger)
+
   blockers = @locks.blockers(:session(session), key, mode)
   @waits.add(session, key, mode, actions)
   replies.say("{session}: waits for {key}, held by {reports.owners_text(blockers)}")
@@ -147,6 +214,8 @@ fn Engine.wait(
 
 // The session already has any lock that the action needs.
 fn Engine.perform(edit self, session: Str, action: Action, edit replies: Replies) {
+  claim only_adds_promises(old @store.ledger, @store.ledger)
+
   match action {
     :begin => {
       @transactions[session] = Work {}
@@ -266,17 +335,19 @@ fn Engine.dismiss(edit self, id: Str, edit replies: Replies) {
 fn Engine.decide(edit self, id: Str, step: Step) {
   held = @store.ledger.promises[id].held
   @store.settle(id, step)
-  @release(:promise(id), held)
+  release(edit @locks, edit @waits, :promise(id), held)
 }
 
 // Removes a session's transaction, and releases its locks.
 fn Engine.end(edit self, session: Str) -> Work {
+  claim identical(@store.ledger, old @store.ledger)
+
   work = @transactions.swap_remove(session) else panic("the session has a transaction")
-  @release(:session(session), work.held)
+  release(edit @locks, edit @waits, :session(session), work.held)
   work
 }
 
-fn Engine.release(edit self, owner: Owner, held: Held) {
-  @locks.release_all(owner, held)
-  for key, _ in held { @waits.note_release(key) }
+fn release(edit table: LockTable, edit waits: Waits, owner: Owner, held: Held) {
+  table.release_all(owner, held)
+  for key, _ in held { waits.note_release(key) }
 }

@@ -77,8 +77,25 @@ spec fn exact_steps_left(entry: Forced) -> Int {
   }
 }
 
-pub spec fn ends_promise(record: Record, id: Str) -> Bool {
-  record is :settled(named, :verdict(_) | :force(_)) and named == id
+// Only its verdict or a forced outcome ends a promise, and nothing changes one.
+pub spec fn promises_follow(before: Ledger, record: Record, after: Ledger) -> Bool {
+  every id: Text {
+    match record {
+      :prepared(named, work) if named == id => identical(after.promises.get(id), some(work))
+      :settled(named, :verdict(_) | :force(_)) if named == id => not after.promises.has(id)
+      else => identical(after.promises.get(id), before.promises.get(id))
+    }
+  }
+}
+
+// What a record writes to a key, if anything.
+spec fn written(before: Ledger, record: Record, key: Str) -> Value? {
+  match record {
+    :committed(writes) => writes.get(key)
+    :settled(id, :verdict(:commit) | :force(:commit)) if before.promises.has(id) =>
+      before.promises[id].writes.get(key)
+    else => none
+  }
 }
 
 // Returns the most log space that a step's record can take. Beside the id, it has three cases of 3
@@ -125,16 +142,12 @@ pub fn Ledger.accepts(self, record: Record) -> Bool {
 pub fn Ledger.apply(edit self, record: Record) {
   require @accepts(record)
 
-  // Only its verdict or a forced outcome ends a promise, and nothing changes one.
-  claim every id, work in old @promises {
-    if ends_promise(record, id) {
-      not @promises.has(id)
-    } else {
-      @promises.has(id) and identical(@promises[id], work)
-    }
-  }
+  claim promises_follow(old self, record, self)
 
-  claim if record is :prepared(id, work) { @promises.has(id) and identical(@promises[id], work) }
+  // A commit makes all of its writes, and nothing else changes a value.
+  claim every key: Text {
+    @value_of(key) == (written(old self, record, key) else (old self).value_of(key))
+  }
 
   // A forced outcome goes on record, and stays there with its damage until it's dismissed.
   claim if record is :settled(id, :force(outcome)) {
@@ -152,6 +165,8 @@ pub fn Ledger.apply(edit self, record: Record) {
               and told == id
               and verdict != entry.outcome))))
   }
+
+  claim record is :settled(_, _) or identical(@forced, old @forced)
 
   // Each step gives back at least the space that its record can take.
   claim match record {

@@ -75,6 +75,8 @@ pub fn Store.available(self) -> Int { @log.capacity - @carried - @ledger.reserve
 pub fn Store.add(edit self, record: Record) {
   require @ledger.accepts(record) and record is not :settled(_, _)
   claim if succeeds { LogFile.append returned _ } else { identical(@ledger, old @ledger) }
+  claim if succeeds { ledger.promises_follow(old @ledger, record, @ledger) }
+  claim identical(@ledger.forced, old @ledger.forced)
 
   payload = encode(record)
   space = log_file.space_for(payload)
@@ -95,7 +97,10 @@ pub fn Store.settle(edit self, id: Str, step: Step) {
   // Only a write to the log can make it fail. It needs no checkpoint, and so no new disk space.
   claim if fails { LogFile.append failed }
   claim never uses files except [LogFile.append]
-  claim if succeeds { LogFile.append returned _ }
+  claim if succeeds { LogFile.append returned _ } else { identical(@ledger, old @ledger) }
+  claim if succeeds {
+    ledger.promises_follow(old @ledger, :settled(id, step), @ledger)
+  }
 
   record: Record = :settled(id, step)
   payload = encode(record)
