@@ -21,11 +21,14 @@ pub type Engine {
 }
   // A prepared transaction holds exactly the locks in its record, and none once it's decided.
   claim every id: Text, key: Text {
-    @locks.mode(:promise(id), key) == promised_lock(@store.ledger, id, key)
+    @locks.mode(:promise(id), key) == recorded_lock(@store.ledger.promises, id, key)
+  }
+  claim every session: Text, key: Text {
+    @locks.mode(:session(session), key) == recorded_lock(@transactions, session, key)
   }
 
-spec fn promised_lock(ledger: Ledger, id: Str, key: Str) -> Mode? {
-  if ledger.promises.get(id) is some(work) { work.held.get(key) } else { none }
+spec fn recorded_lock(transactions: Map<Text, Work>, name: Str, key: Str) -> Mode? {
+  if transactions.get(name) is some(work) { work.held.get(key) } else { none }
 }
 
 spec fn keeps_promise(before: Ledger, after: Ledger, id: Str) -> Bool {
@@ -43,9 +46,10 @@ pub fn Engine.open(folder: Path) -> Engine {
   store = Store.open(folder)
   var locks = LockTable.new()
   for id, work in store.ledger.promises {
+    invariant every session: Text, key: Text { locks.mode(:session(session), key) is none }
     invariant every other: Text, key: Text {
       locks.mode(:promise(other), key)
-        == if _rest.has(other) { none } else { promised_lock(store.ledger, other, key) }
+        == if _rest.has(other) { none } else { recorded_lock(store.ledger.promises, other, key) }
     }
 
     if not locks.acquire_all(:promise(id), work.held) {
@@ -214,6 +218,7 @@ fn Engine.wait(
 
 // The session already has any lock that the action needs.
 fn Engine.perform(edit self, session: Str, action: Action, edit replies: Replies) {
+  require @transactions.has(session) == (action is not :begin)
   claim only_adds_promises(old @store.ledger, @store.ledger)
 
   match action {
@@ -274,6 +279,13 @@ fn Engine.commit(edit self, session: Str, edit replies: Replies) {
 
 // A refusal is a vote against committing, so it rolls the transaction back.
 fn Engine.prepare(edit self, session: Str, id: Str, edit replies: Replies) {
+  // A new promise holds just the locks that its session held.
+  claim if @store.ledger.promises.has(id) and not (old @store.ledger).promises.has(id) {
+    every key: Text {
+      @locks.mode(:promise(id), key) == (old @locks).mode(:session(session), key)
+    }
+  }
+
   work = @end(session)
   if @store.ledger.knows(id) {
     return replies.refuse(session, "the id {id} is in use; rolled back")
