@@ -163,9 +163,7 @@ fn Engine.cancel(edit self, session: Str, edit replies: Replies) {
   if not @transactions.has(session) { return replies.refuse(session, "no transaction is open") }
   dropped = @waits.remove(session).size
   _ = @end(session)
-  replies.say(
-    "{session}: canceled, with {dropped.with_noun("stalled statement", "stalled statements")}"
-  )
+  replies.say("{session}: canceled, with {reports.counted(dropped, "stalled statement")}")
 }
 
 // Performs a session's actions until one has to wait.
@@ -361,5 +359,5 @@ fn Engine.end(edit self, session: Str) -> Work {
 
 fn release(edit table: LockTable, edit waits: Waits, owner: Owner, held: Held) {
   table.release_all(owner, held)
-  for key, _ in held { waits.note_release(key) }
+  for key, _ in held { waits.note_release(key, table) }
 }

@@ -39,6 +39,13 @@ pub fn LockTable.holders(self, key: Str) -> List<Owner> {
   }
 }
 
+pub fn LockTable.holder_count(self, key: Str) -> Int {
+  match @locks.get(key) else return 0 {
+    :shared(owners) => owners.size
+    :exclusive(_) => 1
+  }
+}
+
 pub fn LockTable.is_exclusive(self, key: Str) -> Bool { @locks.get(key) is some(:exclusive(_)) }
 
 pub fn LockTable.can_grant(self, owner: Owner, key: Str, mode: Mode) -> Bool {

@@ -12,6 +12,11 @@ pub fn refusal_text(refusal: Refusal) -> Text {
   }
 }
 
+// Programs read the replies too, so a number has no separators.
+pub fn counted(n: Int, noun: Str) -> Text {
+  if n == 1 { "1 {noun}" } else { "{n} {noun}s" }
+}
+
 pub fn owners_text(owners: [Owner]) -> Text {
   names = owners.map(owner => match owner {
     :session(name) => name
@@ -46,10 +51,10 @@ pub fn show_space(store: Store, edit replies: Replies) {
 pub fn show_undecided(ranked: [Blocker], edit replies: Replies) {
   replies.say("undecided: {ranked.size}")
   for place, blocker in ranked {
-    statements = blocker.statements.with_noun("statement", "statements")
-    sessions = blocker.sessions.with_noun("session", "sessions")
-    requests = blocker.requests.with_noun("request", "requests")
-    held = blocker.locks.with_noun("lock", "locks")
+    statements = counted(blocker.statements, "statement")
+    sessions = counted(blocker.sessions, "session")
+    requests = counted(blocker.requests, "request")
+    held = counted(blocker.locks, "lock")
     cost = "stalls {statements} in {sessions}, has blocked {requests}, holds {held}"
     replies.say("  {place + 1}. {blocker.id}: {cost}")
   }

@@ -1,4 +1,5 @@
 // The sessions that are waiting for a lock, with the statements that are stalled in each.
+import sorted { SortedSet }
 import ./locks { LockTable, Mode }
 import ./script { Action }
 
@@ -10,7 +11,7 @@ pub type Waits {
   by_key: Map<Text, List<Text>> = Map(),  // each key's sessions, in order of arrival
   // Keys that have been released, each with a ticket that no waiter who can have it is ahead of.
   // This saves looking at every waiter after every commit.
-  released: Heap<(Int, Text)> = Heap(),
+  released: SortedSet<(Int, Text)> = SortedSet(),
   last_ticket: Int = 0,
 }
 
@@ -48,23 +49,30 @@ pub fn Waits.remove(edit self, session: Str) -> Deque<Action> {
   take wait.actions
 }
 
-pub fn Waits.note_release(edit self, key: Str) {
-  if @by_key.has(key) { @released.push((0, key), is_earlier) }
+pub fn Waits.note_release(edit self, key: Str, table: LockTable) {
+  if not @by_key.has(key) { return }
+
+  // While readers remain, only the last of them can get any further, by an upgrade.
+  may_help = match table.holder_count(key) {
+    0 => true
+    1 => table.holders(key)[0] is :session(name) and @has(name)
+    else => false
+  }
+
+  if may_help { _ = @released.add((0, key)) }
 }
 
 // Returns the session that has waited longest, of those that can now have their locks.
 pub fn Waits.next_ready(edit self, table: LockTable) -> Text? {
-  while @released.pop(is_earlier) is some((bound, key)) {
+  while @released.pop_first() is some((bound, key)) {
     session = @first_ready(key, table) else continue
     ticket = @by_session[session].ticket
-    @released.push((ticket, key), is_earlier)  // It stays until none of its waiters can go on.
+    _ = @released.add((ticket, key))  // It stays until none of its waiters can go on.
     if ticket == bound { return session }
   }
 
   none
 }
-
-fn is_earlier(a: (Int, Text), b: (Int, Text)) -> Bool { a.0 < b.0 }
 
 fn Waits.first_ready(self, key: Str, table: LockTable) -> Text? {
   if table.is_exclusive(key) { return none }

@@ -1,0 +1,34 @@
+#!/bin/sh
+# Runs scripts that are large enough to show work that grows with the square of their size.
+set -eu
+
+# Runs the statements that the awk program $1 prints. None may be refused.
+play() {
+  awk "BEGIN { $1 }" > script
+  timeout 120 "$PROGRAM" run db script > out
+}
+
+expect_count() {
+  found=$(grep -c -- "$2" out || true)
+  [ "$found" = "$1" ] || { echo "expected $1 lines with '$2', but got $found"; exit 1; }
+}
+
+"$PROGRAM" init db --log-size 1M
+
+# 2,000 promises are carried through the checkpoints that 20 MB of commits need.
+play 'for (i = 0; i < 2000; i++) printf "begin t\nget t hot\nput t p%d 1\nprepare t g%d\n", i, i
+  for (i = 0; i < 200; i++) {
+    print "begin t"
+    for (j = 0; j < 1000; j++) printf "put t k%d.%d %0100d\n", i, j, j
+    print "commit t"
+  }'
+play 'print "show locks"; for (i = 1; i < 2000; i++) print "verdict g" i " commit"; print "show values"'
+expect_count 2000 'exclusive, held by prepared'
+expect_count 1 '^values: 201999$'
+
+# 5,000 writers are stalled behind the last promise, while readers come and go.
+play 'for (i = 0; i < 5000; i++) printf "begin s%d\nput s%d hot 1\nabort s%d\n", i, i, i
+  for (i = 0; i < 100000; i++) print "begin r\nget r hot\ncommit r"
+  print "show undecided\nverdict g0 abort"'
+expect_count 1 'g0: stalls 10000 statements in 5000 sessions, has blocked 5000 requests'
+expect_count 5000 '^s.*: aborted$'
