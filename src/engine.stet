@@ -343,6 +343,8 @@ fn Engine.dismiss(edit self, id: Str, edit replies: Replies) {
 
 // Ends a promise, and releases its locks.
 fn Engine.decide(edit self, id: Str, step: Step) {
+  proved require @store.ledger.promises.has(id) and step is not :dismiss
+
   held = @store.ledger.promises[id].held
   @store.settle(id, step)
   release(edit @locks, edit @waits, :promise(id), held)

@@ -140,7 +140,7 @@ pub fn Ledger.accepts(self, record: Record) -> Bool {
 }
 
 pub fn Ledger.apply(edit self, record: Record) {
-  require @accepts(record)
+  proved require @accepts(record)
 
   claim promises_follow(old self, record, self)
 

@@ -57,6 +57,8 @@ pub fn LockTable.can_grant(self, owner: Owner, key: Str, mode: Mode) -> Bool {
 
 // Returns the holders that keep `owner` from having the lock.
 pub fn LockTable.blockers(self, owner: Owner, key: Str, mode: Mode) -> List<Owner> {
+  claim every holder in result { @mode(holder, key) is not none }
+
   if @can_grant(owner, key, mode) { return [] }
   @holders(key).filter(holder => holder != owner)
 }

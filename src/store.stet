@@ -73,7 +73,7 @@ pub fn Store.available(self) -> Int { @log.capacity - @carried - @ledger.reserve
 
 // Saves a record that has no reservation to draw on.
 pub fn Store.add(edit self, record: Record) {
-  require @ledger.accepts(record) and record is not :settled(_, _)
+  proved require @ledger.accepts(record) and record is not :settled(_, _)
   claim if succeeds { LogFile.append returned _ } else { identical(@ledger, old @ledger) }
   claim if succeeds { ledger.promises_follow(old @ledger, record, @ledger) }
   claim identical(@ledger.forced, old @ledger.forced)
@@ -92,7 +92,7 @@ pub fn Store.add(edit self, record: Record) {
 
 // Saves a step in the space that was reserved for it.
 pub fn Store.settle(edit self, id: Str, step: Step) {
-  require @ledger.accepts(:settled(id, step))
+  proved require @ledger.accepts(:settled(id, step))
 
   // Only a write to the log can make it fail. It needs no checkpoint, and so no new disk space.
   claim if fails { LogFile.append failed }
