@@ -22,3 +22,25 @@ SPEC.md is a brief, so these were decided here. The owner may want them otherwis
    is reported and stays on record with it.
 5. What was acknowledged survives a crash, and a transaction takes effect whole or not at all.
 6. Nobody sees or overwrites another transaction's unfinished work.
+
+## Other rules that a user would notice
+- A commit or a prepare that's refused rolls its transaction back. A transaction that's larger than
+  the log can never commit, and the log's size can't be changed after `init`.
+- An id can't be prepared while it's undecided or on record as forced.
+- A verdict for a prepare that's still stalled is refused as unknown, and has to be sent again.
+- A forced outcome keeps what's left of its reservation until it's dismissed.
+- A contradicting verdict changes no value. It's reported each time that it's sent.
+- A request is granted if no holder conflicts with it, even while others wait, so readers can keep a
+  writer waiting. Of the waiters that can go on, the one that came first does.
+- The request that would close a cycle of waits is refused, and its transaction is rolled back.
+- Ties in the ranking go to the transaction with more locks, and then by id.
+- A wait that there's no room to log isn't counted in the ranking's history, and its reply says so.
+- A restart, or the end of a script, rolls back the open transactions and drops stalled statements.
+- A line that can't be parsed stops the run, so that the rest of its transaction can't commit.
+  Scripts are UTF-8 with no control characters but tabs. Names and keys are single words, and a value
+  isn't empty and has no blanks at its ends.
+- One run has the store at a time, and another is refused at once. Only `init` makes a store.
+- If a checkpoint can't be saved, the statement that needed it is refused and the run goes on. If a
+  write to the log fails, the run stops, and the next one shows whether that change was saved.
+- A write that a crash cut short is dropped. A store with any other damage is refused and left as
+  it is.
