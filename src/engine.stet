@@ -37,6 +37,15 @@ spec fn keeps_promise(before: Ledger, after: Ledger, id: Str) -> Bool {
   }
 }
 
+spec fn keeps_forced(before: Ledger, after: Ledger, id: Str) -> Bool {
+  if before.forced.get(id) is some(entry) {
+    after.forced.get(id) is some(kept)
+      and kept.outcome == entry.outcome
+      and kept.changes == entry.changes
+      and (kept.is_contradicted or not entry.is_contradicted)
+  }
+}
+
 // This is all that ordinary work may do to promises and forced outcomes.
 spec fn only_adds_promises(before: Ledger, after: Ledger) -> Bool {
   identical(after.forced, before.forced) and every id: Text { keeps_promise(before, after, id) }
@@ -68,13 +77,10 @@ pub fn Engine.execute(edit self, statement: Statement, edit replies: Replies) {
       or keeps_promise(old @store.ledger, @store.ledger, id)
   }
 
-  claim every id, entry in old @store.ledger.forced {
+  claim every id: Text {
     statement is :restart
       or (statement is :settle(named, :dismiss) and named == id)
-      or (@store.ledger.forced.get(id) is some(kept)
-        and kept.outcome == entry.outcome
-        and kept.changes == entry.changes
-        and (kept.is_contradicted or not entry.is_contradicted))
+      or keeps_forced(old @store.ledger, @store.ledger, id)
   }
 
   claim if succeeds
@@ -150,8 +156,6 @@ fn Engine.resume_waiters(edit self, edit replies: Replies) {
   claim if old replies.status == :contradicted { replies.status == :contradicted }
 
   while @waits.next_ready(@locks) is some(session) {
-    invariant only_adds_promises(old @store.ledger, @store.ledger)
-
     replies.say("{session}: resumed")
     actions = @waits.remove(session)
     @advance(session, actions, edit replies)
@@ -299,6 +303,8 @@ fn Engine.prepare(edit self, session: Str, id: Str, edit replies: Replies) {
 }
 
 fn Engine.hear_verdict(edit self, id: Str, verdict: Outcome, edit replies: Replies) {
+  claim every other: Text { keeps_forced(old @store.ledger, @store.ledger, other) }
+
   subject = "verdict {id}"
   if @store.ledger.promises.has(id) {
     @decide(id, :verdict(verdict))
@@ -322,6 +328,8 @@ fn Engine.hear_verdict(edit self, id: Str, verdict: Outcome, edit replies: Repli
 }
 
 fn Engine.force(edit self, id: Str, outcome: Outcome, edit replies: Replies) {
+  claim every other: Text { keeps_forced(old @store.ledger, @store.ledger, other) }
+
   if not @store.ledger.promises.has(id) {
     return replies.refuse("force {id}", "it isn't undecided")
   }
@@ -331,6 +339,10 @@ fn Engine.force(edit self, id: Str, outcome: Outcome, edit replies: Replies) {
 }
 
 fn Engine.dismiss(edit self, id: Str, edit replies: Replies) {
+  claim every other: Text {
+    other == id or keeps_forced(old @store.ledger, @store.ledger, other)
+  }
+
   entry = @store.ledger.forced.get(id)
     else return replies.refuse("dismiss {id}", "it isn't on record as forced")
 

@@ -88,6 +88,27 @@ pub spec fn promises_follow(before: Ledger, record: Record, after: Ledger) -> Bo
   }
 }
 
+// A forced outcome goes on record, and stays there with its damage until it's dismissed.
+pub spec fn forced_follow(before: Ledger, record: Record, after: Ledger) -> Bool {
+  is_recorded = if record is :settled(id, :force(outcome)) {
+    after.forced.has(id) and after.forced[id].outcome == outcome
+  } else {
+    true
+  }
+
+  is_recorded and every id, entry in before.forced {
+    (record is :settled(named, :dismiss) and named == id)
+      or (after.forced.get(id) is some(kept)
+        and kept.outcome == entry.outcome
+        and kept.changes == entry.changes
+        and kept.is_contradicted == (entry.is_contradicted or contradicts(record, id, entry)))
+  }
+}
+
+spec fn contradicts(record: Record, id: Str, entry: Forced) -> Bool {
+  record is :settled(named, :verdict(verdict)) and named == id and verdict != entry.outcome
+}
+
 // What a record writes to a key, if anything.
 spec fn written(before: Ledger, record: Record, key: Str) -> Value? {
   match record {
@@ -149,23 +170,7 @@ pub fn Ledger.apply(edit self, record: Record) {
     @value_of(key) == (written(old self, record, key) else (old self).value_of(key))
   }
 
-  // A forced outcome goes on record, and stays there with its damage until it's dismissed.
-  claim if record is :settled(id, :force(outcome)) {
-    @forced.has(id) and @forced[id].outcome == outcome
-  }
-
-  claim every id, entry in old @forced {
-    (record is :settled(named, :dismiss) and named == id)
-      or (@forced.has(id)
-        and @forced[id].outcome == entry.outcome
-        and @forced[id].changes == entry.changes
-        and (@forced[id].is_contradicted
-          == (entry.is_contradicted
-            or (record is :settled(told, :verdict(verdict))
-              and told == id
-              and verdict != entry.outcome))))
-  }
-
+  claim forced_follow(old self, record, self)
   claim record is :settled(_, _) or identical(@forced, old @forced)
 
   // Each step gives back at least the space that its record can take.

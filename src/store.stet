@@ -100,6 +100,7 @@ pub fn Store.settle(edit self, id: Str, step: Step) {
   claim if succeeds { LogFile.append returned _ } else { identical(@ledger, old @ledger) }
   claim if succeeds {
     ledger.promises_follow(old @ledger, :settled(id, step), @ledger)
+      and ledger.forced_follow(old @ledger, :settled(id, step), @ledger)
   }
 
   record: Record = :settled(id, step)
