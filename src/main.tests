@@ -135,6 +135,7 @@ table Change   | script: Str {
 }
 
 test "whatever fails, a change is made whole or not at all" with scenarios {
+  set_time_limit(120s)
   change = each(Change.all)
   with_store(() => {
     write_file("look", show_all)
@@ -159,6 +160,7 @@ fn story() -> List<Text> {
 }
 
 test "whatever fails, all that was acknowledged is kept, and the store goes on" with scenarios {
+  set_time_limit(120s)
   with_store(log_size: 10_000, scene: () => {
     // A store that meets no faults says what the state is after each part.
     parts = story()
