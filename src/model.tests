@@ -10,21 +10,31 @@ with Fs, Disk, FileInfo, FileControl = FakeDisk.new()
 const keys: List<Text> = ["a", "b", "c", "d"]
 const sessions: List<Text> = ["s", "t", "u", "v"]
 const ids: List<Text> = ["f", "g", "h"]
+const outcomes: List<Text> = ["commit", "abort"]
 
 // `arg` is a key, an id or an outcome.
 data Line { verb: Text, name: Text = "", arg: Text = "", value: Text = "" }
 
 // An empty value stands for none. A promise's owner is "prepared ID".
 data Transaction { reads: Set<Text> = Set(), writes: Map<Text, Text> = Map(), blocked: Int = 0 }
-data Override { outcome: Text, heard: Set<Text> = Set() }
+
+// A forced outcome, with all the values as they'd have been just after each outcome.
+data Override {
+  outcome: Text,
+  written: Set<Text>,
+  after: Map<Text, Map<Text, Text>>,
+  heard: Set<Text> = Set(),
+}
 
 data Model {
   values: Map<Text, Text> = Map(),
   live: Map<Text, Transaction> = Map(),  // by owner
   forced: Map<Text, Override> = Map(),
   stalled: Map<Text, List<Line>> = Map(),  // in the order that they began to wait
-  news: List<Text> = [],
+  replies: List<Text> = [],
 }
+
+fn Model.say(edit self, name: Str, reply: Str) { @replies.push("{name}: {reply}") }
 
 fn Model.blockers(self, line: Line) -> List<Text> {
   if line.verb is not "get" | "put" | "delete" { return [] }
@@ -41,85 +51,153 @@ fn Model.waits_for(self, line: Line, owner: Str) -> Bool {
   })
 }
 
-fn Model.finish(edit self, owner: Str, outcome: Str) {
-  transaction = @live.swap_remove(owner) else panic("it's live")
+fn Model.values_after(self, owner: Str, outcome: Str) -> Map<Text, Text> {
+  var values = copy @values
   if outcome == "commit" {
-    for key, value in transaction.writes { @values[key] = value }
+    for key, value in @live[owner].writes { values[key] = value }
   }
+
+  values
+}
+
+fn Model.finish(edit self, owner: Str, outcome: Str) {
+  @values = @values_after(owner, outcome)
+  @live.swap_remove(owner)
+}
+
+fn Model.roll_back(edit self, name: Str, reason: Str) {
+  @finish(name, "abort")
+  @say(name, "refused: {reason}; rolled back")
+}
+
+fn past(outcome: Str) -> Str {
+  if outcome == "commit" { "committed" } else { "aborted" }
 }
 
 fn Model.work(edit self, line: Line) {
-  name = line.name
-  if edit @stalled.get(name) is some(lines) { return lines.push(line) }
-  if @live.has(name) == (line.verb == "begin") { return @news.push("{name}: refused") }
-  if @waits_for(line, name) {
-    @finish(name, "abort")
-    return @news.push("{name}: refused")
+  (name, arg) = (line.name, line.arg)
+  if line.verb == "begin" and @live.has(name) {
+    return @say(name, "refused: a transaction is open")
   }
 
-  blockers = @blockers(line)
-  if not blockers.is_empty() {
-    for owner in blockers {
-      if owner.starts_with("prepared") { @live[owner].blocked += 1 }
-    }
-
-    @stalled[name] = [line]
-    return
+  if line.verb != "begin" and not @live.has(name) {
+    return @say(name, "refused: no transaction is open")
   }
+
+  if @waits_for(line, name) { return @roll_back(name, "waiting for {arg} would deadlock") }
+  if not @blockers(line).is_empty() { return @wait(line) }
 
   match line.verb[..] {
-    "begin" => @live[name] = Transaction {}
+    "begin" => {
+      @live[name] = Transaction {}
+      @say(name, "begun")
+    }
     "get" => {
-      @live[name].reads.add(line.arg)
-      value = @live[name].writes.get(line.arg) else @values.get(line.arg) else ""
-      @news.push(
-        if value == "" { "{name}: {line.arg} is absent" } else { "{name}: {line.arg} = {value}" }
-      )
+      @live[name].reads.add(arg)
+      value = @live[name].writes.get(arg) else @values.get(arg) else ""
+      @say(name, if value == "" { "{arg} is absent" } else { "{arg} = {value}" })
     }
-    "put" | "delete" => @live[name].writes[line.arg] = line.value
-    "prepare" => {
-      if @live.has("prepared {line.arg}") or @forced.has(line.arg) {
-        @news.push("{name}: refused")
-      } else {
-        @live["prepared {line.arg}"] = copy @live[name]
-      }
-
-      @finish(name, "abort")
+    "put" | "delete" => {
+      @live[name].writes[arg] = line.value
+      @say(name, if line.verb == "put" { "wrote {arg}" } else { "deleted {arg}" })
     }
-    else => @finish(name, line.verb)
+    "prepare" => @prepare(name, arg)
+    else => {
+      @finish(name, line.verb)
+      @say(name, past(line.verb))
+    }
   }
 }
 
-fn Model.execute(edit self, line: Line) {
-  promise = "prepared {line.name}"
+fn Model.wait(edit self, line: Line) {
+  blockers = @blockers(line).sorted()
+  @stalled[line.name] = [line]
+  @say(line.name, "waits for {line.arg}, held by {blockers.join(", ")}")
+  for owner in blockers {
+    if owner.starts_with("prepared") { @live[owner].blocked += 1 }
+  }
+}
+
+fn Model.prepare(edit self, name: Str, id: Str) {
+  if @live.has("prepared {id}") or @forced.has(id) {
+    return @roll_back(name, "the id {id} is in use")
+  }
+
+  @live["prepared {id}"] = copy @live[name]
+  @finish(name, "abort")
+  @say(name, "prepared as {id}")
+}
+
+fn Model.settle(edit self, line: Line) {
+  (id, outcome) = (line.name, line.arg)
+  (subject, promise) = ("{line.verb} {id}", "prepared {id}")
   match line.verb[..] {
-    "checkpoint" => {}
+    "verdict" if @live.has(promise) => {
+      @finish(promise, outcome)
+      @say(subject, past(outcome))
+    }
+    "verdict" if @forced.has(id) => {
+      @forced[id].heard.add(outcome)
+      chosen = copy @forced[id].outcome
+      if outcome == chosen { return @say(subject, "agrees with the forced {chosen}") }
+      @say(subject, "DAMAGE: told to {outcome}, but it was forced to {chosen}")
+      @replies.append(@damage_rows(id))
+    }
+    "verdict" => @say(subject, "refused: it's neither undecided nor on record as forced")
+    "force" if @live.has(promise) => {
+      after = Map.of(outcomes, each => (copy each, @values_after(promise, each)))
+      @forced[id] = Override { outcome, written: Set.of(@live[promise].writes.keys()), after }
+      @finish(promise, outcome)
+      @say(subject, "{past(outcome)}, and on record until dismissed")
+    }
+    "force" => @say(subject, "refused: it isn't undecided")
+    _ if @forced.swap_remove(id) is some(entry) => {
+      @say(subject, "done; it was {entry.summary()}")
+      if entry.heard.is_empty() {
+        @replies.push("  a verdict that comes now can't be checked against it")
+      }
+    }
+    else => @say(subject, "refused: it isn't on record as forced")
+  }
+}
+
+fn Model.execute(edit self, line: Line) -> List<Text> {
+  name = line.name
+  match line.verb[..] {
+    "checkpoint" => @say("checkpoint", "done")
     "restart" => {
-      @live.retain((owner, _) => owner.starts_with("prepared"))
+      for session in sessions {
+        if @live.swap_remove(session) is not none { @say(session, "rolled back by the restart") }
+      }
+
       @stalled.clear()
+      @say("restart", "done")
     }
-    "cancel" if @live.has(line.name) => {
-      @finish(line.name, "abort")
-      @stalled.retain((name, _) => name != line.name)
+    "cancel" if @live.has(name) => {
+      @finish(name, "abort")
+      dropped = @stalled.get(name)?.size else 0
+      @stalled.retain((other, _) => other != name)
+      @say(name, "canceled, with {counted(dropped, "stalled statement")}")
     }
-    "cancel" => @news.push("{line.name}: refused")
-    "verdict" | "force" if @live.has(promise) => {
-      @finish(promise, line.arg)
-      if line.verb == "force" { @forced[line.name] = Override { outcome: line.arg } }
+    "cancel" => @say(name, "refused: no transaction is open")
+    "verdict" | "force" | "dismiss" => @settle(line)
+    _ if @stalled.has(name) => {
+      @stalled[name].push(line)
+      @say(name, "queued")
     }
-    "verdict" if @forced.has(line.name) => {
-      @forced[line.name].heard.add(line.arg)
-      if line.arg != @forced[line.name].outcome { @news.push("verdict {line.name}: DAMAGE") }
-    }
-    "dismiss" if @forced.has(line.name) => @forced.swap_remove(line.name)
-    "verdict" | "force" | "dismiss" => @news.push("{line.verb} {line.name}: refused")
     else => @work(line)
   }
 
   while @stalled.values().first_where(lines => @blockers(lines[0]).is_empty()) is some(lines) {
-    @stalled.retain((name, _) => name != lines[0].name)
-    for next in lines { @work(next) }
+    session = lines[0].name
+    @stalled.retain((other, _) => other != session)
+    @say(session, "resumed")
+    for next in lines {
+      if edit @stalled.get(session) is some(queue) { queue.push(next) } else { @work(next) }
+    }
   }
+
+  replace(edit @replies, [])
 }
 
 fn section(title: Str, rows: [Text]) -> List<Text> {
@@ -160,36 +238,47 @@ fn counted(n: Int, noun: Str) -> Text {
   if n == 1 { "1 {noun}" } else { "{n} {noun}s" }
 }
 
-fn Model.forced_rows(self) -> List<Text> {
-  ids.filter_map(id => {
-    entry = try @forced.get(id)
-    standing = match entry.heard.size {
-      0 => "awaiting its verdict"
-      2 => "both CONTRADICTED and confirmed by verdicts"
-      _ if entry.heard.has(entry.outcome) => "confirmed by its verdict"
-      else => "CONTRADICTED by its verdict"
-    }
+fn Override.summary(self) -> Text {
+  standing = match @heard.size {
+    0 => "awaiting its verdict"
+    2 => "both CONTRADICTED and confirmed by verdicts"
+    _ if @heard.has(@outcome) => "confirmed by its verdict"
+    else => "CONTRADICTED by its verdict"
+  }
 
-    "{id}: forced to {entry.outcome}, {standing}"
+  "forced to {@outcome}, {standing}"
+}
+
+// Compares what the forced outcome left with what a verdict that contradicts it would have.
+fn Model.damage_rows(self, id: Str) -> List<Text> {
+  entry = @forced[id]
+  verdict = entry.heard.keys().first_where(heard => heard != entry.outcome) else return []
+  keys.filter(key => entry.written.has(key)).map(key => {
+    (left, due) = (quoted(entry.after[entry.outcome], key), quoted(entry.after[verdict], key))
+    "    {key}: was left {left}, should have been {due}, is now {quoted(@values, key)}"
   })
 }
 
-// Keeps what was read, and which statements were refused or found damage.
-fn news_in(replies: [Text]) -> List<Text> {
-  replies.filter_map(reply => {
-    for mark in [": refused", ": DAMAGE"] {
-      if reply.cut_text(mark) is (subject, some(_)) { return "{subject}{mark}" }
-    }
+fn quoted(values: Map<Text, Text>, key: Str) -> Text {
+  if values.get(key) is some(value) and value != "" { "\"{value}\"" } else { "absent" }
+}
 
-    if reply.contains(" = ") or reply.ends_with(" is absent") { copy reply } else { none }
-  })
+fn Model.forced_report(self) -> List<Text> {
+  var lines: List<Text> = ["forced: {@forced.size}"]
+  for id in ids {
+    entry = @forced.get(id) else continue
+    lines.push("  {id}: {entry.summary()}")
+    lines.append(@damage_rows(id))
+  }
+
+  lines
 }
 
 fn pick(edit rng: random.Rng, words: [Text]) -> Text { words[rng.below(words.size)] }
 
 fn random_line(edit rng: random.Rng) -> Line {
   (name, key, id) = (pick(edit rng, sessions), pick(edit rng, keys), pick(edit rng, ids))
-  outcome = pick(edit rng, ["commit", "abort"])
+  outcome = pick(edit rng, outcomes)
   match rng.below(50) {
     0..=9 => Line { verb: "begin", name }
     10..=19 => Line { verb: "get", name, arg: key }
@@ -212,13 +301,11 @@ test "the engine agrees with the model after every statement" {
   for _ in 0..300 {
     line = random_line(edit rng)
     replies = play(edit engine, "{line.verb} {line.name} {line.arg} {line.value}")
-    model.execute(line)
-    expect news_in(replies) == replace(edit model.news, [])
+    expect replies == model.execute(line)
     expect play(edit engine, "show values") == section("values", model.value_rows())
     expect play(edit engine, "show locks") == section("locks", model.lock_rows())
     expect play(edit engine, "show undecided") == section("undecided", model.undecided_rows())
-    forced = play(edit engine, "show forced").filter(row => not row.starts_with("    "))
-    expect forced == section("forced", model.forced_rows())
+    expect play(edit engine, "show forced") == model.forced_report()
   }
 }
 
