@@ -155,6 +155,19 @@ test "a prepare that's refused is rolled back" {
   expect play(edit engine, "show locks")[0] == "locks: 2"
 }
 
+test "a commit or a prepare that's refused after a wait lets the next waiter in" {
+  var engine = new_engine(100)
+  set_up(edit engine, "begin t; put t a 1; begin u; put u b {"x".repeat(100)}; put u a 2")
+  set_up(edit engine, "{each("commit u", "prepare u g")}; get u a; begin v; get v b; get v a")
+  replies = play(edit engine, "commit t")
+  expect replies[..3] == ["t: committed", "u: resumed", "u: wrote a"]
+  expect replies[3].starts_with("u: refused: it needs")
+  expect replies[4..]
+    == ["u: refused: no transaction is open", "v: resumed", "v: b is absent", "v: a = 1"]
+  expect play(edit engine, "commit v; show locks; show undecided; restart; show values")
+    == ["v: committed", "locks: 0", "undecided: 0", "restart: done", "values: 1", "  a = 1"]
+}
+
 test "a forced outcome frees the locks, and stays on record until it's dismissed" {
   var engine = new_engine()
   set_up(edit engine, "{promise}; begin u; get u w")

@@ -1,15 +1,20 @@
-// Compares the engine with a slow model of it, on long random scripts. The model has no log, no
-// lock table and no indexes, and a restart only makes it forget its sessions. It shares no code
-// with the engine.
+// Compares the engine with a slow model of it, on long random scripts. The model has no file, no
+// lock table, no indexes and no running totals, and a restart only makes it forget its sessions.
+// All that it shares with the engine is the type of a record, to find out how large one is.
+import bytes
+import io
 import random
 import system { FakeDisk }
 import ./helpers { new_engine, play }
+import ./ledger { Outcome, Record, Step, Value, Work, Writes }
+import ./locks { Held }
+import ./log_file { Capacity }
 
 with Fs, Disk, FileInfo, FileControl = FakeDisk.new()
 
 const keys: List<Text> = ["a", "b", "c", "d"]
 const sessions: List<Text> = ["s", "t", "u", "v"]
-const ids: List<Text> = ["f", "g", "h"]
+const ids: List<Text> = ["f", "gg", "hhh"]
 const outcomes: List<Text> = ["commit", "abort"]
 
 // `arg` is a key, an id or an outcome.
@@ -27,6 +32,9 @@ data Override {
 }
 
 data Model {
+  log_size: Int,
+  logged: Int = 0,  // how much of the log has been written
+  is_disk_full: Bool = false,
   values: Map<Text, Text> = Map(),
   live: Map<Text, Transaction> = Map(),  // by owner
   forced: Map<Text, Override> = Map(),
@@ -35,6 +43,65 @@ data Model {
 }
 
 fn Model.say(edit self, name: Str, reply: Str) { @replies.push("{name}: {reply}") }
+
+fn size_of(record: Record) -> Int { 16 + bytes.encode(record).size }
+
+fn Transaction.saved_writes(self) -> Writes {
+  Map.of(@writes.keys(), key => {
+    (copy key, if @writes[key] == "" { Value.absent } else { Value.present(@writes[key]) })
+  })
+}
+
+fn Transaction.size_as(self, id: Str) -> Int {
+  var held: Held = Map()
+  for key in @reads { held[key] = :shared }
+  for key, _ in @writes { held[key] = :exclusive }
+  size_of(:prepared(id, Work { held, writes: @saved_writes() }))
+}
+
+fn Model.carried(self) -> Int {
+  ids.sum(id => @live.get("prepared {id}")?.size_as(id) else 0)
+}
+
+// A promise may yet be forced, hear a verdict each way, and be dismissed.
+fn room_for_steps(id: Str, steps: Int = 4) -> Int { steps * (34 + id.size) }
+
+fn Model.reserved(self) -> Int {
+  ids.sum(id => match @forced.get(id) {
+    some(entry) => room_for_steps(id, 3 - entry.heard.size)
+    none => if @live.has("prepared {id}") { room_for_steps(id) } else { 0 }
+  })
+}
+
+fn Model.free(self) -> Int { @log_size - @logged - @reserved() }
+
+// This and `log` return why they were refused, if they were.
+fn Model.checkpoint(edit self) -> Text? {
+  if @is_disk_full { return "the checkpoint failed (the disk is full)" }
+  @logged = @carried()
+  none
+}
+
+fn Model.log(edit self, size: Int, reservation: Int = 0) -> Text? {
+  (needed, available) = (size + reservation, @log_size - @carried() - @reserved())
+  if needed > available {
+    return "it needs {needed} bytes of log, and {available} are available"
+  }
+
+  if needed > @free() and @checkpoint() is some(reason) { return reason }
+  @logged += size
+  none
+}
+
+// A step is never refused, and takes no checkpoint.
+fn Model.log_step(edit self, line: Line) {
+  step: Step = match Outcome.from_name(line.arg) {
+    some(outcome) => if line.verb == "force" { :force(outcome) } else { :verdict(outcome) }
+    none => :dismiss
+  }
+
+  @logged += size_of(:settled(line.name, step))
+}
 
 fn Model.blockers(self, line: Line) -> List<Text> {
   if line.verb is not "get" | "put" | "delete" { return [] }
@@ -103,6 +170,13 @@ fn Model.work(edit self, line: Line) {
     }
     "prepare" => @prepare(name, arg)
     else => {
+      writes = @live[name].saved_writes()
+      if line.verb == "commit"
+          and writes.size > 0
+          and @log(size_of(:committed(writes))) is some(reason) {
+        return @roll_back(name, reason)
+      }
+
       @finish(name, line.verb)
       @say(name, past(line.verb))
     }
@@ -113,14 +187,23 @@ fn Model.wait(edit self, line: Line) {
   blockers = @blockers(line).sorted()
   @stalled[line.name] = [line]
   @say(line.name, "waits for {line.arg}, held by {blockers.join(", ")}")
-  for owner in blockers {
-    if owner.starts_with("prepared") { @live[owner].blocked += 1 }
+
+  promised = ids.filter(id => blockers.has("prepared {id}"))
+  if promised.is_empty() { return }
+  if @log(size_of(:blocked(promised))) is some(reason) {
+    return @replies.push("  the wait wasn't counted: {reason}")
   }
+
+  for id in promised { @live["prepared {id}"].blocked += 1 }
 }
 
 fn Model.prepare(edit self, name: Str, id: Str) {
   if @live.has("prepared {id}") or @forced.has(id) {
     return @roll_back(name, "the id {id} is in use")
+  }
+
+  if @log(@live[name].size_as(id), room_for_steps(id)) is some(reason) {
+    return @roll_back(name, reason)
   }
 
   @live["prepared {id}"] = copy @live[name]
@@ -133,11 +216,12 @@ fn Model.settle(edit self, line: Line) {
   (subject, promise) = ("{line.verb} {id}", "prepared {id}")
   match line.verb[..] {
     "verdict" if @live.has(promise) => {
+      @log_step(line)
       @finish(promise, outcome)
       @say(subject, past(outcome))
     }
     "verdict" if @forced.has(id) => {
-      @forced[id].heard.add(outcome)
+      if @forced[id].heard.add(outcome) { @log_step(line) }
       chosen = copy @forced[id].outcome
       if outcome == chosen { return @say(subject, "agrees with the forced {chosen}") }
       @say(subject, "DAMAGE: told to {outcome}, but it was forced to {chosen}")
@@ -145,6 +229,7 @@ fn Model.settle(edit self, line: Line) {
     }
     "verdict" => @say(subject, "refused: it's neither undecided nor on record as forced")
     "force" if @live.has(promise) => {
+      @log_step(line)
       after = Map.of(outcomes, each => (copy each, @values_after(promise, each)))
       @forced[id] = Override { outcome, written: Set.of(@live[promise].writes.keys()), after }
       @finish(promise, outcome)
@@ -152,6 +237,7 @@ fn Model.settle(edit self, line: Line) {
     }
     "force" => @say(subject, "refused: it isn't undecided")
     _ if @forced.swap_remove(id) is some(entry) => {
+      @log_step(line)
       @say(subject, "done; it was {entry.summary()}")
       if entry.heard.is_empty() {
         @replies.push("  a verdict that comes now can't be checked against it")
@@ -164,7 +250,10 @@ fn Model.settle(edit self, line: Line) {
 fn Model.execute(edit self, line: Line) -> List<Text> {
   name = line.name
   match line.verb[..] {
-    "checkpoint" => @say("checkpoint", "done")
+    "checkpoint" => {
+      reply = if @checkpoint() is some(reason) { "refused: {reason}" } else { "done" }
+      @say("checkpoint", reply)
+    }
     "restart" => {
       for session in sessions {
         if @live.swap_remove(session) is not none { @say(session, "rolled back by the restart") }
@@ -274,6 +363,16 @@ fn Model.forced_report(self) -> List<Text> {
   lines
 }
 
+fn Model.space_report(self) -> List<Text> {
+  [
+    "space: {@log_size} bytes of log",
+    "  {@carried()} carried for undecided transactions",
+    "  {@reserved()} reserved for finishing",
+    "  {@logged - @carried()} to be freed by a checkpoint",
+    "  {@free()} free",
+  ]
+}
+
 fn pick(edit rng: random.Rng, words: [Text]) -> Text { words[rng.below(words.size)] }
 
 fn random_line(edit rng: random.Rng) -> Line {
@@ -295,18 +394,71 @@ fn random_line(edit rng: random.Rng) -> Line {
   }
 }
 
-test "the engine agrees with the model after every statement" {
-  // This log always has room, though it often takes a checkpoint to make it.
-  var engine = new_engine(800), model = Model {}, rng = random.new(u64(each(0..60)))
+// Wastes fewer statements than `random_line`, and has longer values, so that the log fills up.
+fn eager_line(edit rng: random.Rng, model: Model) -> Line {
+  line = random_line(edit rng)
+  if not sessions.has(line.name) { return line }
+  if not model.live.has(line.name) { return Line { verb: "begin", name: line.name } }
+  if line.verb == "begin" { return Line { verb: "commit", name: line.name } }
+  Line { ..line, value: line.value.repeat(1 + rng.below(30)) }
+}
+
+// Runs a random script on both, and returns the replies to each of its statements. A tight run is
+// eager, and its disk is full about half of the time.
+fn compare(log_size: Capacity, seed: u64, is_tight: Bool) -> List<List<Text>> {
+  var engine = new_engine(log_size), model = Model { log_size }, rng = random.new(seed)
+  var transcript = List<List<Text>>()
   for _ in 0..300 {
-    line = random_line(edit rng)
+    if is_tight and rng.below(40) == 0 {
+      io.sync("db")  // The fake disk only frees a replaced file's space at the next sync.
+      model.is_disk_full = not model.is_disk_full
+      Fs.free_bytes = if model.is_disk_full { 0 } else { 1_000_000 }
+    }
+
+    line = if is_tight { eager_line(edit rng, model) } else { random_line(edit rng) }
     replies = play(edit engine, "{line.verb} {line.name} {line.arg} {line.value}")
     expect replies == model.execute(line)
     expect play(edit engine, "show values") == section("values", model.value_rows())
     expect play(edit engine, "show locks") == section("locks", model.lock_rows())
     expect play(edit engine, "show undecided") == section("undecided", model.undecided_rows())
     expect play(edit engine, "show forced") == model.forced_report()
+    expect play(edit engine, "show space") == model.space_report()
+    transcript.push(replies)
   }
+
+  transcript
+}
+
+test "the engine agrees with the model after every statement" {
+  // This log always has room, though it often takes a checkpoint to make it.
+  transcript = compare(800, u64(each(0..60)), is_tight: false)
+  expect not transcript.any(replies => replies.any(reply => reply.contains("bytes of log")))
+}
+
+test "they agree in a cramped log too, on a disk that's sometimes full" {
+  set_time_limit(120s)
+  var all = List<Text>(), late = List<Text>()  // Late replies are to statements that were stalled.
+  for seed in 0..80 {
+    Fs.files.clear()
+    Fs.free_bytes = 1_000_000
+    for replies in compare(Capacity(170 + 4 * seed), u64(seed), is_tight: true) {
+      all.extend(replies)
+      at = replies.find_where(reply => reply.ends_with(": resumed")) else continue
+      late.extend(replies[at..])
+    }
+  }
+
+  // The scripts have to reach the cases that are hardest to get right.
+  expect late.count(reply => reply.ends_with("are available; rolled back")) >= 10
+  expect late.count(reply => reply.ends_with("is full); rolled back")) >= 10
+  expect all.count(reply => reply.contains("wasn't counted")) >= 10
+  expect all.count(reply => reply.contains("should have been")) >= 10
+}
+
+type SmallLog = Int where 1 <= it <= 600
+
+test "they agree for any size of log" (log_size: SmallLog, seed: u64) {
+  _ = compare(log_size, seed, is_tight: true)
 }
 
 test "in a cramped log, only new work is refused, and finishing gives all the room back" {
