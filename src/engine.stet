@@ -86,7 +86,9 @@ pub fn Engine.execute(edit self, statement: Statement, edit replies: Replies) {
   claim if succeeds
       and statement is :settle(id, :force(outcome))
       and (old @store.ledger).promises.has(id) {
-    @store.ledger.forced.get(id) is some(entry) and entry.outcome == outcome
+    @store.ledger.forced.get(id) is some(entry)
+      and entry.outcome == outcome
+      and ledger.lists_writes(entry.changes, old @store.ledger, id)
   }
 
   claim if succeeds

@@ -88,10 +88,26 @@ pub spec fn promises_follow(before: Ledger, record: Record, after: Ledger) -> Bo
   }
 }
 
+// Whether these are a promise's writes, each once and with the value that it would replace.
+pub spec fn lists_writes(changes: [Change], before: Ledger, id: Str) -> Bool {
+  opaque
+  before.promises.get(id) is some(work)
+    and changes.size == work.writes.size
+    and every change: Change {
+      changes.has(change)
+        == (work.writes.get(change.key) == change.promised
+          and before.value_of(change.key) == change.before)
+    }
+}
+
 // A forced outcome goes on record, and stays there with its damage until it's dismissed.
 pub spec fn forced_follow(before: Ledger, record: Record, after: Ledger) -> Bool {
   is_recorded = if record is :settled(id, :force(outcome)) {
-    after.forced.has(id) and after.forced[id].outcome == outcome
+    after.forced.get(id) is some(added)
+      and added.outcome == outcome
+      and lists_writes(added.changes, before, id)
+      and not added.is_confirmed
+      and not added.is_contradicted
   } else {
     true
   }
@@ -198,7 +214,7 @@ pub fn Ledger.apply(edit self, record: Record) {
       @decide(id, verdict)
     }
     :settled(id, :force(outcome)) => {
-      entry = Forced { outcome, changes: @changes_by(@promises[id].writes) }
+      entry = Forced { outcome, changes: @changes_by(id) }
       @decide(id, outcome)
       @reserved += entry.steps_left() * step_space(id)
       @forced[id] = entry
@@ -211,7 +227,11 @@ pub fn Ledger.apply(edit self, record: Record) {
   }
 }
 
-fn Ledger.changes_by(self, writes: Writes) -> List<Change> {
+fn Ledger.changes_by(self, id: Str) -> List<Change> {
+  require @promises.has(id)
+  claim lists_writes(result, self, id)
+
+  writes = @promises[id].writes
   changes = writes.map((key, promised) => Change { key, before: @value_of(key), promised })
   changes.sorted_by(change => change.key[..])
 }
