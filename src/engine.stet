@@ -3,7 +3,7 @@
 //
 // A statement that's refused gets a reply. If a call fails, it's the disk that has failed, and the
 // Engine has to be dropped.
-import ./ledger { Ledger, Outcome, Step, Value, Work }
+import ./ledger { Ledger, Outcome, Step, Value, Work, Writes }
 import ./locks { Held, LockTable, Mode, Owner }
 import ./log_file { Damaged }
 import ./ranking
@@ -31,6 +31,10 @@ spec fn recorded_lock(transactions: Map<Text, Work>, name: Str, key: Str) -> Mod
   if transactions.get(name) is some(work) { work.held.get(key) } else { none }
 }
 
+spec fn pending_write(transactions: Map<Text, Work>, name: Str, key: Str) -> Value? {
+  if transactions.get(name) is some(work) { work.writes.get(key) } else { none }
+}
+
 spec fn keeps_promise(before: Ledger, after: Ledger, id: Str) -> Bool {
   if before.promises.has(id) {
     after.promises.has(id) and identical(after.promises[id], before.promises[id])
@@ -49,6 +53,20 @@ spec fn keeps_forced(before: Ledger, after: Ledger, id: Str) -> Bool {
 // This is all that ordinary work may do to promises and forced outcomes.
 spec fn only_adds_promises(before: Ledger, after: Ledger) -> Bool {
   identical(after.forced, before.forced) and every id: Text { keeps_promise(before, after, id) }
+}
+
+spec fn is_promised(transactions: Map<Text, Work>, session: Str, after: Ledger, id: Str) -> Bool {
+  transactions.has(session) and identical(after.promises.get(id), transactions.get(session))
+}
+
+spec fn keeps_values(before: Ledger, after: Ledger) -> Bool {
+  every key: Text { after.value_of(key) == before.value_of(key) }
+}
+
+spec fn makes_writes(before: Ledger, writes: Writes, after: Ledger) -> Bool {
+  every key: Text {
+    after.value_of(key) == (writes.get(key) else before.value_of(key))
+  }
 }
 
 pub fn Engine.open(folder: Path) -> Engine {
@@ -100,6 +118,37 @@ pub fn Engine.execute(edit self, statement: Statement, edit replies: Replies) {
       and kept.is_contradicted
   }
 
+  @answer(statement, edit replies)
+  @resume_waiters(edit replies)
+}
+
+// Does what the statement itself asks. The sessions that this lets go on may change more values.
+fn Engine.answer(edit self, statement: Statement, edit replies: Replies) {
+  // A prepare that's neither stalled nor refused promises its session's locks and writes.
+  claim if succeeds
+      and statement is :work(session, :prepare(id))
+      and not (old @waits).has(session)
+      and not Replies.refuse called {
+    is_promised(old @transactions, session, @store.ledger, id)
+  }
+
+  // A decision ends its promise, and makes all of the promised writes or none.
+  claim if succeeds
+      and statement is :settle(id, :verdict(outcome) | :force(outcome))
+      and (old @store.ledger).promises.get(id) is some(work) {
+    not @store.ledger.promises.has(id) and match outcome {
+      :commit => makes_writes(old @store.ledger, work.writes, @store.ledger)
+      :abort => keeps_values(old @store.ledger, @store.ledger)
+    }
+  }
+
+  // Only a session's work or a decision changes a value. So a late verdict changes none.
+  claim match statement {
+    :work(_, _) | :restart => true
+    :settle(id, :verdict(_) | :force(_)) if (old @store.ledger).promises.has(id) => true
+    else => keeps_values(old @store.ledger, @store.ledger)
+  }
+
   match statement {
     :work(session, action) => @submit(session, action, edit replies)
     :cancel(session) => @cancel(session, edit replies)
@@ -116,8 +165,6 @@ pub fn Engine.execute(edit self, statement: Statement, edit replies: Replies) {
     :show(:forced) => reports.show_forced(@store.ledger, edit replies)
     :show(:space) => reports.show_space(@store, edit replies)
   }
-
-  @resume_waiters(edit replies)
 }
 
 // Reports the transactions that the script has left open.
@@ -176,9 +223,19 @@ fn Engine.cancel(edit self, session: Str, edit replies: Replies) {
 fn Engine.advance(edit self, session: Str, take actions: Deque<Action>, edit replies: Replies) {
   claim only_adds_promises(old @store.ledger, @store.ledger)
   claim if old replies.status == :contradicted { replies.status == :contradicted }
+  claim if succeeds and (old actions).items() is [:prepare(id)] and not Replies.refuse called {
+    is_promised(old @transactions, session, @store.ledger, id)
+  }
 
   while actions.pop_front() is some(action) {
     invariant only_adds_promises(old @store.ledger, @store.ledger)
+    invariant if (old actions).items() is [:prepare(id)] and not Replies.refuse called {
+      if actions.is_empty() {
+        is_promised(old @transactions, session, @store.ledger, id)
+      } else {
+        actions.items() == (old actions).items() and identical(@transactions, old @transactions)
+      }
+    }
 
     is_open = @transactions.has(session)
     if is_open and action is :begin {
@@ -225,6 +282,36 @@ fn Engine.perform(edit self, session: Str, action: Action, edit replies: Replies
   require @transactions.has(session) == (action is not :begin)
   claim only_adds_promises(old @store.ledger, @store.ledger)
 
+  // A transaction's writes are just those that its session has asked for.
+  claim every other: Text, key: Text {
+    pending_write(@transactions, other, key) == match action {
+      _ if other != session => pending_write(old @transactions, other, key)
+      :put(named, text) if named == key => Value.present(text)
+      :delete(named) if named == key => Value.absent
+      :get(_) | :put(_, _) | :delete(_) => pending_write(old @transactions, session, key)
+      :begin | :commit | :abort | :prepare(_) => none
+    }
+  }
+
+  // A commit makes all of them, unless it's refused. No other action changes a value.
+  claim if succeeds and action is :commit and not Replies.refuse called {
+    makes_writes(old @store.ledger, (old @transactions)[session].writes, @store.ledger)
+  } else {
+    keeps_values(old @store.ledger, @store.ledger)
+  }
+
+  // A prepare promises all of them, unless it's refused. No other action makes a promise.
+  claim every id: Text {
+    identical(
+      @store.ledger.promises.get(id),
+      if succeeds and action == :prepare(id) and not Replies.refuse called {
+        (old @transactions).get(session)
+      } else {
+        (old @store.ledger).promises.get(id)
+      },
+    )
+  }
+
   match action {
     :begin => {
       @transactions[session] = Work {}
@@ -260,6 +347,10 @@ fn lock_for(action: Action) -> (Str, Mode)? {
 }
 
 fn Engine.lock(edit self, session: Str, key: Str, mode: Mode) -> Bool {
+  claim every other: Text, at: Text {
+    pending_write(@transactions, other, at) == pending_write(old @transactions, other, at)
+  }
+
   if not @locks.acquire(:session(session), key, mode) { return false }
   edit held = @transactions[session].held.get_or_insert(key, mode)
   if mode == :exclusive { held = :exclusive }

@@ -125,6 +125,13 @@ spec fn contradicts(record: Record, id: Str, entry: Forced) -> Bool {
   record is :settled(named, :verdict(verdict)) and named == id and verdict != entry.outcome
 }
 
+// A commit makes all of its writes, and nothing else changes a value.
+pub spec fn values_follow(before: Ledger, record: Record, after: Ledger) -> Bool {
+  every key: Text {
+    after.value_of(key) == (written(before, record, key) else before.value_of(key))
+  }
+}
+
 // What a record writes to a key, if anything.
 spec fn written(before: Ledger, record: Record, key: Str) -> Value? {
   match record {
@@ -180,12 +187,7 @@ pub fn Ledger.apply(edit self, record: Record) {
   proved require @accepts(record)
 
   claim promises_follow(old self, record, self)
-
-  // A commit makes all of its writes, and nothing else changes a value.
-  claim every key: Text {
-    @value_of(key) == (written(old self, record, key) else (old self).value_of(key))
-  }
-
+  claim values_follow(old self, record, self)
   claim forced_follow(old self, record, self)
   claim record is :settled(_, _) or identical(@forced, old @forced)
 

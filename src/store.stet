@@ -76,6 +76,7 @@ pub fn Store.add(edit self, record: Record) {
   proved require @ledger.accepts(record) and record is not :settled(_, _)
   claim if succeeds { LogFile.append returned _ } else { identical(@ledger, old @ledger) }
   claim if succeeds { ledger.promises_follow(old @ledger, record, @ledger) }
+  claim if succeeds { ledger.values_follow(old @ledger, record, @ledger) }
   claim identical(@ledger.forced, old @ledger.forced)
 
   payload = encode(record)
@@ -100,6 +101,7 @@ pub fn Store.settle(edit self, id: Str, step: Step) {
   claim if succeeds { LogFile.append returned _ } else { identical(@ledger, old @ledger) }
   claim if succeeds {
     ledger.promises_follow(old @ledger, :settled(id, step), @ledger)
+      and ledger.values_follow(old @ledger, :settled(id, step), @ledger)
       and ledger.forced_follow(old @ledger, :settled(id, step), @ledger)
   }
 
