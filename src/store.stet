@@ -21,6 +21,19 @@ pub type Store {
 }
   // The log always has room for every step that's still to come.
   claim @log.used + @ledger.reserved <= @log.capacity
+  claim @carried == carried_for(@ledger)
+
+spec fn record_space(record: Record) -> Int { 16 + bytes.written(record).size }
+
+spec fn carried_for(state: Ledger) -> Int {
+  state.promises.entry_list().sum(each => record_space(:prepared(each.key, each.value)))
+}
+
+// Whether the record, and a prepare's reservation, fit in a log that has only the promises in it.
+spec fn has_room(capacity: Int, state: Ledger, record: Record) -> Bool {
+  reservation = if record is :prepared(id, _) { 4 * (34 + id.size) } else { 0 }
+  carried_for(state) + state.reserved + record_space(record) + reservation <= capacity
+}
 
 pub fn create(folder: Path, capacity: Capacity) {
   io.make_folders(folder)
@@ -79,6 +92,12 @@ pub fn Store.add(edit self, record: Record) {
   claim if succeeds { ledger.values_follow(old @ledger, record, @ledger) }
   claim identical(@ledger.forced, old @ledger.forced)
 
+  // It's refused for lack of room just when there's none. Otherwise only the disk can stop it.
+  claim (fails Refusal.no_room(_, _)) == not has_room(old @log.capacity, old @ledger, record)
+  claim if fails {
+    fails Refusal.no_room(_, _) or Store.checkpoint failed or LogFile.append failed
+  }
+
   payload = encode(record)
   space = log_file.space_for(payload)
   needed = if record is :prepared(id, _) { space + ledger.reservation(id) } else { space }
@@ -120,6 +139,9 @@ pub fn Store.settle(edit self, id: Str, step: Step) {
 // Saves a snapshot and starts a new log that has only the promises in it.
 pub fn Store.checkpoint(edit self) {
   claim identical(@ledger, old @ledger)
+  claim before log_file.rewrite(_, _, saved) {
+    saved.records.sum(payload => log_file.space_for(payload)) == old @carried
+  }
 
   contents = Contents {
     snapshot: bytes.encode(@ledger.snapshot()),
