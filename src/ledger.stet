@@ -57,17 +57,17 @@ pub type Ledger {
   pub readonly values: Map<Text, Text>,
   pub readonly promises: Map<Text, Work> = Map(),  // the undecided transactions, by id
   pub readonly forced: Map<Text, Forced>,
-  blocked: Map<Text, Int>,     // how many requests have begun to wait for each promise
-  pub readonly reserved: Int,  // the log space that all the steps still to come may need
+  pub readonly blocked: Map<Text, Int>,  // how many requests have begun to wait for each promise
+  pub readonly reserved: Int,            // the log space that all the steps still to come may need
 }
   claim every id, _ in @promises { not @forced.has(id) }
   claim @reserved
     == @promises.keys().sum(id => 4 * exact_step_space(id))
       + @forced.entry_list().sum(each => exact_steps_left(each.value) * exact_step_space(each.key))
 
-spec fn exact_step_space(id: Str) -> Int { 34 + id.size }
+pub spec fn exact_step_space(id: Str) -> Int { 34 + id.size }
 
-spec fn exact_steps_left(entry: Forced) -> Int {
+pub spec fn exact_steps_left(entry: Forced) -> Int {
   if entry.is_confirmed and entry.is_contradicted {
     1
   } else if entry.is_confirmed or entry.is_contradicted {
@@ -142,6 +142,40 @@ spec fn written(before: Ledger, record: Record, key: Str) -> Value? {
   }
 }
 
+// Nothing else goes on record as forced, and only a verdict that agrees confirms an entry.
+spec fn only_forces_add(before: Ledger, record: Record, after: Ledger) -> Bool {
+  every id: Text {
+    match record {
+      :settled(named, :force(_)) if named == id => true
+      :settled(named, :dismiss) if named == id => not after.forced.has(id)
+      :settled(named, :verdict(verdict)) if named == id and before.forced.get(id) is some(entry) =>
+        after.forced.get(id) is some(kept)
+          and kept.is_confirmed == (entry.is_confirmed or verdict == entry.outcome)
+      else => identical(after.forced.get(id), before.forced.get(id))
+    }
+  }
+}
+
+// A promise's count of blocked requests only goes up, until it's decided.
+spec fn counts_follow(before: Ledger, record: Record, after: Ledger) -> Bool {
+  every id: Text {
+    after.requests_blocked_by(id) == match record {
+      :blocked(ids) => min(before.requests_blocked_by(id) + ids.count_of(id), Int.max_value())
+      :settled(named, :verdict(_) | :force(_)) if named == id and before.promises.has(id) => 0
+      else => before.requests_blocked_by(id)
+    }
+  }
+}
+
+// All that a record does.
+pub spec fn follows(before: Ledger, record: Record, after: Ledger) -> Bool {
+  promises_follow(before, record, after)
+    and values_follow(before, record, after)
+    and forced_follow(before, record, after)
+    and only_forces_add(before, record, after)
+    and counts_follow(before, record, after)
+}
+
 // Returns the most log space that a step's record can take. Beside the id, it has three cases of 3
 // bytes each, and up to 9 bytes for the id's size.
 pub fn step_space(id: Str) -> Int { frames.header_size + 18 + id.size }
@@ -189,6 +223,8 @@ pub fn Ledger.apply(edit self, record: Record) {
   claim promises_follow(old self, record, self)
   claim values_follow(old self, record, self)
   claim forced_follow(old self, record, self)
+  claim only_forces_add(old self, record, self)
+  claim counts_follow(old self, record, self)
   claim record is :settled(_, _) or identical(@forced, old @forced)
 
   // Each step gives back at least the space that its record can take.
@@ -225,7 +261,7 @@ pub fn Ledger.apply(edit self, record: Record) {
       @reserved -= @forced[id].steps_left() * step_space(id)
       @forced.swap_remove(id)
     }
-    :blocked(ids) => for id in ids { @blocked.increment(id) }
+    :blocked(ids) => count_each(edit @blocked, ids)
   }
 }
 
@@ -259,5 +295,21 @@ fn write_all(edit values: Map<Text, Text>, writes: Writes) {
       :present(text) => values[key] = text
       :absent => values.swap_remove(key)
     }
+  }
+}
+
+fn count_each(edit counts: Map<Text, Int>, ids: [Text]) {
+  claim every id: Text {
+    (counts.get(id) else 0)
+      == min(((old counts).get(id) else 0) + ids.count_of(id), Int.max_value())
+  }
+
+  for at, next in ids {
+    invariant every id: Text {
+      (counts.get(id) else 0)
+        == min(((old counts).get(id) else 0) + ids[..at].count_of(id), Int.max_value())
+    }
+
+    counts.increment(next)
   }
 }
