@@ -248,6 +248,21 @@ pub spec fn are_alike(a: Ledger, b: Ledger) -> Bool {
     and a.reserved == b.reserved
 }
 
+pub proof fn leads_to_equal(snapshot: Snapshot, records: [Record], a: Ledger, b: Ledger) {
+  require leads_to(snapshot, records, a) and a == b
+  claim leads_to(snapshot, records, b)
+
+  prove every id: Text { b.promises.get(id) == promise_after(records, id) } by {
+    prove a.promises.get(id) == b.promises.get(id)
+    same_work(a.promises.get(id), b.promises.get(id), promise_after(records, id))
+  }
+}
+
+proof fn same_work(a: Work?, b: Work?, c: Work?) {
+  require a == b and a == c
+  claim b == c
+}
+
 pub proof fn leads_to_one(snapshot: Snapshot, records: [Record], a: Ledger, b: Ledger) {
   require leads_to(snapshot, records, a) and leads_to(snapshot, records, b)
   claim are_alike(a, b)

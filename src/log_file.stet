@@ -30,6 +30,14 @@ pub type LogFile {
   start: Size,  // the log's offset in the file
   pub readonly capacity: Capacity,
   pub readonly used: Size,
+  // What was read when the file was opened, and has been added since.
+  pub readonly snapshot: ProofOnly<List<u8>>,
+  pub readonly records: ProofOnly<List<Payload>>,
+}
+  claim @used == @records.sum(record => frames.header_size + record.size)
+
+pub spec fn are_alike(a: LogFile, b: LogFile) -> Bool {
+  a.capacity == b.capacity and a.snapshot == b.snapshot and a.records == b.records
 }
 
 // Returns how much of the log a record takes.
@@ -64,6 +72,10 @@ fn image(capacity: Capacity, contents: Contents) -> List<u8> {
 
 // Reads the file, and cleans up after a crash. All that it returns is durable.
 pub fn open(folder: Path) -> (LogFile, Contents) {
+  claim if succeeds {
+    result.0.snapshot == result.1.snapshot and result.0.records == result.1.records
+  }
+
   file = io.open_to_write(path_in(folder), create: false)
   io.sync(folder)  // A checkpoint may have been interrupted just after its rename.
   bytes = file.read_all()
@@ -78,13 +90,24 @@ pub fn open(folder: Path) -> (LogFile, Contents) {
 
   var records = List<Payload>(), last = start, end = start
   while frames.payload_at(bytes[..start + capacity], end) is some(record) and record.size > 0 {
+    invariant end - start == records.sum(each => frames.header_size + each.size)
+
     records.push(copy record)
     (last, end) = (end, end + space_for(record))
   }
 
   repair_end(file, bytes, last, end)
   contents = Contents { snapshot: copy head[capacity_size..], records }
-  (LogFile { file, start, capacity, used: end - start }, contents)
+  log = LogFile {
+    file,
+    start,
+    capacity,
+    used: end - start,
+    snapshot: proof_only(contents.snapshot),
+    records: proof_only(contents.records),
+  }
+
+  (log, contents)
 }
 
 fn capacity_in(head: [u8]) -> Capacity? { Capacity.of(try Size.of(try head.le64(0))) }
@@ -114,7 +137,8 @@ fn repair_end(file: io.File, bytes: [u8], last: Size, end: Size) {
 // opened, and nothing more may be added until then.
 pub fn LogFile.append(edit self, record: Payload) {
   proved require @used + space_for(record) <= @capacity
-  claim @capacity == old @capacity
+  claim @capacity == old @capacity and @snapshot == old @snapshot
+  claim @records == if succeeds { old @records + [record] } else { old @records }
   claim @used == if succeeds { old @used + space_for(record) } else { old @used }
 
   at = @start + @used
@@ -123,4 +147,5 @@ pub fn LogFile.append(edit self, record: Payload) {
   @file.sync()
   @file.write_at(end, frames.encode(end, []))
   @used += space_for(record)
+  @records = proof_only(@records + [record])
 }

@@ -8,8 +8,10 @@
 // what the file holds, and the Store has to be dropped.
 import bytes
 import io
+import ./history
 import ./ledger { Ledger, Record, Snapshot, Step }
 import ./log_file { Capacity, Contents, Damaged, LogFile, Payload }
+import ./recovery { Past, is_saved, reads_as, replay, still_saved }
 
 pub type Refusal = no_room(needed: Int, available: Int) | checkpoint_failed(reason: Text)
 
@@ -18,7 +20,10 @@ pub type Store {
   log: LogFile,
   pub readonly ledger: Ledger,
   pub readonly carried: Int,  // the log space that the promises' own records take
+  past: ProofOnly<Past>,
 }
+  // What's in the file leads to the ledger that's in memory.
+  claim is_saved(@log.snapshot, @log.records, @past, @ledger)
   // The log always has room for every step that's still to come.
   claim @log.used + @ledger.reserved <= @log.capacity
   claim @carried == carried_for(@ledger)
@@ -42,11 +47,18 @@ pub fn create(folder: Path, capacity: Capacity) {
 
 // The caller has to keep other runs out of the folder.
 pub fn Store.open(folder: Path) -> Store {
+  // If the file reads as a Store left it, it's accepted, and gives that Store's ledger.
+  claim every before: Store {
+    if any log_file.open(_) returned opened { log_file.are_alike(opened.0, before.log) } {
+      succeeds and history.are_alike(before.ledger, result.ledger)
+    }
+  }
+
   (log, contents) = log_file.open(folder)
-  ledger = replay(contents)
+  (ledger, past) = replay(contents)
   check_room(log, ledger)
   carried = promise_records(ledger).sum(payload => log_file.space_for(payload))
-  Store { folder, log, ledger, carried }
+  Store { folder, log, ledger, carried, past }
 }
 
 fn check_room(log: LogFile, ledger: Ledger) {
@@ -55,22 +67,11 @@ fn check_room(log: LogFile, ledger: Ledger) {
   }
 }
 
-fn replay(contents: Contents) -> Ledger {
-  unreadable = Damaged { problem: "it holds something that this version can't read" }
-  var ledger = Ledger.restore(bytes.try_decode<Snapshot>(contents.snapshot) else fail unreadable)
-  for payload in contents.records {
-    record = bytes.try_decode<Record>(payload) else fail unreadable
-    if not ledger.accepts(record) {
-      fail Damaged { problem: "its records contradict each other" }
-    }
+fn encode(record: Record) -> Payload {
+  claim reads_as(result, record) and result == bytes.written(record)
 
-    ledger.apply(record)
-  }
-
-  ledger
+  bytes.encode(record)
 }
-
-fn encode(record: Record) -> Payload { bytes.encode(record) }
 
 fn promise_records(ledger: Ledger) -> List<Payload> {
   ledger.promises.map((id, work) => encode(:prepared(id, work)))
@@ -103,11 +104,13 @@ pub fn Store.add(edit self, record: Record) {
   needed = if record is :prepared(id, _) { space + ledger.reservation(id) } else { space }
   if needed > @available() { fail Refusal.no_room(needed, @available()) }
   if needed > @free() { @checkpoint() }
-  if needed > @free() { panic("a checkpoint leaves only the promises in the log") }
 
+  spec was = self
   @log.append(payload)
   @ledger.apply(record)
   if record is :prepared(_, _) { @carried += space }
+  proof still_saved(was.log.snapshot, was.log.records, @past, was.ledger, payload, record, @ledger)
+  @past = proof_only(@past.then(record))
 }
 
 // Saves a step in the space that was reserved for it.
@@ -128,20 +131,22 @@ pub fn Store.settle(edit self, id: Str, step: Step) {
   payload = encode(record)
   if log_file.space_for(payload) > ledger.step_space(id) { panic("a step fits in its space") }
 
+  spec was = self
   @log.append(payload)
   if @ledger.promises.get(id) is some(work) {
     @carried -= log_file.space_for(encode(:prepared(id, work)))
   }
 
   @ledger.apply(record)
+  proof still_saved(was.log.snapshot, was.log.records, @past, was.ledger, payload, record, @ledger)
+  @past = proof_only(@past.then(record))
 }
 
 // Saves a snapshot and starts a new log that has only the promises in it.
 pub fn Store.checkpoint(edit self) {
   claim identical(@ledger, old @ledger)
-  claim before log_file.rewrite(_, _, saved) {
-    saved.records.sum(payload => log_file.space_for(payload)) == old @carried
-  }
+  claim @log.capacity == old @log.capacity
+  claim if succeeds { @log.used == @carried }
 
   contents = Contents {
     snapshot: bytes.encode(@ledger.snapshot()),
@@ -152,8 +157,19 @@ pub fn Store.checkpoint(edit self) {
   log_file.rewrite(@folder, @log.capacity, contents) catch e { problem = "{e.reason}" }
 
   // A rewrite can fail after its rename. Both files hold the same ledger, so either will do.
-  (log, _) = log_file.open(@folder)
+  (log, found) = log_file.open(@folder)
+  if log.capacity != @log.capacity { fail Damaged { problem: "its log has changed size" } }
   check_room(log, @ledger)
+  if found == contents {
+    spec records = history.promises_as_records(@ledger.promises.entry_list())
+    proof history.checkpoint_is_whole(@ledger, @ledger.snapshot())
+    @past = proof_only(Past { snapshot: @ledger.snapshot(), records })
+  } else if problem is not none {
+    @past = recovery.confirm(found, @ledger)
+  } else {
+    fail Damaged { problem: "it doesn't hold the checkpoint that was just saved" }
+  }
+
   @log = log
   if problem is some(reason) { fail Refusal.checkpoint_failed(reason) }
 }

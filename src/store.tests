@@ -114,3 +114,20 @@ test "a forced outcome is carried through checkpoints, with what's left of its r
     == ledger.Forced { outcome: :abort, changes, is_contradicted: true }
   expect reopened.ledger.reserved == 2 * ledger.step_space("g") and reopened.carried == 0
 }
+
+test "a checkpoint that fails doesn't go on with a file that has lost a record" {
+  var store = new_store(1000)
+  earlier = io.read("db/store")
+  store.add(promise_of("g"))
+  Fs.files["db/store"] = earlier
+  Fs.free_bytes = 0
+  expect store.checkpoint() fails Damaged { problem: "it no longer holds what was saved" }
+}
+
+test "a checkpoint that fails doesn't go on with a log of another size" {
+  var store = new_store(1000)
+  create("other", 2000)
+  Fs.files["db/store"] = io.read("other/store")
+  Fs.free_bytes = 0
+  expect store.checkpoint() fails Damaged { problem: "its log has changed size" }
+}
