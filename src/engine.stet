@@ -3,6 +3,7 @@
 //
 // A statement that's refused gets a reply. If a call fails, it's the disk that has failed, and the
 // Engine has to be dropped.
+import ./history
 import ./ledger { Ledger, Outcome, Step, Value, Work, Writes }
 import ./locks { Held, LockTable, Mode, Owner }
 import ./log_file { Damaged }
@@ -69,14 +70,86 @@ spec fn makes_writes(before: Ledger, writes: Writes, after: Ledger) -> Bool {
   }
 }
 
+// The same ledger and the same locks for each promise, with no session left.
+spec fn is_restored(before: Engine, after: Engine) -> Bool {
+  history.are_alike(before.store.ledger, after.store.ledger)
+    and after.transactions.is_empty()
+    and every id: Text, key: Text {
+      after.locks.mode(:promise(id), key) == before.locks.mode(:promise(id), key)
+    }
+}
+
+spec fn are_compatible(promises: Map<Text, Work>) -> Bool {
+  opaque
+  every id: Text, other: Text, key: Text {
+    if id != other and recorded_lock(promises, id, key) == :exclusive {
+      recorded_lock(promises, other, key) is none
+    }
+  }
+}
+
+// A ledger that's like an engine's records that engine's locks, and so none that conflict.
+proof fn records_same_locks(before: Engine, state: Ledger) {
+  require history.are_alike(before.store.ledger, state)
+  claim every id: Text, key: Text {
+    recorded_lock(state.promises, id, key) == before.locks.mode(:promise(id), key)
+  }
+
+  claim are_compatible(state.promises)
+
+  prove every id: Text, key: Text {
+    recorded_lock(state.promises, id, key) == before.locks.mode(:promise(id), key)
+  } by {
+    prove before.store.ledger.promises.get(id) == state.promises.get(id)
+  }
+
+  prove every id: Text, other: Text, key: Text {
+    if id != other and recorded_lock(state.promises, id, key) == :exclusive {
+      recorded_lock(state.promises, other, key) is none
+    }
+  } by {
+    locks.exclusive_is_alone(before.locks, key, :promise(id), :promise(other))
+  }
+}
+
 pub fn Engine.open(folder: Path) -> Engine {
+  // Whenever an engine is stopped between statements, the next one takes up where it left off.
+  claim every before: Engine {
+    if store.was_read_back(before.store) { succeeds and is_restored(before, result) }
+  }
+
+  claim if succeeds { log_file.open returned _ }
+
   store = Store.open(folder)
+  prove every before: Engine {
+    if history.are_alike(before.store.ledger, store.ledger) {
+      are_compatible(store.ledger.promises) and every id: Text, key: Text {
+        recorded_lock(store.ledger.promises, id, key) == before.locks.mode(:promise(id), key)
+      }
+    }
+  } by {
+    records_same_locks(before, store.ledger)
+  }
+
+  locks = restore_locks(store.ledger.promises)
+  Engine { store, locks, transactions: Map(), waits: Waits.new() }
+}
+
+fn restore_locks(promises: Map<Text, Work>) -> LockTable {
+  claim if are_compatible(promises) { succeeds }
+  claim if succeeds {
+    every name: Text, key: Text {
+      result.mode(:promise(name), key) == recorded_lock(promises, name, key)
+        and result.mode(:session(name), key) is none
+    }
+  }
+
   var locks = LockTable.new()
-  for id, work in store.ledger.promises {
+  for id, work in promises {
     invariant every session: Text, key: Text { locks.mode(:session(session), key) is none }
     invariant every other: Text, key: Text {
       locks.mode(:promise(other), key)
-        == if _rest.has(other) { none } else { recorded_lock(store.ledger.promises, other, key) }
+        == if _rest.has(other) { none } else { recorded_lock(promises, other, key) }
     }
 
     if not locks.acquire_all(:promise(id), work.held) {
@@ -84,11 +157,12 @@ pub fn Engine.open(folder: Path) -> Engine {
     }
   }
 
-  Engine { store, locks, transactions: Map(), waits: Waits.new() }
+  locks
 }
 
 pub fn Engine.execute(edit self, statement: Statement, edit replies: Replies) {
-  // A restart reads the ledger from the file, which these claims say nothing about.
+  // A restart has its own claim. Any other statement leaves alone the promises and forced outcomes
+  // that it doesn't name.
   claim every id: Text {
     statement is :restart
       or (statement is :settle(named, :verdict(_) | :force(_)) and named == id)
@@ -184,6 +258,9 @@ fn Engine.checkpoint(edit self, edit replies: Replies) {
 
 // Forgets all that's in memory and saves nothing first, as a crash would.
 fn Engine.restart(edit self, edit replies: Replies) {
+  claim if store.was_read_back(old @store) { succeeds and is_restored(old self, self) }
+  claim if succeeds { log_file.open returned _ }
+
   lost = @transactions.keys().sorted()
   self = Engine.open(@store.folder)
   for session in lost { replies.say("{session}: rolled back by the restart") }

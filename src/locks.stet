@@ -65,6 +65,10 @@ pub fn LockTable.blockers(self, owner: Owner, key: Str, mode: Mode) -> List<Owne
 
 // Grants or upgrades a lock, or returns false if another owner is in the way.
 pub fn LockTable.acquire(edit self, owner: Owner, key: Str, mode: Mode) -> Bool {
+  claim result or any other: Owner {
+    other != owner and (old self).mode(other, key) is some(theirs) and conflict(theirs, mode)
+  }
+
   claim if result {
     @mode(owner, key) == if (old self).mode(owner, key) == :exclusive { :exclusive } else { mode }
   }
@@ -85,6 +89,13 @@ pub fn LockTable.acquire(edit self, owner: Owner, key: Str, mode: Mode) -> Bool 
 
 // Returns false, with some of the locks granted, if another owner is in the way.
 pub fn LockTable.acquire_all(edit self, owner: Owner, held: Held) -> Bool {
+  claim result or any other: Owner, key: Text {
+    other != owner
+      and (old self).mode(other, key) is some(theirs)
+      and held.get(key) is some(wanted)
+      and conflict(theirs, wanted)
+  }
+
   claim if result {
     every key: Text {
       if (old self).mode(owner, key) is none { @mode(owner, key) == held.get(key) }

@@ -40,6 +40,11 @@ spec fn has_room(capacity: Int, state: Ledger, record: Record) -> Bool {
   carried_for(state) + state.reserved + record_space(record) + reservation <= capacity
 }
 
+// Whether opening the file has found just what this Store had read and written there.
+pub spec fn was_read_back(before: Store) -> Bool {
+  any log_file.open(_) returned opened { log_file.are_alike(opened.0, before.log) }
+}
+
 pub fn create(folder: Path, capacity: Capacity) {
   io.make_folders(folder)
   log_file.create(folder, capacity, Contents { snapshot: bytes.encode(Snapshot {}), records: [] })
@@ -49,9 +54,7 @@ pub fn create(folder: Path, capacity: Capacity) {
 pub fn Store.open(folder: Path) -> Store {
   // If the file reads as a Store left it, it's accepted, and gives that Store's ledger.
   claim every before: Store {
-    if any log_file.open(_) returned opened { log_file.are_alike(opened.0, before.log) } {
-      succeeds and history.are_alike(before.ledger, result.ledger)
-    }
+    if was_read_back(before) { succeeds and history.are_alike(before.ledger, result.ledger) }
   }
 
   (log, contents) = log_file.open(folder)
