@@ -354,9 +354,18 @@ fn Engine.wait(
   }
 }
 
-// The session already has any lock that the action needs.
+// A session holds each key that it reads, and holds exclusively each that it writes.
+spec fn may_perform(table: LockTable, session: Str, action: Action) -> Bool {
+  match action {
+    :get(key) => table.mode(:session(session), key) is not none
+    :put(key, _) | :delete(key) => table.mode(:session(session), key) == :exclusive
+    :begin | :commit | :abort | :prepare(_) => true
+  }
+}
+
 fn Engine.perform(edit self, session: Str, action: Action, edit replies: Replies) {
   require @transactions.has(session) == (action is not :begin)
+  proved require may_perform(@locks, session, action)
   claim only_adds_promises(old @store.ledger, @store.ledger)
 
   // A transaction's writes are just those that its session has asked for.
