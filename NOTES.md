@@ -42,6 +42,8 @@ SPEC.md is a brief, so these were decided here. The owner may want them otherwis
 - One run has the store at a time, and another is refused at once. Only `init` makes a store.
 - If a checkpoint can't be saved, the statement that needed it is refused and the run goes on. If a
   write to the log fails, the run stops, and the next one shows whether that change was saved.
+- A checkpoint reads the file again, and the run stops as for any other damage if that doesn't hold
+  what was saved.
 - A write that a crash cut short is dropped. So is the end of the log if damage has wiped out all
   that followed it, since that looks the same. Any other damage to what was saved gets the store
   refused, and left as it is.

@@ -88,22 +88,42 @@ they were.
 
 **Proved,** of the engine between restarts:
 - No statement ends or changes a prepared transaction, other than its own verdict or forced outcome.
-- It takes over exactly the locks that its session held, and keeps exactly those until it's decided.
-  Opening a store gives each one exactly the locks in the record that was read.
-- Nobody else holds a key that's held exclusively.
+- A prepare that isn't refused promises exactly its session's writes. It takes over exactly the locks
+  that the session held, and keeps exactly those until it's decided.
+- A verdict or a forced outcome ends the promise, and makes all of its writes or, for an abort, none.
+  A commit that isn't refused makes all of its session's writes. A verdict that comes after a forced
+  outcome makes none.
+- A session holds a key when it reads it, and holds it exclusively when it writes it. Nobody else
+  holds a key that's held exclusively.
 - The log always has the reserved room for every step that's still to come. Saving a verdict, a
   forced outcome or a dismissal takes no checkpoint, and fails only if writing to the log does.
-- A forced outcome stays on record, with its writes, until it's dismissed. A verdict that contradicts
-  it is marked on that record and in the run's status, unless the disk fails.
-- Applying a commit's record makes all of its writes, and no other record changes a value.
+- The store refuses a record for lack of room just when it wouldn't fit, with a prepare's
+  reservation, beside the undecided transactions' records and all that's reserved.
+- A forced outcome lists each of the promise's writes once, with the value that it had to replace,
+  and stays on record with that list until it's dismissed. A verdict that contradicts it is marked
+  on that record and in the run's status, unless the disk fails.
 
-**Checked at run time:** that a step's record fits in the space reserved for it, that a checkpoint
-frees the space it should, and that a file's checksums, records, locks and reservations are
-consistent when it's opened.
+**Proved,** of restarts and checkpoints:
+- The snapshot and the records that were handed to the file always lead to the state that's in
+  memory, through any number of checkpoints.
+- If the file gives those back, then recovery, at a `restart` or in a new run, accepts them. It
+  restores the same values, promises, locks of promises, forced outcomes, counts of blocked requests
+  and reserved space, and leaves no transaction open.
+
+These proofs stop at the file. They don't cover its framing and checksums, or what the disk holds
+after a crash or a failed write. A claim about a call's result doesn't cover a panic.
+
+**Checked at run time:**
+- That a step's record fits in the space reserved for it.
+- That a file's checksums, records, locks and reservations are consistent when it's opened.
+- That a checkpoint reads back as it was written, or, if it failed, that the file still holds the
+  same state, and that its log has the reserved room. The proofs above rely on this check.
 
 **Only tested:**
-- That a restart or a checkpoint reads back what was saved, and so that promises, their locks and
-  forced outcomes outlast them. Simulations kill the program, cut the power and fail the disk.
-- That reads and writes take the right locks, waiting, deadlocks and the ranking. A plain model is
-  compared with the engine on random scripts.
-- That work is accepted when there's room for it, the damage report, parsing, and the replies.
+- That the file gives back what was saved, and that a change that a crash interrupts is made whole
+  or not at all. Simulations kill the program, cut the power and fail the disk.
+- What a read returns, that a session keeps its locks to its end, waiting, deadlocks, the ranking,
+  that the engine refuses only what it should, and the replies, including the damage report. A plain
+  model is compared with the engine after each statement of random scripts, in roomy and cramped
+  logs and on a disk that's sometimes full.
+- Parsing, the exit codes, and that only one run has the store at a time.
