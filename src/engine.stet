@@ -72,6 +72,7 @@ spec fn makes_writes(before: Ledger, writes: Writes, after: Ledger) -> Bool {
 
 // The same ledger and the same locks for each promise, with no session left.
 spec fn is_restored(before: Engine, after: Engine) -> Bool {
+  opaque
   history.are_alike(before.store.ledger, after.store.ledger)
     and after.transactions.is_empty()
     and every id: Text, key: Text {
@@ -198,6 +199,16 @@ pub fn Engine.execute(edit self, statement: Statement, edit replies: Replies) {
 
 // Does what the statement itself asks. The sessions that this lets go on may change more values.
 fn Engine.answer(edit self, statement: Statement, edit replies: Replies) {
+  claim every id: Text {
+    statement is :restart
+      or (statement is :settle(named, :verdict(_) | :force(_)) and named == id)
+      or keeps_promise(old @store.ledger, @store.ledger, id)
+  }
+
+  claim if statement is :restart and store.was_read_back(old @store) {
+    succeeds and is_restored(old self, self)
+  }
+
   // A prepare that's neither stalled nor refused promises its session's locks and writes.
   claim if succeeds
       and statement is :work(session, :prepare(id))
