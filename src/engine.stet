@@ -104,6 +104,7 @@ proof fn records_same_locks(before: Engine, state: Ledger) {
     prove before.store.ledger.promises.get(id) == state.promises.get(id)
   }
 
+  // They were all in one table, where an exclusive lock has no other holder.
   prove every id: Text, other: Text, key: Text {
     if id != other and recorded_lock(state.promises, id, key) == :exclusive {
       recorded_lock(state.promises, other, key) is none
@@ -225,6 +226,15 @@ fn Engine.answer(edit self, statement: Statement, edit replies: Replies) {
       :commit => makes_writes(old @store.ledger, work.writes, @store.ledger)
       :abort => keeps_values(old @store.ledger, @store.ledger)
     }
+  }
+
+  claim if succeeds
+      and statement is :settle(id, :verdict(verdict))
+      and (old @store.ledger).forced.get(id) is some(entry)
+      and verdict != entry.outcome {
+    replies.status == :contradicted
+      and @store.ledger.forced.get(id) is some(kept)
+      and kept.is_contradicted
   }
 
   // Only a session's work or a decision changes a value. So a late verdict changes none.

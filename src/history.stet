@@ -253,7 +253,6 @@ pub proof fn leads_to_equal(snapshot: Snapshot, records: [Record], a: Ledger, b:
   claim leads_to(snapshot, records, b)
 
   prove every id: Text { b.promises.get(id) == promise_after(records, id) } by {
-    prove a.promises.get(id) == b.promises.get(id)
     same_work(a.promises.get(id), b.promises.get(id), promise_after(records, id))
   }
 }
@@ -301,6 +300,7 @@ proof fn same_keys<V>(a: Map<Text, V>, b: Map<Text, V>) {
   claim is_permutation(a.keys(), b.keys())
 
   prove every id in a.keys() + b.keys() { a.keys().count_of(id) == b.keys().count_of(id) } by {
+    // Each list has the id once if its map does, and otherwise not at all.
     key_is_once(a, id)
     key_is_once(b, id)
   }

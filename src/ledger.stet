@@ -304,12 +304,5 @@ fn count_each(edit counts: Map<Text, Int>, ids: [Text]) {
       == min(((old counts).get(id) else 0) + ids.count_of(id), Int.max_value())
   }
 
-  for at, next in ids {
-    invariant every id: Text {
-      (counts.get(id) else 0)
-        == min(((old counts).get(id) else 0) + ids[..at].count_of(id), Int.max_value())
-    }
-
-    counts.increment(next)
-  }
+  for next in ids { counts.increment(next) }
 }

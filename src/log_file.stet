@@ -90,8 +90,6 @@ pub fn open(folder: Path) -> (LogFile, Contents) {
 
   var records = List<Payload>(), last = start, end = start
   while frames.payload_at(bytes[..start + capacity], end) is some(record) and record.size > 0 {
-    invariant end - start == records.sum(each => frames.header_size + each.size)
-
     records.push(copy record)
     (last, end) = (end, end + space_for(record))
   }
