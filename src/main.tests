@@ -53,6 +53,18 @@ test "a mistyped line stops the script, so that half a transaction can't commit"
   })
 }
 
+test "a line that a pipe cuts short isn't taken for a statement about another id" with scenarios {
+  with_store(() => {
+    expect run_script("begin t; prepare t g1; force g1 commit").exit_code == 0
+    expect run_script("begin t; prepare t g12; force g12 abort").exit_code == 0
+
+    // The writer dies one byte before the end of g12.
+    cut = run_command("run db", input: "dismiss g1")
+    expect run_script("show forced").stdout.starts_with("forced: 2\n")
+    expect cut == stopped(2, "line 1: the input ended before the line did")
+  })
+}
+
 test "a store is never made by accident, or over another" with scenarios {
   with_store(() => {
     expect run_command("run elsewhere") == stopped(2, "there's no store in elsewhere")
