@@ -65,6 +65,28 @@ test "a line that a pipe cuts short isn't taken for a statement about another id
   })
 }
 
+test "wherever a pipe ends, just the lines that arrived whole are run" with scenarios {
+  // Each kind of statement that can be cut to another is here.
+  lines: List<Text> = [
+    "begin tt", "get tt aa", "put tt bb 10", "delete tt cc", "prepare tt gg", "force gg abort",
+    "dismiss gg", "begin t", "put t a 1", "abort tt", "cancel tt", "commit tt",
+  ]
+  sent = lines.join(each("\n", "\r\n"))
+  arrived = sent[..each(0..=sent.size)]
+  whole = arrived[..(arrived.find_last('\n') else -1) + 1]
+  with_store(() => {
+    expect run_command("init whole --log-size 1000").exit_code == 0
+    expected = run_command("run whole", input: whole)
+    found = run_command("run db", input: arrived)
+    expect read_file_bytes("db/store") == read_file_bytes("whole/store")
+    if arrived == whole {
+      expect found == expected
+    } else {
+      expect found.exit_code == 2 and expected.stdout.starts_with(found.stdout)
+    }
+  })
+}
+
 test "a store is never made by accident, or over another" with scenarios {
   with_store(() => {
     expect run_command("run elsewhere") == stopped(2, "there's no store in elsewhere")
