@@ -39,6 +39,8 @@ SPEC.md is a brief, so these were decided here. The owner may want them otherwis
 - A line that can't be parsed stops the run, so that the rest of its transaction can't commit.
   Scripts are UTF-8 with no control characters but tabs. Names and keys are single words, and a value
   isn't empty and has no blanks at its ends.
+- So does a pipe or a terminal that ends partway through a line, which isn't run. Only a file's last
+  line may go without a line break.
 - One run has the store at a time, and another is refused at once. Only `init` makes a store.
 - If a checkpoint can't be saved, the statement that needed it is refused and the run goes on. If a
   write to the log fails, the run stops, and the next one shows whether that change was saved.

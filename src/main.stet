@@ -70,8 +70,14 @@ fn run(folder: Path, file: Path?) -> u8 {
   }
 
   var replies = Replies.new(), line_number = 0
-  while (input.read_line() catch e { fail unreadable(e) }) is some(line) {
+  loop {
     line_number += 1
+    if (is_cut_short(edit input) catch e { fail unreadable(e) }) {
+      problem = "the input ended before the line did"
+      fail Stop { exit_code: bad_request, message: "line {line_number}: {problem}" }
+    }
+
+    line = (input.read_line() catch e { fail unreadable(e) }) else break
     parsed = script.parse(line) catch e {
       fail Stop { exit_code: bad_request, message: "line {line_number}: {e.problem}" }
     }
@@ -91,6 +97,20 @@ fn run(folder: Path, file: Path?) -> u8 {
   engine.close(edit replies)
   send(edit replies)
   replies.status.exit_code
+}
+
+// Returns whether a pipe ends partway through its next line. Its writer may have died, and half a
+// statement can be another statement. A file's last line may go without its line break.
+fn is_cut_short(edit input: io.Reader) -> Bool {
+  if input.size() is not none { return false }
+
+  var searched = 0
+  while input.fill(searched + 1) > searched {
+    if input.buffered()[searched..].has('\n') { return false }
+    searched = input.buffered().size
+  }
+
+  searched > 0
 }
 
 fn send(edit replies: Replies) {

@@ -14,8 +14,8 @@ fn with_store(scene: fn(), log_size: Int = 1000) {
 }
 
 // Runs statements that have "; " between them.
-fn run_script(statements: Str) -> CommandResult {
-  run_command("run db", input: statements.replace("; ", "\n"))
+fn run_script(statements: Str, store: Str = "db") -> CommandResult {
+  run_command("run {store}", input: statements.replace("; ", "\n") + "\n")
 }
 
 fn stopped(exit_code: Int, message: Str, stdout: Str = "") -> CommandResult {
@@ -62,6 +62,13 @@ test "a line that a pipe cuts short isn't taken for a statement about another id
     cut = run_command("run db", input: "dismiss g1")
     expect run_script("show forced").stdout.starts_with("forced: 2\n")
     expect cut == stopped(2, "line 1: the input ended before the line did")
+  })
+}
+
+test "a file's last line needs no line break" with scenarios {
+  with_store(() => {
+    write_file("script", "checkpoint")
+    expect run_command("run db script") == CommandResult { stdout: "checkpoint: done\n" }
   })
 }
 
@@ -201,7 +208,7 @@ test "whatever fails, all that was acknowledged is kept, and the store goes on" 
     expect run_command("init calm").exit_code == 0
     var states: List<Text> = [run_command("run calm", input: show_all).stdout]
     for part in parts {
-      expect run_command("run calm", input: part.replace("; ", "\n")).exit_code == 0
+      expect run_script(part, store: "calm").exit_code == 0
       states.push(run_command("run calm", input: show_all).stdout)
     }
 
