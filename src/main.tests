@@ -104,6 +104,12 @@ test "a store is never made by accident, or over another" with scenarios {
   })
 }
 
+test "naming the store's file in place of its folder isn't reported as damage" with scenarios {
+  with_store(() => {
+    expect run_command("run db/store") == stopped(2, "there's no store in db/store")
+  })
+}
+
 test "a damaged store is refused" with scenarios {
   with_store(() => {
     write_file("db/store", (read_file_bytes("db/store") else panic("init made it"))[..100])
