@@ -110,6 +110,19 @@ test "naming the store's file in place of its folder isn't reported as damage" w
   })
 }
 
+test "on a sound disk, no wrong path is blamed on the disk" with scenarios {
+  path = each("file", "missing", "folder", "odd", "db/store") + each("", "/", "/below")
+  with_store(() => {
+    for name in ["file", "folder/file", "odd/store/file"] { write_file(name, "") }
+    expect run_command(each("run {path}", "run db {path}/script")).exit_code == 2
+
+    // If there's a place for a store there, it's made and works.
+    made = run_command("init {path} --log-size 100")
+    expect made.exit_code is 0 | 2
+    expect run_script("checkpoint", store: path).exit_code == made.exit_code
+  })
+}
+
 test "a damaged store is refused" with scenarios {
   with_store(() => {
     write_file("db/store", (read_file_bytes("db/store") else panic("init made it"))[..100])
