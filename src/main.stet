@@ -50,7 +50,8 @@ fn init(folder: Path, log_size: Str) {
     else fail Stop { exit_code: bad_request, message: "--log-size must be from 1 to 1G" }
 
   store.create(folder, capacity) catch e {
-    fail Stop { exit_code: if e.reason is :exists { bad_request } else { broken }, message: "{e}" }
+    exit_code = if e.reason is :exists | :not_folder { bad_request } else { broken }
+    fail Stop { exit_code, message: "{e}" }
   }
 }
 
@@ -123,7 +124,9 @@ fn unreadable(error: io.Error) -> Stop { Stop { exit_code: bad_request, message:
 
 fn cannot_open(folder: Path, error: io.Error) -> Stop {
   match error.reason {
-    :missing => Stop { exit_code: bad_request, message: "there's no store in {folder.display()}" }
+    :missing | :not_folder | :is_folder => {
+      Stop { exit_code: bad_request, message: "there's no store in {folder.display()}" }
+    }
     :busy => Stop { exit_code: bad_request, message: "the store is in use by another run" }
     else => Stop { exit_code: broken, message: "{error}" }
   }
