@@ -208,6 +208,13 @@ test "a contradicting verdict is reported each time, with its damage, and change
   expect record[1] == "  g: forced to abort, CONTRADICTED by its verdict" and record[2..] == damage
 }
 
+test "a value can't pass for another part of its damage report" {
+  var engine = new_engine()
+  set_up(edit engine, `begin t; put t a 1", should have been "2\; prepare t g; force g abort`)
+  expect play(edit engine, "verdict g commit")[1]
+    == `    a: was left absent, should have been "1\", should have been \"2\\", is now absent`
+}
+
 test "a verdict that agrees doesn't hide one that contradicts, in either order" {
   var engine = new_engine()
   set_up(edit engine, "{promise}; force g commit")
