@@ -29,7 +29,8 @@ SPEC.md is a brief, so these were decided here. The owner may want them otherwis
 - An id can't be prepared while it's undecided or on record as forced.
 - A verdict for a prepare that's still stalled is refused as unknown, and has to be sent again.
 - A forced outcome keeps what's left of its reservation until it's dismissed.
-- A contradicting verdict changes no value. It's reported each time that it's sent.
+- A contradicting verdict changes no value. It's reported each time that it's sent. The report
+  writes each value as a JSON string.
 - A request is granted if no holder conflicts with it, even while others wait, so readers can keep a
   writer waiting. Of the waiters that can go on, the one that came first does.
 - The request that would close a cycle of waits is refused, and its transaction is rolled back.

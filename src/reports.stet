@@ -1,4 +1,5 @@
 // The answers to `show`, and the wording that they share with other replies.
+import json
 import ./ledger { Forced, Ledger, Value }
 import ./locks { LockTable, Owner }
 import ./ranking { Blocker }
@@ -86,7 +87,7 @@ pub fn show_damage(entry: Forced, ledger: Ledger, edit replies: Replies) {
 
 fn value_text(value: Value) -> Text {
   match value {
-    :present(text) => "\"{text}\""
+    :present(text) => json.quote(text)
     :absent => "absent"
   }
 }
