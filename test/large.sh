@@ -32,3 +32,10 @@ play 'for (i = 0; i < 5000; i++) printf "begin s%d\nput s%d hot 1\nabort s%d\n",
   print "show undecided\nverdict g0 abort"'
 expect_count 1 'g0: stalls 10000 statements in 5000 sessions, has blocked 5000 requests'
 expect_count 5000 '^s.*: aborted$'
+
+# A promise has stalled one slow reader, then 50,000 writers, and then 50,000 quick readers.
+play 'print "begin t\nput t hot 1\nbegin slow\nget slow hot"
+  for (i = 0; i < 50000; i++) printf "begin w%d\nput w%d hot 1\nabort w%d\n", i, i, i
+  for (i = 0; i < 50000; i++) printf "begin r%d\nget r%d hot\nabort r%d\n", i, i, i
+  print "prepare t g\nverdict g commit\nabort slow"'
+expect_count 100000 '^[wr].*: aborted$'
