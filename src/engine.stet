@@ -573,5 +573,5 @@ fn Engine.end(edit self, session: Str) -> Work {
 
 fn release(edit table: LockTable, edit waits: Waits, owner: Owner, held: Held) {
   table.release_all(owner, held)
-  for key, _ in held { waits.note_release(key, table) }
+  for key, _ in held { waits.note_release(key) }
 }

@@ -1,14 +1,24 @@
 // The sessions that are waiting for a lock, with the statements that are stalled in each.
-import sorted { SortedSet }
+import sorted { SortedMap, SortedSet }
 import ./locks { LockTable, Mode }
 import ./script { Action }
 
 // The first of `actions` is the one that asked for the lock. Tickets rise in order of arrival.
 data Wait { ticket: Int, key: Text, mode: Mode, actions: Deque<Action> }
 
+// The sessions that wait for one key, by their tickets.
+data Line {
+  readers: SortedMap<Int, Text> = SortedMap(),
+  writers: SortedMap<Int, Text> = SortedMap(),
+}
+
+fn Line.asking_for(self, mode: Mode) -> edit SortedMap<Int, Text> {
+  if mode == :shared { @readers } else { @writers }
+}
+
 pub type Waits {
   by_session: Map<Text, Wait> = Map(),
-  by_key: Map<Text, List<Text>> = Map(),  // each key's sessions, in order of arrival
+  by_key: Map<Text, Line> = Map(),
   // Keys that have been released, each with a ticket that no waiter who can have it is ahead of.
   // This saves looking at every waiter after every commit.
   released: SortedSet<(Int, Text)> = SortedSet(),
@@ -24,7 +34,9 @@ pub fn Waits.stalled_in(self, session: Str) -> Int { @by_session[session].action
 // Returns the sessions that are waiting for `key` in a mode that conflicts with `held`.
 pub fn Waits.kept_out_by(self, key: Str, held: Mode) -> List<Text> {
   line = @by_key.get(key) else return []
-  line.filter(session => locks.conflict(held, @by_session[session].mode))
+  Mode.all
+    .filter(mode => locks.conflict(held, mode))
+    .flat_map(mode => line.asking_for(mode).values())
 }
 
 pub fn Waits.add(edit self, session: Str, key: Str, mode: Mode, take actions: Deque<Action>) {
@@ -32,7 +44,7 @@ pub fn Waits.add(edit self, session: Str, key: Str, mode: Mode, take actions: De
 
   @last_ticket += 1
   @by_session[session] = Wait { ticket: @last_ticket, key, mode, actions }
-  @by_key.get_or_insert(key, []).push(session)
+  _ = @by_key.get_or_insert(key, Line {}).asking_for(mode).put(@last_ticket, session)
 }
 
 // Puts an action behind those that a waiting session already has.
@@ -44,22 +56,13 @@ pub fn Waits.queue(edit self, session: Str, action: Action) {
 pub fn Waits.remove(edit self, session: Str) -> Deque<Action> {
   wait = @by_session.swap_remove(session) else return Deque()
   edit line = @by_key[wait.key]
-  _ = line.remove(line.find(session) else panic("a waiter is in its key's line"))
-  if line.is_empty() { @by_key.swap_remove(wait.key) }
+  _ = line.asking_for(wait.mode).remove(wait.ticket) else panic("a waiter is in its key's line")
+  if line.readers.is_empty() and line.writers.is_empty() { @by_key.swap_remove(wait.key) }
   take wait.actions
 }
 
-pub fn Waits.note_release(edit self, key: Str, table: LockTable) {
-  if not @by_key.has(key) { return }
-
-  // While readers remain, only the last of them can get any further, by an upgrade.
-  may_help = match table.holder_count(key) {
-    0 => true
-    1 => table.holders(key)[0] is :session(name) and @has(name)
-    else => false
-  }
-
-  if may_help { _ = @released.add((0, key)) }
+pub fn Waits.note_release(edit self, key: Str) {
+  if @by_key.has(key) { _ = @released.add((0, key)) }
 }
 
 // Returns the session that has waited longest, of those that can now have their locks.
@@ -75,12 +78,21 @@ pub fn Waits.next_ready(edit self, table: LockTable) -> Text? {
 }
 
 fn Waits.first_ready(self, key: Str, table: LockTable) -> Text? {
-  if table.is_exclusive(key) { return none }
-  for session in try @by_key.get(key) {
-    if table.can_grant(:session(session), key, @by_session[session].mode) { return session }
+  line = try @by_key.get(key)
+
+  // If the first reader or writer can't go on, nor can one behind it, except a key's only holder.
+  var candidates = List<Text>()
+  if line.readers.first() is some(reader) { candidates.push(reader.value) }
+  if line.writers.first() is some(writer) { candidates.push(writer.value) }
+  if table.holder_count(key) == 1
+      and table.holders(key)[0] is :session(holder)
+      and @by_session.get(holder) is some(wait)
+      and wait.key == key {
+    candidates.push(holder)
   }
 
-  none
+  candidates.retain(session => table.can_grant(:session(session), key, @by_session[session].mode))
+  candidates.min_by(session => @by_session[session].ticket)
 }
 
 // Returns whether `session` would be waiting for itself if it waited for this lock. A prepared
