@@ -42,6 +42,17 @@ test "blocked requests are remembered until the transaction is decided" {
     == ["  1. h: stalls 0 statements in 0 sessions, has blocked 0 requests, holds 0 locks"]
 }
 
+test "requests that were already waiting when it was prepared count too" {
+  var engine = new_engine()
+  set_up(edit engine, "begin t; put t a 1; begin u; get u a; begin v; get v a; prepare t busy")
+  set_up(edit engine, "begin t; put t b 1; prepare t quiet; begin w; get w b")
+  set_up(edit engine, each("restart", "checkpoint; restart"))
+  expect ranking_of(edit engine) == [
+    "  1. busy: stalls 0 statements in 0 sessions, has blocked 2 requests, holds 1 lock",
+    "  2. quiet: stalls 0 statements in 0 sessions, has blocked 1 request, holds 1 lock",
+  ]
+}
+
 test "counting a request never takes a promise's room" {
   var engine = new_engine(190)
   set_up(edit engine, "begin t; put t a 1; prepare t g; begin u")
