@@ -485,3 +485,30 @@ test "in a cramped log, only new work is refused, and finishing gives all the ro
   Fs.free_bytes = 1_000_000
   expect play(edit engine, "checkpoint; show space").last() == "  {log_size} free"
 }
+
+// This watches who's stalled behind whom, and knows nothing of when the engine counts.
+test "a promise's count is of all the requests that were ever seen waiting for it" {
+  log_size = 10_000
+  var engine = new_engine(log_size), model = Model { log_size }, rng = random.new(u64(each(0..40)))
+  var waits = Map<Text, Int>()              // how many of each session's requests have had to wait
+  var seen = Map<Text, Set<(Text, Int)>>()  // by id
+  for _ in 0..300 {
+    line = eager_line(edit rng, model)
+    _ = model.execute(line)
+    for reply in play(edit engine, "{line.verb} {line.name} {line.arg} {line.value}") {
+      if reply.contains(": waits for ") { waits.increment(reply.cut(':').0) }
+      if reply.cut_text(": prepared as ").1 is some(id) { seen[id] = Set() }
+    }
+
+    for row in play(edit engine, "show undecided")[1..] {
+      id = row.words().list()[1].trim_suffix(":")
+      for session, lines in model.stalled {
+        if model.blockers(lines[0]).has("prepared {id}") {
+          seen[id].add((copy session, waits[session]))
+        }
+      }
+
+      expect row.contains("has blocked {counted(seen[id].size, "request")},")
+    }
+  }
+}
