@@ -5,7 +5,8 @@ SPEC.md is a brief, so these were decided here. The owner may want them otherwis
 
 - **What is "work blocked"?** First the statements that are stalled behind a prepared transaction
   now, directly or behind other waiters. Then the requests that have had to wait for it since it was
-  prepared, a count that outlasts restarts.
+  prepared, a count that outlasts restarts. That includes those that were already waiting for its
+  locks when it was prepared, but not those that only wait behind other waiters.
 - **May a forced outcome be dismissed before its verdict comes?** Yes, since the coordinator may be
   gone for good. The reply warns that a later verdict can then no longer be checked.
 - **What does a repeated verdict get?** A transaction that its coordinator has decided is forgotten,

@@ -4,7 +4,7 @@
 // A statement that's refused gets a reply. If a call fails, it's the disk that has failed, and the
 // Engine has to be dropped.
 import ./history
-import ./ledger { Ledger, Outcome, Step, Value, Work, Writes }
+import ./ledger { Ledger, Outcome, Record, Step, Value, Work, Writes }
 import ./locks { Held, LockTable, Mode, Owner }
 import ./log_file { Damaged }
 import ./ranking
@@ -369,8 +369,21 @@ fn Engine.wait(
   replies.say("{session}: waits for {key}, held by {reports.owners_text(blockers)}")
 
   ids = blockers.filter_map(owner => if owner is :promise(id) { copy id } else { none })
-  if ids.is_empty() { return }
-  @store.add(:blocked(ids)) catch Refusal(refusal) {
+  if not ids.is_empty() { @count_waits(:blocked(ids), edit replies) }
+}
+
+// The count only serves the ranking, so the work goes on if it can't be saved.
+fn Engine.count_waits(edit self, record: Record, edit replies: Replies) {
+  proved require record is :blocked(_) | :inherited(_, _) and @store.ledger.accepts(record)
+  claim every id: Text {
+    identical(@store.ledger.promises.get(id), (old @store.ledger).promises.get(id))
+  }
+
+  claim identical(@store.ledger.forced, old @store.ledger.forced)
+  claim keeps_values(old @store.ledger, @store.ledger)
+  claim replies.status == old replies.status
+
+  @store.add(record) catch Refusal(refusal) {
     replies.say("  the wait wasn't counted: {reports.refusal_text(refusal)}")
   }
 }
@@ -388,6 +401,7 @@ fn Engine.perform(edit self, session: Str, action: Action, edit replies: Replies
   require @transactions.has(session) == (action is not :begin)
   proved require may_perform(@locks, session, action)
   claim only_adds_promises(old @store.ledger, @store.ledger)
+  claim if old replies.status == :contradicted { replies.status == :contradicted }
 
   // A transaction's writes are just those that its session has asked for.
   claim every other: Text, key: Text {
@@ -409,14 +423,13 @@ fn Engine.perform(edit self, session: Str, action: Action, edit replies: Replies
 
   // A prepare promises all of them, unless it's refused. No other action makes a promise.
   claim every id: Text {
-    identical(
-      @store.ledger.promises.get(id),
-      if succeeds and action == :prepare(id) and not Replies.refuse called {
-        (old @transactions).get(session)
-      } else {
-        (old @store.ledger).promises.get(id)
-      },
-    )
+    is_made = identical(@store.ledger.promises.get(id), (old @transactions).get(session))
+    is_as_it_was = identical(@store.ledger.promises.get(id), (old @store.ledger).promises.get(id))
+    if action != :prepare(id) or Replies.refuse called {
+      is_as_it_was
+    } else {
+      is_made or (fails and is_as_it_was)
+    }
   }
 
   match action {
@@ -481,6 +494,23 @@ fn Engine.commit(edit self, session: Str, edit replies: Replies) {
 
 // A refusal is a vote against committing, so it rolls the transaction back.
 fn Engine.prepare(edit self, session: Str, id: Str, edit replies: Replies) {
+  claim only_adds_promises(old @store.ledger, @store.ledger)
+  claim if old replies.status == :contradicted { replies.status == :contradicted }
+  claim every other: Text, key: Text {
+    pending_write(@transactions, other, key)
+      == if other == session { none } else { pending_write(old @transactions, other, key) }
+  }
+
+  claim keeps_values(old @store.ledger, @store.ledger)
+  claim every other: Text {
+    (other == id and not Replies.refuse called)
+      or identical(@store.ledger.promises.get(other), (old @store.ledger).promises.get(other))
+  }
+
+  claim Replies.refuse called
+    or is_promised(old @transactions, session, @store.ledger, id)
+    or (fails and identical(@store.ledger, old @store.ledger))
+
   // A new promise holds just the locks that its session held.
   claim if @store.ledger.promises.has(id) and not (old @store.ledger).promises.has(id) {
     every key: Text {
@@ -500,6 +530,9 @@ fn Engine.prepare(edit self, session: Str, id: Str, edit replies: Replies) {
   // The locks pass to the promise before any waiter can resume.
   if not @locks.acquire_all(:promise(id), work.held) { panic("the session had these locks") }
   replies.say("{session}: prepared as {id}")
+
+  waiting = @waits.count_behind(work.held)
+  if waiting > 0 { @count_waits(:inherited(id, waiting), edit replies) }
 }
 
 fn Engine.hear_verdict(edit self, id: Str, verdict: Outcome, edit replies: Replies) {

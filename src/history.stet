@@ -81,6 +81,7 @@ spec fn blocked_after(snapshot: Snapshot, records: [Record], id: Text) -> Int {
   was = blocked_after(snapshot, earlier, id)
   match last {
     :blocked(ids) => min(was + ids.count_of(id), Int.max_value())
+    :inherited(named, requests) if named == id => min(was + requests, Int.max_value())
     :settled(named, :verdict(_) | :force(_))
       if named == id and promise_after(earlier, id) is not none => 0
     else => was
@@ -103,6 +104,7 @@ spec fn may_follow(snapshot: Snapshot, records: [Record], record: Record) -> Boo
     :settled(id, :force(_)) => promise_after(records, id) is not none
     :settled(id, :dismiss) => standing_after(snapshot, records, id) is not none
     :blocked(ids) => every id in ids { promise_after(records, id) is not none }
+    :inherited(id, _) => promise_after(records, id) is not none
   }
 }
 

@@ -40,7 +40,8 @@ pub type Record =
   | committed(Writes)
   | prepared(id: Text, Work)
   | settled(id: Text, Step)
-  | blocked(ids: List<Text>)
+  | blocked(ids: List<Text>)             // a request began to wait for these promises
+  | inherited(id: Text, requests: Size)  // these were waiting when it was prepared
 
 pub Record is Bytes { is_saved = true }
 
@@ -57,7 +58,7 @@ pub type Ledger {
   pub readonly values: Map<Text, Text>,
   pub readonly promises: Map<Text, Work> = Map(),  // the undecided transactions, by id
   pub readonly forced: Map<Text, Forced>,
-  pub readonly blocked: Map<Text, Int>,  // how many requests have begun to wait for each promise
+  pub readonly blocked: Map<Text, Int>,  // how many requests have had to wait for each promise
   pub readonly reserved: Int,            // the log space that all the steps still to come may need
 }
   claim every id, _ in @promises { not @forced.has(id) }
@@ -161,6 +162,8 @@ spec fn counts_follow(before: Ledger, record: Record, after: Ledger) -> Bool {
   every id: Text {
     after.requests_blocked_by(id) == match record {
       :blocked(ids) => min(before.requests_blocked_by(id) + ids.count_of(id), Int.max_value())
+      :inherited(named, requests) if named == id =>
+        min(before.requests_blocked_by(id) + requests, Int.max_value())
       :settled(named, :verdict(_) | :force(_)) if named == id and before.promises.has(id) => 0
       else => before.requests_blocked_by(id)
     }
@@ -214,6 +217,7 @@ pub fn Ledger.accepts(self, record: Record) -> Bool {
     :settled(id, :force(_)) => @promises.has(id)
     :settled(id, :dismiss) => @forced.has(id)
     :blocked(ids) => ids.all(id => @promises.has(id))
+    :inherited(id, _) => @promises.has(id)
   }
 }
 
@@ -231,7 +235,7 @@ pub fn Ledger.apply(edit self, record: Record) {
   claim match record {
     :prepared(id, _) => @reserved == old @reserved + reservation(id)
     :settled(id, _) => 0 <= @reserved <= old @reserved - step_space(id)
-    :committed(_) | :blocked(_) => @reserved == old @reserved
+    :committed(_) | :blocked(_) | :inherited(_, _) => @reserved == old @reserved
   }
 
   match record {
@@ -262,6 +266,7 @@ pub fn Ledger.apply(edit self, record: Record) {
       @forced.swap_remove(id)
     }
     :blocked(ids) => count_each(edit @blocked, ids)
+    :inherited(id, requests) => @blocked[id] = @requests_blocked_by(id).saturating_add(requests)
   }
 }
 

@@ -205,6 +205,25 @@ test "whatever fails, a change is made whole or not at all" with scenarios {
   })
 }
 
+// The count is a second record, which a fault can part from the promise.
+test "whatever fails, counting the requests that wait for a new promise never costs the promise"
+    with scenarios {
+  with_store(() => {
+    var result = CommandResult {}
+    simulate(() => {
+      result = run_script("begin t; put t a 1; begin u; get u a; prepare t g; cancel u")
+    })
+
+    found = run_script("show locks; show undecided")
+    expect found.exit_code == 0
+    if result.stdout.contains("prepared as g") {
+      expect found.stdout.starts_with("locks: 1\n  a: exclusive, held by prepared g\n")
+    }
+
+    if result.exit_code == 0 { expect found.stdout.contains("has blocked 1 request") }
+  })
+}
+
 // Each part ends with the one statement in it that saves anything. The
 // values are long enough to cross the disk's blocks, and to make the log need a checkpoint.
 fn story() -> List<Text> {

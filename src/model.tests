@@ -209,6 +209,14 @@ fn Model.prepare(edit self, name: Str, id: Str) {
   @live["prepared {id}"] = copy @live[name]
   @finish(name, "abort")
   @say(name, "prepared as {id}")
+
+  waiting = @stalled.count((_, lines) => @blockers(lines[0]).has("prepared {id}"))
+  if waiting == 0 { return }
+  if @log(size_of(:inherited(id, waiting))) is some(reason) {
+    return @replies.push("  the wait wasn't counted: {reason}")
+  }
+
+  @live["prepared {id}"].blocked += waiting
 }
 
 fn Model.settle(edit self, line: Line) {

@@ -7,7 +7,7 @@ pub data Blocker {
   id: Text,
   statements: Int,  // those that are stalled behind it now
   sessions: Int,    // the sessions that those are in
-  requests: Int,    // those that have begun to wait for its locks since it was prepared
+  requests: Int,    // those that have had to wait for its locks since it was prepared
   locks: Int,
 }
 

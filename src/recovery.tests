@@ -41,6 +41,7 @@ test "a file is refused if a record makes no sense after those before it" {
     Record.settled("other", :verdict(:commit)),
     Record.settled("other", :force(:abort)),
     Record.blocked(["g", "other"]),
+    Record.inherited("other", 1),
   )
   save([promise("g", :shared), last])
   expect Engine.open("db") fails Damaged { problem: "its records contradict each other" }

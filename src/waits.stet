@@ -1,6 +1,6 @@
 // The sessions that are waiting for a lock, with the statements that are stalled in each.
 import sorted { SortedMap, SortedSet }
-import ./locks { LockTable, Mode }
+import ./locks { Held, LockTable, Mode }
 import ./script { Action }
 
 // The first of `actions` is the one that asked for the lock. Tickets rise in order of arrival.
@@ -37,6 +37,19 @@ pub fn Waits.kept_out_by(self, key: Str, held: Mode) -> List<Text> {
   Mode.all
     .filter(mode => locks.conflict(held, mode))
     .flat_map(mode => line.asking_for(mode).values())
+}
+
+// Returns how many sessions are waiting for one of these keys, in a mode that conflicts.
+pub fn Waits.count_behind(self, held: Held) -> Size {
+  var count: Size = 0
+  for key, mode in held {
+    line = @by_key.get(key) else continue
+    for wanted in Mode.all {
+      if locks.conflict(mode, wanted) { count += line.asking_for(wanted).size }
+    }
+  }
+
+  count
 }
 
 pub fn Waits.add(edit self, session: Str, key: Str, mode: Mode, take actions: Deque<Action>) {
