@@ -53,6 +53,14 @@ test "a mistyped line stops the script, so that half a transaction can't commit"
   })
 }
 
+test "a statement that a lone CR has joined to a comment isn't skipped" with scenarios {
+  with_store(() => {
+    expect run_script("begin t; put t a 1; # The other half\rput t b 2; commit t")
+      == stopped(2, "line 3: the line has a control character", "t: begun\nt: wrote a\n")
+    expect run_script("show values").stdout == "values: 0\n"
+  })
+}
+
 test "a line that a pipe cuts short isn't taken for a statement about another id" with scenarios {
   with_store(() => {
     expect run_script("begin t; prepare t g1; force g1 commit").exit_code == 0
