@@ -32,6 +32,17 @@ test "a mistake says what was expected" {
   expect parse([0xff]) fails SyntaxError { problem: "the line isn't UTF-8" }
 }
 
+test "a control character between two lines gets them refused, whatever they are" {
+  code = each(0..0xa0)
+  if code is 0x09 | 0x20..=0x7e { return }
+
+  control = Char.of(u32(code)) else panic("these are all characters")
+  lines = ["# note", "#", "checkpoint", "begin t", "put t k v"]
+  expect parse("{each(lines)}{control}{each(lines)}") fails SyntaxError {
+    problem: "the line has a control character",
+  }
+}
+
 test "no line makes the parser panic" (verb: Verb, rest: List<u8>) {
   _ = parse(concat([verb.name, " ", rest])) catch SyntaxError { .. } { none }
 }
