@@ -43,12 +43,14 @@ table Verb   | operands: Str {
 // Returns none for a blank line or a comment.
 pub fn parse(line: [u8]) -> Statement? {
   text = (line.utf8() else fail SyntaxError { problem: "the line isn't UTF-8" }).trim()
-  if text.is_empty() or text.starts_with("#") { return none }
 
   // Keys and values are printed as they are, so they mustn't be able to pass for another reply.
+  // Nor may a comment hide what looks like the next line.
   if text.chars.any(c => c is '\u{0}'..='\u{8}' | '\u{a}'..='\u{1f}' | '\u{7f}'..='\u{9f}') {
     fail SyntaxError { problem: "the line has a control character" }
   }
+
+  if text.is_empty() or text.starts_with("#") { return none }
 
   (word, rest) = first_word(text)
   verb = Verb.from_name(word) else fail SyntaxError { problem: "there's no statement \"{word}\"" }
