@@ -39,3 +39,11 @@ play 'print "begin t\nput t hot 1\nbegin slow\nget slow hot"
   for (i = 0; i < 50000; i++) printf "begin r%d\nget r%d hot\nabort r%d\n", i, i, i
   print "prepare t g\nverdict g commit\nabort slow"'
 expect_count 100000 '^[wr].*: aborted$'
+
+# 100,000 sessions each wait for the one before, and the first waits for a promise.
+play 'print "begin t\nput t c0 1\nprepare t g"
+  for (i = 1; i <= 100000; i++) {
+    printf "begin s%d\nput s%d c%d 1\nget s%d c%d\nabort s%d\n", i, i, i, i, i - 1, i
+  }
+  print "verdict g commit"'
+expect_count 100000 '^s.*: aborted$'
