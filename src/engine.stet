@@ -341,7 +341,7 @@ fn Engine.advance(edit self, session: Str, take actions: Deque<Action>, edit rep
     } else if not is_open and action is not :begin {
       replies.refuse(session, "no transaction is open")
     } else if lock_for(action) is some((key, mode)) and not @lock(session, key, mode) {
-      if @waits.would_deadlock(session, key, mode, @locks) {
+      if @waits.would_deadlock(session, key, mode, @locks, @transactions) {
         _ = @end(session)
         replies.refuse(session, "waiting for {key} would deadlock; rolled back")
       } else {

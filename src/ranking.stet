@@ -1,6 +1,5 @@
 // Ranks the undecided transactions by how much work they block.
 import ./ledger { Ledger, Work }
-import ./locks { Held }
 import ./waits { Waits }
 
 pub data Blocker {
@@ -14,7 +13,9 @@ pub data Blocker {
 // Returns the worst first. `open` has each session's transaction.
 pub fn rank(ledger: Ledger, open: Map<Text, Work>, waits: Waits) -> List<Blocker> {
   blockers = ledger.promises.map((id, work) => {
-    sessions = stalled_behind(work.held, open, waits).keys()
+    sessions = waits.stalled_behind(work.held, open, Int.max_value())?.keys()
+      else panic("no search reaches that limit")
+
     Blocker {
       id,
       statements: sessions.sum(session => waits.stalled_in(session)),
@@ -25,17 +26,4 @@ pub fn rank(ledger: Ledger, open: Map<Text, Work>, waits: Waits) -> List<Blocker
   })
 
   blockers.sorted_by(each => (-each.statements, -each.requests, -each.locks, each.id[..]))
-}
-
-// Returns the sessions that wait for these locks, those that wait for theirs, and so on.
-fn stalled_behind(held: Held, open: Map<Text, Work>, waits: Waits) -> Set<Text> {
-  var pending = held.entry_list(), seen_keys = Set<Text>(), sessions = Set<Text>()
-  while pending.pop() is some(lock) {
-    if not seen_keys.add(lock.key) { continue }
-    for session in waits.kept_out_by(lock.key, lock.value) {
-      if sessions.add(session) { pending.append(open[session].held.entry_list()) }
-    }
-  }
-
-  sessions
 }

@@ -1,6 +1,7 @@
 // The sessions that are waiting for a lock, with the statements that are stalled in each.
 import sorted { SortedMap, SortedSet }
-import ./locks { Held, LockTable, Mode }
+import ./ledger { Work }
+import ./locks { Held, LockTable, Mode, Owner }
 import ./script { Action }
 
 // The first of `actions` is the one that asked for the lock. Tickets rise in order of arrival.
@@ -32,24 +33,46 @@ pub fn Waits.has(self, session: Str) -> Bool { @by_session.has(session) }
 pub fn Waits.stalled_in(self, session: Str) -> Int { @by_session[session].actions.size }
 
 // Returns the sessions that are waiting for `key` in a mode that conflicts with `held`.
-pub fn Waits.kept_out_by(self, key: Str, held: Mode) -> List<Text> {
+fn Waits.kept_out_by(self, key: Str, held: Mode) -> List<Text> {
   line = @by_key.get(key) else return []
   Mode.all
     .filter(mode => locks.conflict(held, mode))
     .flat_map(mode => line.asking_for(mode).values())
 }
 
+fn Waits.count_kept_out_by(self, key: Str, held: Mode) -> Int {
+  line = @by_key.get(key) else return 0
+  Mode.all.filter(mode => locks.conflict(held, mode)).sum(mode => line.asking_for(mode).size)
+}
+
 // Returns how many sessions are waiting for one of these keys, in a mode that conflicts.
 pub fn Waits.count_behind(self, held: Held) -> Size {
   var count: Size = 0
-  for key, mode in held {
-    line = @by_key.get(key) else continue
-    for wanted in Mode.all {
-      if locks.conflict(mode, wanted) { count += line.asking_for(wanted).size }
+  for key, mode in held { count += @count_kept_out_by(key, mode) }
+  count
+}
+
+// Returns the sessions that wait for these locks, those that wait for theirs, and so on, or none if
+// that takes looking at more than `limit` locks and waiters. `open` has each session's transaction.
+pub fn Waits.stalled_behind(self, held: Held, open: Map<Text, Work>, limit: Int) -> Set<Text>? {
+  var steps: Int = held.size
+  if steps > limit { return none }
+
+  var pending = held.entry_list(), seen_keys = Set<Text>(), sessions = Set<Text>()
+  while pending.pop() is some(lock) {
+    if not seen_keys.add(lock.key) { continue }
+    steps += @count_kept_out_by(lock.key, lock.value)
+    if steps > limit { return none }
+
+    for session in @kept_out_by(lock.key, lock.value) {
+      if not sessions.add(session) { continue }
+      steps += open[session].held.size
+      if steps > limit { return none }
+      pending.append(open[session].held.entry_list())
     }
   }
 
-  count
+  sessions
 }
 
 pub fn Waits.add(edit self, session: Str, key: Str, mode: Mode, take actions: Deque<Action>) {
@@ -110,14 +133,46 @@ fn Waits.first_ready(self, key: Str, table: LockTable) -> Text? {
 
 // Returns whether `session` would be waiting for itself if it waited for this lock. A prepared
 // transaction waits for no lock, so it's never part of such a cycle.
-pub fn Waits.would_deadlock(self, session: Str, key: Str, mode: Mode, table: LockTable) -> Bool {
-  var pending = table.blockers(:session(session), key, mode), seen = Set<Text>()
+pub fn Waits.would_deadlock(
+  self,
+  session: Str,
+  key: Str,
+  mode: Mode,
+  table: LockTable,
+  open: Map<Text, Work>,
+) -> Bool {
+  blockers = table.blockers(:session(session), key, mode)
+
+  // A cycle can be found from either side, and one side can be huge while the other is tiny. So the
+  // two searches take turns, with a limit that grows until one of them finishes.
+  var limit = 1
+  loop {
+    if @leads_to(blockers, session, table, limit) is some(answer) { return answer }
+    if @stalled_behind(open[session].held, open, limit) is some(behind) {
+      return blockers.any(owner => owner is :session(name) and behind.has(name))
+    }
+
+    limit *= 2
+  }
+}
+
+// Returns whether one of `owners` waits for `session`, directly or behind others, or none if that
+// takes looking at more than `limit` holders.
+fn Waits.leads_to(self, owners: [Owner], session: Str, table: LockTable, limit: Int) -> Bool? {
+  var steps: Int = owners.size
+  if steps > limit { return none }
+
+  var pending = copy owners, seen_keys = Set<Text>()
   while pending.pop() is some(owner) {
     :session(name) = owner else continue
     if name == session { return true }
-    if seen.add(name) and @by_session.get(name) is some(wait) {
-      pending.append(table.blockers(owner, wait.key, wait.mode))
-    }
+
+    wait = @by_session.get(name) else continue
+    if table.can_grant(owner, wait.key, wait.mode) { continue }  // It's about to resume.
+    if not seen_keys.add(wait.key) { continue }
+    steps += table.holder_count(wait.key)
+    if steps > limit { return none }
+    pending.append(table.holders(wait.key))
   }
 
   false
