@@ -163,8 +163,11 @@ fn restore_locks(promises: Map<Text, Work>) -> LockTable {
 }
 
 pub fn Engine.execute(edit self, statement: Statement, edit replies: Replies) {
-  // A restart has its own claim. Any other statement leaves alone the promises and forced outcomes
-  // that it doesn't name.
+  claim if statement is :restart and store.was_read_back(old @store) {
+    succeeds and is_restored(old self, self)
+  }
+
+  // Any other statement leaves alone the promises and forced outcomes that it doesn't name.
   claim every id: Text {
     statement is :restart
       or (statement is :settle(named, :verdict(_) | :force(_)) and named == id)
@@ -195,6 +198,7 @@ pub fn Engine.execute(edit self, statement: Statement, edit replies: Replies) {
   }
 
   @answer(statement, edit replies)
+  if statement is :restart { return }  // It leaves nobody waiting.
   @resume_waiters(edit replies)
 }
 
@@ -264,6 +268,9 @@ fn Engine.answer(edit self, statement: Statement, edit replies: Replies) {
 
 // Reports the transactions that the script has left open.
 pub fn Engine.close(take self, edit replies: Replies) {
+  // The end of a script saves nothing, so it can't end a promise or dismiss a forced outcome.
+  claim never uses files
+
   for session in @transactions.keys().sorted() {
     replies.refuse(session, "the script has ended; rolled back")
   }
@@ -535,7 +542,10 @@ fn Engine.prepare(edit self, session: Str, id: Str, edit replies: Replies) {
   if waiting > 0 { @count_waits(:inherited(id, waiting), edit replies) }
 }
 
+// This, `force` and `dismiss` have to work however full the log and the disk are.
 fn Engine.hear_verdict(edit self, id: Str, verdict: Outcome, edit replies: Replies) {
+  claim never uses files except [Store.settle]
+  claim if fails { Store.settle failed }
   claim every other: Text { keeps_forced(old @store.ledger, @store.ledger, other) }
 
   subject = "verdict {id}"
@@ -561,6 +571,8 @@ fn Engine.hear_verdict(edit self, id: Str, verdict: Outcome, edit replies: Repli
 }
 
 fn Engine.force(edit self, id: Str, outcome: Outcome, edit replies: Replies) {
+  claim never uses files except [Store.settle]
+  claim if fails { Store.settle failed }
   claim every other: Text { keeps_forced(old @store.ledger, @store.ledger, other) }
 
   if not @store.ledger.promises.has(id) {
@@ -572,6 +584,8 @@ fn Engine.force(edit self, id: Str, outcome: Outcome, edit replies: Replies) {
 }
 
 fn Engine.dismiss(edit self, id: Str, edit replies: Replies) {
+  claim never uses files except [Store.settle]
+  claim if fails { Store.settle failed }
   claim every other: Text {
     other == id or keeps_forced(old @store.ledger, @store.ledger, other)
   }
