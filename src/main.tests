@@ -192,6 +192,38 @@ test "a contradiction has its own exit code, which a refusal doesn't hide" with 
 
 const show_all = "show values\nshow locks\nshow undecided\nshow forced\n"
 
+// Stores that earlier builds wrote, each with a snapshot, a promise and later records. A promise
+// can outlive the program that made it, so never write these again.
+const samples = embed "golden/"
+
+test "a store that an earlier build wrote gives back all that it held, and goes on" with scenarios {
+  (_, sample) = each(samples)
+  with_store(() => {
+    write_file("db/store", sample)
+    expect run_script(show_all).stdout.lines() == [
+      "values: 3",
+      "  ann = 100",
+      "  cy = é",
+      "  old = 1",
+      "locks: 3",
+      "  ann: exclusive, held by prepared g",
+      "  old: exclusive, held by prepared g",
+      "  rate: shared, held by prepared g",
+      "undecided: 1",
+      "  1. g: stalls 0 statements in 0 sessions, has blocked 2 requests, holds 3 locks",
+      "forced: 1",
+      "  f: forced to abort, CONTRADICTED by its verdict",
+      `    bob: was left absent, should have been "5", is now absent`,
+    ]
+    expect read_file_bytes("db/store") == sample
+
+    ending = each("verdict g commit; dismiss f", "verdict g commit; checkpoint; dismiss f")
+    expect run_script(ending).exit_code == 0
+    expect run_script(show_all).stdout
+      == "values: 2\n  ann = 70\n  cy = é\nlocks: 0\nundecided: 0\nforced: 0\n"
+  })
+}
+
 table Change   | script: Str {
   commit       | "begin t\nput t a 1\nput t b 2\ncommit t\n"
   prepare      | "begin t\nget t a\nput t b 2\nprepare t new\n"
