@@ -139,6 +139,23 @@ test "a damaged store is refused" with scenarios {
   })
 }
 
+test "losing the log's last block doesn't quietly abort the promises in it" with scenarios {
+  with_store(log_size: 20_000, scene: () => {
+    for i in 0..100 {
+      expect run_script("begin t; put t k{i} 1; prepare t g{i}").exit_code == 0
+    }
+
+    if each(false, true) { expect run_script("checkpoint").exit_code == 0 }
+
+    var bytes = read_file_bytes("db/store") else panic("init made it")
+    for at in 4096..8192 { bytes[at] = 0 }
+    write_file("db/store", bytes)
+    found = run_script("verdict g99 commit")
+    expect found.stdout == "" and found.exit_code == 3
+    expect read_file_bytes("db/store") == bytes
+  })
+}
+
 test "a run answers each line as it comes, and keeps other runs out" with scenarios {
   with_store(() => {
     first = start_command("run db")
