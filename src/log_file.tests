@@ -83,6 +83,30 @@ test "a changed byte is reported, unless it's after the last record" {
   }
 }
 
+// Whether a file with these bytes gives back all the records, or is refused and left as it is.
+fn is_whole_or_refused(bytes: [u8], records: [Text]) -> Bool {
+  io.save("db/store", bytes)
+  (saved_records() == records) catch Damaged { .. } { io.read("db/store") == bytes }
+}
+
+test "no stretch of damage costs a record without being reported" {
+  var log = new_log(44, ["one"])
+  earlier = io.read("db/store")
+  log.append(payload("two"))
+  if each(false, true) { rewrite("db", 44, open("db").1) }
+
+  // The stretch reads as zeros, as ones, or in the log as it was before a write that the disk lost.
+  whole = io.read("db/store")
+  stale = concat([whole[..log.start], earlier[log.start..]])
+  filling = each(List.filled(whole.size, u8(0)), List.filled(whole.size, u8(255)), stale)
+  for from in 0..whole.size {
+    for to in from + 1..=whole.size {
+      damaged = concat([whole[..from], filling[from..to], whole[to..]])
+      expect is_whole_or_refused(damaged, ["one", "two"])
+    }
+  }
+}
+
 test "a file that's cut short is reported" {
   _ = new_log(60, ["one"])
   bytes = io.read("db/store")
