@@ -48,6 +48,7 @@ SPEC.md is a brief, so these were decided here. The owner may want them otherwis
   write to the log fails, the run stops, and the next one shows whether that change was saved.
 - A checkpoint reads the file again, and the run stops as for any other damage if that doesn't hold
   what was saved.
-- A write that a crash cut short is dropped. So is the end of the log if damage has wiped out all
-  that followed it, since that looks the same. Any other damage to what was saved gets the store
-  refused, and left as it is.
+- A write that a crash cut short is dropped. Damage to what was saved gets the store refused, and
+  left as it is. The end of the log can only be lost unnoticed if the file's mark is lost or out of
+  date too, as it may be from a crash until the next run.
+- A store from before the mark gets one at its next checkpoint. Earlier releases then refuse it.

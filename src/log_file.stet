@@ -1,6 +1,6 @@
 // The store's one file: a snapshot, and then a log of a fixed size.
 //
-//     magic | frame: log capacity, snapshot | frame: record | … | seal | zeros
+//     magic | frame: mark | frame: log capacity, snapshot | frame: record | … | seal | zeros
 //
 // The zeros are really written, so adding a record needs no new space on the disk. A checkpoint
 // replaces the whole file by a rename, so the snapshot and the log always belong together.
@@ -8,10 +8,16 @@
 // The seal is an empty frame. It's written once the record before it has been synced, and the next
 // record overwrites it. So a frame that follows a bad one shows that the bad one was once on the
 // disk whole, which tells damage from a write that a crash cut short.
+//
+// The mark is written after the seal, and says how much of the log has been synced. It's for damage
+// that wipes out the end of the log along with its seal. Such damage can't reach the mark without
+// crossing the snapshot. A crash may leave the mark behind the log, or torn, but never ahead.
 import io
 import ./frames
 
-const magic = "prepared store 1\n"
+const magic = "prepared store 2\n"
+const unmarked_magic = "prepared store 1\n"  // Such a file has no mark until its next checkpoint.
+const mark_size = frames.header_size + 8
 const capacity_size = 8
 const seal_size = frames.header_size
 
@@ -27,6 +33,7 @@ pub data Contents { snapshot: List<u8>, records: List<Payload> }
 
 pub type LogFile {
   file: io.File,
+  has_mark: Bool,
   start: Size,  // the log's offset in the file
   pub readonly capacity: Capacity,
   pub readonly used: Size,
@@ -57,7 +64,7 @@ pub fn rewrite(folder: Path, capacity: Capacity, contents: Contents) {
 }
 
 fn image(capacity: Capacity, contents: Contents) -> List<u8> {
-  var file = copy magic.bytes
+  var file = concat([magic, mark(contents.records.sum(record => space_for(record)))])
   file.append(frames.encode(file.size, concat([u64(capacity).le_bytes(), contents.snapshot])))
   end = file.size + capacity
   for record in contents.records { file.append(frames.encode(file.size, record)) }
@@ -70,6 +77,12 @@ fn image(capacity: Capacity, contents: Contents) -> List<u8> {
   file
 }
 
+fn mark(used: Int) -> List<u8> { frames.encode(magic.size, u64(used).le_bytes()) }
+
+fn mark_in(bytes: [u8]) -> Size? {
+  Size.of(try (try frames.payload_at(bytes, magic.size)).le64(0))
+}
+
 // Reads the file, and cleans up after a crash. All that it returns is durable.
 pub fn open(folder: Path) -> (LogFile, Contents) {
   claim if succeeds {
@@ -79,10 +92,14 @@ pub fn open(folder: Path) -> (LogFile, Contents) {
   file = io.open_to_write(path_in(folder), create: false)
   io.sync(folder)  // A checkpoint may have been interrupted just after its rename.
   bytes = file.read_all()
-  if not bytes.starts_with(magic.bytes) { fail Damaged { problem: "it isn't a store's file" } }
+  has_mark = bytes.starts_with(magic.bytes)
+  if not has_mark and not bytes.starts_with(unmarked_magic.bytes) {
+    fail Damaged { problem: "it isn't a store's file" }
+  }
 
-  head = frames.payload_at(bytes, magic.size) else fail Damaged { problem: "its snapshot is bad" }
-  start = magic.size + space_for(head)
+  head_at = if has_mark { magic.size + mark_size } else { unmarked_magic.size }
+  head = frames.payload_at(bytes, head_at) else fail Damaged { problem: "its snapshot is bad" }
+  start = head_at + space_for(head)
   capacity = capacity_in(head) else fail Damaged { problem: "its log has no valid size" }
   if bytes.size != start + capacity + seal_size {
     fail Damaged { problem: "it has the wrong size" }
@@ -94,13 +111,18 @@ pub fn open(folder: Path) -> (LogFile, Contents) {
     (last, end) = (end, end + space_for(record))
   }
 
+  used = end - start
+  if has_mark and mark_in(bytes) is some(synced) and used < synced { fail bad_record(end) }
   repair_end(file, bytes, last, end)
+  if has_mark and mark_in(bytes) != used { file.write_at(magic.size, mark(used)) }
+
   contents = Contents { snapshot: copy head[capacity_size..], records }
   log = LogFile {
     file,
+    has_mark,
     start,
     capacity,
-    used: end - start,
+    used,
     snapshot: proof_only(contents.snapshot),
     records: proof_only(contents.records),
   }
@@ -110,13 +132,13 @@ pub fn open(folder: Path) -> (LogFile, Contents) {
 
 fn capacity_in(head: [u8]) -> Capacity? { Capacity.of(try Size.of(try head.le64(0))) }
 
+fn bad_record(at: Size) -> Damaged { Damaged { problem: "the record at byte {at} is bad" } }
+
 // The last whole record is `bytes[last..end]`. Leaves only the seal and zeros after it.
 fn repair_end(file: io.File, bytes: [u8], last: Size, end: Size) {
   written = (bytes.find_last_where(byte => byte != 0) else end) + 1
   for at in end + 1..written {
-    if frames.payload_at(bytes, at) is not none {
-      fail Damaged { problem: "the record at byte {end} is bad" }
-    }
+    if frames.payload_at(bytes, at) is not none { fail bad_record(end) }
   }
 
   seal = frames.encode(end, [])
@@ -144,6 +166,7 @@ pub fn LogFile.append(edit self, record: Payload) {
   @file.write_at(at, frames.encode(at, record))
   @file.sync()
   @file.write_at(end, frames.encode(end, []))
+  if @has_mark { @file.write_at(magic.size, mark(end - @start)) }
   @used += space_for(record)
   @records = proof_only(@records + [record])
 }

@@ -69,13 +69,13 @@ test "a record whose sync failed is durable once it has been read" {
   expect saved_records() == [long]
 }
 
-test "a changed byte is reported, unless it's after the last record" {
+test "a changed byte is reported, unless it's in the mark or after the last record" {
   log = new_log(60, ["one", "two"])
   var bytes = io.read("db/store")
   at = each(0..bytes.size)
   bytes[at] ^= 1
   io.save("db/store", bytes)
-  if at < log.start + log.used {
+  if at < log.start + log.used and not (magic.size <= at < magic.size + mark_size) {
     expect saved_records() fails Damaged { .. }
     expect io.read("db/store") == bytes
   } else {
@@ -105,6 +105,17 @@ test "no stretch of damage costs a record without being reported" {
       expect is_whole_or_refused(damaged, ["one", "two"])
     }
   }
+}
+
+test "a mark that a crash left behind or tore is brought up to date" {
+  var log = new_log(60, ["one"])
+  earlier = io.read("db/store")
+  log.append(payload("two"))
+  whole = io.read("db/store")
+  torn_at = each(magic.size..magic.size + mark_size)
+  io.save("db/store", concat([whole[..torn_at], earlier[torn_at..log.start], whole[log.start..]]))
+  expect saved_records() == ["one", "two"]
+  expect io.read("db/store") == whole
 }
 
 test "a file that's cut short is reported" {
