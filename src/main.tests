@@ -131,6 +131,12 @@ test "on a sound disk, no wrong path is blamed on the disk" with scenarios {
   })
 }
 
+test "nor is a path that the system can't follow" with scenarios {
+  with_store(() => {
+    expect run_command("{each("init", "run")} {"x".repeat(300)}{each("", "/below")}").exit_code == 2
+  })
+}
+
 test "a damaged store is refused" with scenarios {
   with_store(() => {
     write_file("db/store", (read_file_bytes("db/store") else panic("init made it"))[..100])
