@@ -50,7 +50,7 @@ fn init(folder: Path, log_size: Str) {
     else fail Stop { exit_code: bad_request, message: "--log-size must be from 1 to 1G" }
 
   store.create(folder, capacity) catch e {
-    exit_code = if e.reason is :exists | :not_folder { bad_request } else { broken }
+    exit_code = if e.reason is :exists | :not_folder | :invalid { bad_request } else { broken }
     fail Stop { exit_code, message: "{e}" }
   }
 }
@@ -127,6 +127,7 @@ fn cannot_open(folder: Path, error: io.Error) -> Stop {
     :missing | :not_folder | :is_folder => {
       Stop { exit_code: bad_request, message: "there's no store in {folder.display()}" }
     }
+    :invalid => Stop { exit_code: bad_request, message: "{error}" }
     :busy => Stop { exit_code: bad_request, message: "the store is in use by another run" }
     else => Stop { exit_code: broken, message: "{error}" }
   }
