@@ -93,8 +93,8 @@ they were.
 - A verdict or a forced outcome ends the promise, and makes all of its writes or, for an abort, none.
   A commit that isn't refused makes all of its session's writes. A verdict that comes after a forced
   outcome makes none.
-- A session holds a key when it reads it, and holds it exclusively when it writes it. Nobody else
-  holds a key that's held exclusively.
+- A session holds a key when it reads it, and holds it exclusively for as long as it has an
+  unfinished write to it. Nobody else holds a key that's held exclusively.
 - The log always has the reserved room for every step that's still to come. Saving a verdict, a
   forced outcome or a dismissal takes no checkpoint, and fails only if writing to the log does.
 - The store refuses a record for lack of room just when it wouldn't fit, with a prepare's
@@ -122,8 +122,10 @@ after a crash or a failed write. A claim about a call's result doesn't cover a p
 **Only tested:**
 - That the file gives back what was saved, and that a change that a crash interrupts is made whole
   or not at all. Simulations kill the program, cut the power and fail the disk.
-- What a read returns, that a session keeps its locks to its end, waiting, deadlocks, the ranking,
-  that the engine refuses only what it should, and the replies, including the damage report. A plain
-  model is compared with the engine after each statement of random scripts, in roomy and cramped
-  logs and on a disk that's sometimes full.
+- That a damaged file is refused, and that the files of earlier builds still open.
+- What a read returns, that a session keeps its shared locks to its end, waiting, that a session's
+  statements are each run once and in order, deadlocks, the ranking, that the engine refuses only
+  what it should, and the replies, including the damage report. A plain model is compared with the
+  engine after each statement of random scripts, in roomy and cramped logs and on a disk that's
+  sometimes full.
 - Parsing, the exit codes, and that only one run has the store at a time.

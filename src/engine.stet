@@ -27,6 +27,12 @@ pub type Engine {
   claim every session: Text, key: Text {
     @locks.mode(:session(session), key) == recorded_lock(@transactions, session, key)
   }
+  // A session keeps each key that it has written to itself, until it ends or is prepared.
+  claim every session: Text, key: Text {
+    if pending_write(@transactions, session, key) is not none {
+      recorded_lock(@transactions, session, key) == :exclusive
+    }
+  }
 
 spec fn recorded_lock(transactions: Map<Text, Work>, name: Str, key: Str) -> Mode? {
   if transactions.get(name) is some(work) { work.held.get(key) } else { none }
@@ -163,6 +169,7 @@ fn restore_locks(promises: Map<Text, Work>) -> LockTable {
 }
 
 pub fn Engine.execute(edit self, statement: Statement, edit replies: Replies) {
+  claim Engine.answer(statement: statement) called
   claim if statement is :restart and store.was_read_back(old @store) {
     succeeds and is_restored(old self, self)
   }

@@ -157,6 +157,7 @@ fn repair_end(file: io.File, bytes: [u8], last: Size, end: Size) {
 // opened, and nothing more may be added until then.
 pub fn LogFile.append(edit self, record: Payload) {
   proved require @used + space_for(record) <= @capacity
+  claim if succeeds { io.File.sync returned _ }
   claim @capacity == old @capacity and @snapshot == old @snapshot
   claim @records == if succeeds { old @records + [record] } else { old @records }
   claim @used == if succeeds { old @used + space_for(record) } else { old @used }
