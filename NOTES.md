@@ -10,7 +10,15 @@ SPEC.md is a brief, so these were decided here. The owner may want them otherwis
 - **May a forced outcome be dismissed before its verdict comes?** Yes, since the coordinator may be
   gone for good. The reply warns that a later verdict can then no longer be checked.
 - **What does a repeated verdict get?** A transaction that its coordinator has decided is forgotten,
-  so the repeat is refused as unknown, and the id may be used again.
+  so the repeat is refused as unknown, and the id may be used again. If it is, a late repeat decides
+  the new transaction. Preventing that would take remembering every decided id.
+- **What if a verdict overtakes its prepare?** While the prepare is still stalled, the verdict is
+  refused as unknown and has to be sent again. A coordinator that takes the refusal of an abort for
+  "done" leaves a promise behind. The abort could cancel the stalled prepare instead.
+- **Should a damaged store be salvageable?** It's refused whole, and no command opens what's left,
+  since that could abort promises. Only a backup brings it back.
+- **May readers overtake a waiting writer?** Yes, so they can keep it waiting for ever. Otherwise
+  one writer behind a promise's shared lock would stall all that key's readers until the verdict.
 - **Are shared locks kept after a prepare?** Yes: "exactly its locks" is taken to include them.
 
 ## Rules that must always hold
@@ -28,12 +36,11 @@ SPEC.md is a brief, so these were decided here. The owner may want them otherwis
 - A commit or a prepare that's refused rolls its transaction back. A transaction that's larger than
   the log can never commit, and the log's size can't be changed after `init`.
 - An id can't be prepared while it's undecided or on record as forced.
-- A verdict for a prepare that's still stalled is refused as unknown, and has to be sent again.
 - A forced outcome keeps what's left of its reservation until it's dismissed.
 - A contradicting verdict changes no value. It's reported each time that it's sent. The report
   writes each value as a JSON string.
-- A request is granted if no holder conflicts with it, even while others wait, so readers can keep a
-  writer waiting. Of the waiters that can go on, the one that came first does.
+- A request is granted if no holder conflicts with it, even while others wait. Of the waiters that
+  can go on, the one that came first does.
 - The request that would close a cycle of waits is refused, and its transaction is rolled back.
 - Ties in the ranking go to the transaction with more locks, and then by id.
 - A wait that there's no room to log isn't counted in the ranking's history, and its reply says so.
@@ -43,6 +50,7 @@ SPEC.md is a brief, so these were decided here. The owner may want them otherwis
   isn't empty and has no blanks at its ends.
 - So does a pipe or a terminal that ends partway through a line, which isn't run. Only a file's last
   line may go without a line break.
+- A run that stops early exits with 2 or 3, even if it has reported a contradiction.
 - One run has the store at a time, and another is refused at once. Only `init` makes a store.
 - If a checkpoint can't be saved, the statement that needed it is refused and the run goes on. If a
   write to the log fails, the run stops, and the next one shows whether that change was saved.

@@ -81,8 +81,8 @@ statements queue up, and the rest of the script goes on. Lines that start with `
 prepare takes log space for its record, and reserves enough for a forced outcome, a verdict each way
 and a dismissal. So those work even when the log and the disk are both full, except on a file system
 that copies on write, such as Btrfs or ZFS. All the data is also held in memory, and a checkpoint
-rewrites all of it. Recovery assumes that a power cut doesn't damage bytes that a write left as
-they were.
+rewrites all of it. So if promises take nearly all of the log, nearly every commit or wait costs a
+rewrite. Recovery assumes that a power cut doesn't damage bytes that a write left as they were.
 
 ## What's proved, and what isn't
 
