@@ -116,6 +116,7 @@ proof fn records_same_locks(before: Engine, state: Ledger) {
       recorded_lock(state.promises, other, key) is none
     }
   } by {
+    // The second promise is just another owner.
     locks.exclusive_is_alone(before.locks, key, :promise(id), :promise(other))
   }
 }
@@ -340,6 +341,7 @@ fn Engine.advance(edit self, session: Str, take actions: Deque<Action>, edit rep
   }
 
   while actions.pop_front() is some(action) {
+    // No action so far has touched an earlier promise or a forced outcome.
     invariant only_adds_promises(old @store.ledger, @store.ledger)
     invariant if (old actions).items() is [:prepare(id)] and not Replies.refuse called {
       if actions.is_empty() {
