@@ -213,6 +213,15 @@ test "a contradiction has its own exit code, which a refusal doesn't hide" with 
   })
 }
 
+test "an abort that overtakes its prepare isn't a refusal, and leaves no promise" with scenarios {
+  with_store(() => {
+    stall = "begin t; put t k 1; prepare t g; begin u; put u m 5; put u k 2; prepare u h"
+    expect run_script("{stall}; verdict h abort; verdict g commit").exit_code == 0
+    expect run_script("show undecided; show locks; show values").stdout
+      == "undecided: 0\nlocks: 0\nvalues: 1\n  k = 1\n"
+  })
+}
+
 const show_all = "show values\nshow locks\nshow undecided\nshow forced\n"
 
 // Stores that earlier builds wrote, each with a snapshot, a promise and later records. A promise
