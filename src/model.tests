@@ -5,6 +5,7 @@ import bytes
 import io
 import random
 import system { FakeDisk }
+import ./engine { Engine }
 import ./helpers { new_engine, play }
 import ./ledger { Outcome, Record, Step, Value, Work, Writes }
 import ./locks { Held }
@@ -219,6 +220,39 @@ fn Model.prepare(edit self, name: Str, id: Str) {
   @live["prepared {id}"].blocked += waiting
 }
 
+fn Line.prepares(self, id: Str) -> Bool { @verb == "prepare" and @arg == id }
+
+fn Model.abort_early(edit self, id: Str) {
+  @say("verdict {id}", "aborted before it was prepared")
+  var rolled_back = List<(Text, List<Line>)>()
+  for session in sessions {
+    var lines = copy (@stalled.get(session) else continue)
+    while lines.find_where(line => line.prepares(id)) is some(at) {
+      earlier = lines[..at].find_last_where(line => line.verb is "commit" | "abort" | "prepare")
+      from = (earlier else -1) + 1
+      lines.remove_range(from, at + 1)
+      @say(session, "canceled by the verdict, with {counted(at + 1 - from, "stalled statement")}")
+      if earlier is none { @live.swap_remove(session) }
+    }
+
+    if @live.has(session) {
+      @stalled[session] = lines
+    } else {
+      @stalled.retain((other, _) => other != session)
+      if not lines.is_empty() { rolled_back.push((session, lines)) }
+    }
+  }
+
+  for (session, lines) in rolled_back { @resume(session, lines) }
+}
+
+fn Model.resume(edit self, session: Str, lines: [Line]) {
+  @say(session, "resumed")
+  for next in lines {
+    if edit @stalled.get(session) is some(queue) { queue.push(next) } else { @work(next) }
+  }
+}
+
 fn Model.settle(edit self, line: Line) {
   (id, outcome) = (line.name, line.arg)
   (subject, promise) = ("{line.verb} {id}", "prepared {id}")
@@ -235,6 +269,9 @@ fn Model.settle(edit self, line: Line) {
       @say(subject, "DAMAGE: told to {outcome}, but it was forced to {chosen}")
       @replies.append(@damage_rows(id))
     }
+    "verdict"
+      if outcome == "abort" and @stalled.any((_, lines) => lines.any(each => each.prepares(id))) =>
+        @abort_early(id)
     "verdict" => @say(subject, "refused: it's neither undecided nor on record as forced")
     "force" if @live.has(promise) => {
       @log_step(line)
@@ -288,10 +325,7 @@ fn Model.execute(edit self, line: Line) -> List<Text> {
   while @stalled.values().first_where(lines => @blockers(lines[0]).is_empty()) is some(lines) {
     session = lines[0].name
     @stalled.retain((other, _) => other != session)
-    @say(session, "resumed")
-    for next in lines {
-      if edit @stalled.get(session) is some(queue) { queue.push(next) } else { @work(next) }
-    }
+    @resume(session, lines)
   }
 
   replace(edit @replies, [])
@@ -411,6 +445,18 @@ fn eager_line(edit rng: random.Rng, model: Model) -> Line {
   Line { ..line, value: line.value.repeat(1 + rng.below(30)) }
 }
 
+// Runs a statement on both, and returns its replies.
+fn compare_after(line: Line, edit engine: Engine, edit model: Model) -> List<Text> {
+  replies = play(edit engine, "{line.verb} {line.name} {line.arg} {line.value}")
+  expect replies == model.execute(line)
+  expect play(edit engine, "show values") == section("values", model.value_rows())
+  expect play(edit engine, "show locks") == section("locks", model.lock_rows())
+  expect play(edit engine, "show undecided") == section("undecided", model.undecided_rows())
+  expect play(edit engine, "show forced") == model.forced_report()
+  expect play(edit engine, "show space") == model.space_report()
+  replies
+}
+
 // Runs a random script on both, and returns the replies to each of its statements. A tight run is
 // eager, and its disk is full about half of the time.
 fn compare(log_size: Capacity, seed: u64, is_tight: Bool) -> List<List<Text>> {
@@ -424,14 +470,7 @@ fn compare(log_size: Capacity, seed: u64, is_tight: Bool) -> List<List<Text>> {
     }
 
     line = if is_tight { eager_line(edit rng, model) } else { random_line(edit rng) }
-    replies = play(edit engine, "{line.verb} {line.name} {line.arg} {line.value}")
-    expect replies == model.execute(line)
-    expect play(edit engine, "show values") == section("values", model.value_rows())
-    expect play(edit engine, "show locks") == section("locks", model.lock_rows())
-    expect play(edit engine, "show undecided") == section("undecided", model.undecided_rows())
-    expect play(edit engine, "show forced") == model.forced_report()
-    expect play(edit engine, "show space") == model.space_report()
-    transcript.push(replies)
+    transcript.push(compare_after(line, edit engine, edit model))
   }
 
   transcript
@@ -461,6 +500,36 @@ test "they agree in a cramped log too, on a disk that's sometimes full" {
   expect late.count(reply => reply.ends_with("is full); rolled back")) >= 10
   expect all.count(reply => reply.contains("wasn't counted")) >= 10
   expect all.count(reply => reply.contains("should have been")) >= 10
+}
+
+test "they agree when aborts overtake long lines of statements, in a full log or disk too" {
+  set_time_limit(120s)
+  var aborts = List<List<Text>>()  // the replies to each abort that overtook a prepare
+  for seed in 0..60 {
+    Fs.files.clear()
+    Fs.free_bytes = 1_000_000
+    log_size = Capacity(if seed % 2 == 0 { 10_000 } else { 200 + 4 * seed })
+    var engine = new_engine(log_size), rng = random.new(u64(seed))
+    var model = Model { log_size, is_disk_full: seed % 4 == 1 }
+    if model.is_disk_full { Fs.free_bytes = 0 }
+    for _ in 0..300 {
+      // Much of what would end a wait becomes a prepare for a session that's waiting.
+      var line = random_line(edit rng)
+      if line.verb is "verdict" | "force" | "cancel" | "restart"
+          and rng.below(3) > 0
+          and rng.choice(model.stalled.keys()) is some(name) {
+        line = Line { verb: "prepare", name, arg: pick(edit rng, ids) }
+      }
+
+      replies = compare_after(line, edit engine, edit model)
+      if replies[0].ends_with("before it was prepared") { aborts.push(replies) }
+    }
+  }
+
+  // The scripts have to reach the cases that are hardest to get right.
+  expect aborts.count(replies => replies.count(reply => reply.contains("canceled")) >= 3) >= 10
+  expect aborts.count(replies => replies.count(reply => reply.ends_with("resumed")) >= 2) >= 10
+  expect aborts.count(replies => replies.any(reply => reply.contains("waits for"))) >= 5
 }
 
 type SmallLog = Int where 1 <= it <= 600

@@ -1,4 +1,5 @@
 // A coordinator's abort can arrive while its prepare is still stalled behind a lock.
+import random
 import system { FakeDisk }
 import ./helpers { new_engine, play, set_up }
 
@@ -140,4 +141,68 @@ test "an abort of an id that's on record leaves its stalled prepares alone" {
     "  m = 8",
     "  z = 1",
   ]
+}
+
+// A client that sends transaction after transaction, and doesn't wait for the replies. Each writes
+// a key of its own, and takes the shared keys in order, so that none has a reason to be refused.
+fn random_transaction(edit rng: random.Rng, session: Str, id: Str) -> List<Text> {
+  var lines: List<Text> = ["begin {session}"]
+  for key in ["a", "b", "c"] {
+    if rng.below(2) == 0 { continue }
+    lines.push(if rng.below(2) == 0 { "get {session} {key}" } else { "delete {session} {key}" })
+  }
+
+  lines.insert(1 + rng.below(lines.size), "put {session} {id} 1")
+  lines.push(match rng.below(6) {
+    0 => "commit {session}"
+    1 => "abort {session}"
+    else => "prepare {session} {id}"
+  })
+
+  lines
+}
+
+// This knows nothing of locks or of what's stalled. It only holds the store to what it was told.
+test "whenever the aborts arrive, each transaction ends just as it was told to" (seed: u64) {
+  var engine = new_engine(100_000), rng = random.new(seed)
+  var unsent = Map<Text, List<(Text, Text)>>()  // each session's statements, last first, with ids
+  for session in ["s", "t", "u", "v"] {
+    unsent[session] = []
+    for n in 0..10 {
+      id = "{session}{n}"
+      for line in random_transaction(edit rng, session, id) {
+        unsent[session].insert(0, (line, id))
+      }
+    }
+  }
+
+  var asked = List<Text>(), promised = Set<Text>(), committed = List<Text>()
+  while not unsent.is_empty() or not asked.is_empty() {
+    var statement = ""
+    if not asked.is_empty() and (unsent.is_empty() or rng.below(10) == 0) {
+      // The coordinator may abort at any time, but only commits what has been promised.
+      id = asked.swap_remove(rng.below(asked.size))
+      is_committed = promised.has(id) and rng.below(3) > 0
+      if is_committed { committed.push(id) }
+      statement = "verdict {id} {if is_committed { "commit" } else { "abort" }}"
+    } else {
+      session = unsent.keys()[rng.below(unsent.size)]
+      (line, id) = unsent[session].pop() else panic("a session is removed once it's done")
+      if unsent[session].is_empty() { unsent.swap_remove(session) }
+      if line.starts_with("prepare") { asked.push(id) }
+      if line.starts_with("commit") { committed.push(id) }
+      statement = line
+    }
+
+    for reply in play(edit engine, statement) {
+      expect not reply.contains("refused")
+      if reply.cut_text(": prepared as ").1 is some(id) {
+        expect asked.has(id)
+        promised.add(id)
+      }
+    }
+  }
+
+  expect play(edit engine, "show undecided; show locks") == ["undecided: 0", "locks: 0"]
+  expect play(edit engine, "show values")[1..] == committed.sorted().map(id => "  {id} = 1")
 }
