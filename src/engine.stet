@@ -3,6 +3,7 @@
 //
 // A statement that's refused gets a reply. If a call fails, it's the disk that has failed, and the
 // Engine has to be dropped.
+import ./backlog { Backlog }
 import ./history
 import ./ledger { Ledger, Outcome, Record, Step, Value, Work, Writes }
 import ./locks { Held, LockTable, Mode, Owner }
@@ -19,6 +20,7 @@ pub type Engine {
   locks: LockTable,
   transactions: Map<Text, Work>,  // the open ones, by their session's name
   waits: Waits,
+  backlog: Backlog,
 }
   // A prepared transaction holds exactly the locks in its record, and none once it's decided.
   claim every id: Text, key: Text {
@@ -141,7 +143,7 @@ pub fn Engine.open(folder: Path) -> Engine {
   }
 
   locks = restore_locks(store.ledger.promises)
-  Engine { store, locks, transactions: Map(), waits: Waits.new() }
+  Engine { store, locks, transactions: Map(), waits: Waits.new(), backlog: Backlog.new() }
 }
 
 fn restore_locks(promises: Map<Text, Work>) -> LockTable {
@@ -267,7 +269,8 @@ fn Engine.answer(edit self, statement: Statement, edit replies: Replies) {
     :show(:values) => reports.show_values(@store.ledger, edit replies)
     :show(:locks) => reports.show_locks(@locks, edit replies)
     :show(:undecided) => {
-      reports.show_undecided(ranking.rank(@store.ledger, @transactions, @waits), edit replies)
+      ranked = ranking.rank(@store.ledger, @transactions, @waits, @backlog)
+      reports.show_undecided(ranked, edit replies)
     }
     :show(:forced) => reports.show_forced(@store.ledger, edit replies)
     :show(:space) => reports.show_space(@store, edit replies)
@@ -306,10 +309,10 @@ fn Engine.restart(edit self, edit replies: Replies) {
 // A session is like a client that blocks: its statements run in order, and stall while it waits.
 fn Engine.submit(edit self, session: Str, action: Action, edit replies: Replies) {
   if @waits.has(session) {
-    @waits.queue(session, action)
+    @backlog.push(session, action)
     replies.say("{session}: queued")
-  } else {
-    @advance(session, Deque.of([action]), edit replies)
+  } else if not @attempt(session, action, edit replies) {
+    @backlog.push(session, action)
   }
 }
 
@@ -319,69 +322,55 @@ fn Engine.resume_waiters(edit self, edit replies: Replies) {
 
   while @waits.next_ready(@locks) is some(session) {
     replies.say("{session}: resumed")
-    actions = @waits.remove(session)
-    @advance(session, actions, edit replies)
+    @waits.remove(session)
+    while @backlog.first(session) is some(action) and @attempt(session, action, edit replies) {
+      @backlog.drop_first(session)
+    }
   }
 }
 
 // Unlike an abort, this doesn't wait for its turn.
 fn Engine.cancel(edit self, session: Str, edit replies: Replies) {
   if not @transactions.has(session) { return replies.refuse(session, "no transaction is open") }
-  dropped = @waits.remove(session).size
+  @waits.remove(session)
+  dropped = @backlog.drop_all(session)
   _ = @end(session)
   replies.say("{session}: canceled, with {reports.counted(dropped, "stalled statement")}")
 }
 
-// Performs a session's actions until one has to wait.
-fn Engine.advance(edit self, session: Str, take actions: Deque<Action>, edit replies: Replies) {
+// Performs an action or refuses it. Returns false if the session has to wait instead.
+fn Engine.attempt(edit self, session: Str, action: Action, edit replies: Replies) -> Bool {
   claim only_adds_promises(old @store.ledger, @store.ledger)
   claim if old replies.status == :contradicted { replies.status == :contradicted }
-  claim if succeeds and (old actions).items() is [:prepare(id)] and not Replies.refuse called {
+  claim if succeeds and action is :prepare(id) and not Replies.refuse called {
     is_promised(old @transactions, session, @store.ledger, id)
   }
 
-  while actions.pop_front() is some(action) {
-    // No action so far has touched an earlier promise or a forced outcome.
-    invariant only_adds_promises(old @store.ledger, @store.ledger)
-    invariant if (old actions).items() is [:prepare(id)] and not Replies.refuse called {
-      if actions.is_empty() {
-        is_promised(old @transactions, session, @store.ledger, id)
-      } else {
-        actions.items() == (old actions).items() and identical(@transactions, old @transactions)
-      }
-    }
-
-    is_open = @transactions.has(session)
-    if is_open and action is :begin {
-      replies.refuse(session, "a transaction is open")
-    } else if not is_open and action is not :begin {
-      replies.refuse(session, "no transaction is open")
-    } else if lock_for(action) is some((key, mode)) and not @lock(session, key, mode) {
-      if @waits.would_deadlock(session, key, mode, @locks, @transactions) {
-        _ = @end(session)
-        replies.refuse(session, "waiting for {key} would deadlock; rolled back")
-      } else {
-        actions.push_front(action)
-        return @wait(session, key, mode, actions, edit replies)
-      }
+  is_open = @transactions.has(session)
+  if is_open and action is :begin {
+    replies.refuse(session, "a transaction is open")
+  } else if not is_open and action is not :begin {
+    replies.refuse(session, "no transaction is open")
+  } else if lock_for(action) is some((key, mode)) and not @lock(session, key, mode) {
+    if @waits.would_deadlock(session, key, mode, @locks, @transactions) {
+      _ = @end(session)
+      replies.refuse(session, "waiting for {key} would deadlock; rolled back")
     } else {
-      @perform(session, action, edit replies)
+      @wait(session, key, mode, edit replies)
+      return false
     }
+  } else {
+    @perform(session, action, edit replies)
   }
+
+  true
 }
 
-fn Engine.wait(
-  edit self,
-  session: Str,
-  key: Str,
-  mode: Mode,
-  take actions: Deque<Action>,
-  edit replies: Replies,
-) {
+fn Engine.wait(edit self, session: Str, key: Str, mode: Mode, edit replies: Replies) {
   claim only_adds_promises(old @store.ledger, @store.ledger)
 
   blockers = @locks.blockers(:session(session), key, mode)
-  @waits.add(session, key, mode, actions)
+  @waits.add(session, key, mode)
   replies.say("{session}: waits for {key}, held by {reports.owners_text(blockers)}")
 
   ids = blockers.filter_map(owner => if owner is :promise(id) { copy id } else { none })

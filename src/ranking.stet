@@ -1,4 +1,5 @@
 // Ranks the undecided transactions by how much work they block.
+import ./backlog { Backlog }
 import ./ledger { Ledger, Work }
 import ./waits { Waits }
 
@@ -11,14 +12,19 @@ pub data Blocker {
 }
 
 // Returns the worst first. `open` has each session's transaction.
-pub fn rank(ledger: Ledger, open: Map<Text, Work>, waits: Waits) -> List<Blocker> {
+pub fn rank(
+  ledger: Ledger,
+  open: Map<Text, Work>,
+  waits: Waits,
+  backlog: Backlog,
+) -> List<Blocker> {
   blockers = ledger.promises.map((id, work) => {
     sessions = waits.stalled_behind(work.held, open, Int.max_value())?.keys()
       else panic("no search reaches that limit")
 
     Blocker {
       id,
-      statements: sessions.sum(session => waits.stalled_in(session)),
+      statements: sessions.sum(session => backlog.stalled_in(session)),
       sessions: sessions.size,
       requests: ledger.requests_blocked_by(id),
       locks: work.held.size,

@@ -1,11 +1,10 @@
-// The sessions that are waiting for a lock, with the statements that are stalled in each.
+// The sessions that are waiting for a lock.
 import sorted { SortedMap, SortedSet }
 import ./ledger { Work }
 import ./locks { Held, LockTable, Mode, Owner }
-import ./script { Action }
 
-// The first of `actions` is the one that asked for the lock. Tickets rise in order of arrival.
-data Wait { ticket: Int, key: Text, mode: Mode, actions: Deque<Action> }
+// Tickets rise in order of arrival.
+data Wait { ticket: Int, key: Text, mode: Mode }
 
 // The sessions that wait for one key, by their tickets.
 data Line {
@@ -29,8 +28,6 @@ pub type Waits {
 pub fn Waits.new() -> Waits { Waits {} }
 
 pub fn Waits.has(self, session: Str) -> Bool { @by_session.has(session) }
-
-pub fn Waits.stalled_in(self, session: Str) -> Int { @by_session[session].actions.size }
 
 // Returns the sessions that are waiting for `key` in a mode that conflicts with `held`.
 fn Waits.kept_out_by(self, key: Str, held: Mode) -> List<Text> {
@@ -75,26 +72,20 @@ pub fn Waits.stalled_behind(self, held: Held, open: Map<Text, Work>, limit: Int)
   sessions
 }
 
-pub fn Waits.add(edit self, session: Str, key: Str, mode: Mode, take actions: Deque<Action>) {
+pub fn Waits.add(edit self, session: Str, key: Str, mode: Mode) {
   require not @by_session.has(session)
 
   @last_ticket += 1
-  @by_session[session] = Wait { ticket: @last_ticket, key, mode, actions }
+  @by_session[session] = Wait { ticket: @last_ticket, key, mode }
   _ = @by_key.get_or_insert(key, Line {}).asking_for(mode).put(@last_ticket, session)
 }
 
-// Puts an action behind those that a waiting session already has.
-pub fn Waits.queue(edit self, session: Str, action: Action) {
-  @by_session[session].actions.push_back(action)
-}
-
-// Ends a session's wait, if it has one, and returns its stalled actions.
-pub fn Waits.remove(edit self, session: Str) -> Deque<Action> {
-  wait = @by_session.swap_remove(session) else return Deque()
+// Ends a session's wait, if it has one.
+pub fn Waits.remove(edit self, session: Str) {
+  wait = @by_session.swap_remove(session) else return
   edit line = @by_key[wait.key]
   _ = line.asking_for(wait.mode).remove(wait.ticket) else panic("a waiter is in its key's line")
   if line.readers.is_empty() and line.writers.is_empty() { @by_key.swap_remove(wait.key) }
-  take wait.actions
 }
 
 pub fn Waits.note_release(edit self, key: Str) {

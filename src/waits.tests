@@ -18,7 +18,7 @@ test "both searches find just the real cycles, whichever finishes first" {
       if not open.has(session) { open[session] = Work {} }
       if rng.below(8) == 0 {
         // Nobody is resumed, so this leaves waiters that could go on.
-        _ = waits.remove(session)
+        waits.remove(session)
         table.release_all(:session(session), replace(edit open[session].held, Map()))
       } else if waits.has(session) {
         continue
@@ -32,7 +32,7 @@ test "both searches find just the real cycles, whichever finishes first" {
         expect waits.leads_to(blockers, session, table, 1000) == is_cycle
         expect waits.stalled_behind(open[session].held, open, 1000) == Set.of(behind)
         expect waits.would_deadlock(session, key, mode, table, open) == is_cycle
-        if is_cycle { cycles += 1 } else { waits.add(session, key, mode, Deque()) }
+        if is_cycle { cycles += 1 } else { waits.add(session, key, mode) }
       }
     }
   }
