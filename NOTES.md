@@ -12,9 +12,6 @@ SPEC.md is a brief, so these were decided here. The owner may want them otherwis
 - **What does a repeated verdict get?** A transaction that its coordinator has decided is forgotten,
   so the repeat is refused as unknown, and the id may be used again. If it is, a late repeat decides
   the new transaction. Preventing that would take remembering every decided id.
-- **What if a verdict overtakes its prepare?** While the prepare is still stalled, the verdict is
-  refused as unknown and has to be sent again. A coordinator that takes the refusal of an abort for
-  "done" leaves a promise behind. The abort could cancel the stalled prepare instead.
 - **Should a damaged store be salvageable?** It's refused whole, and no command opens what's left,
   since that could abort promises. Only a backup brings it back.
 - **May readers overtake a waiting writer?** Yes, so they can keep it waiting for ever. Otherwise
@@ -31,11 +28,17 @@ SPEC.md is a brief, so these were decided here. The owner may want them otherwis
    is reported and stays on record with it.
 5. What was acknowledged survives a crash, and a transaction takes effect whole or not at all.
 6. Nobody sees or overwrites another transaction's unfinished work.
+7. Once an abort is answered "aborted before it was prepared", no prepare of that id that was sent
+   before it makes a promise, and none of that transaction's writes appear.
+8. Such an abort never ends a promise, and never drops a statement of another transaction.
 
 ## Other rules that a user would notice
 - A commit or a prepare that's refused rolls its transaction back. A transaction that's larger than
   the log can never commit, and the log's size can't be changed after `init`.
 - An id can't be prepared while it's undecided or on record as forced.
+- An abort that cancels several stalled prepares reports them by session name, and each session's in
+  the order sent. All are dropped before any session resumes, and the sessions that were rolled back
+  resume in order of name. The counts of blocked requests stay as they were.
 - A forced outcome keeps what's left of its reservation until it's dismissed.
 - A contradicting verdict changes no value. It's reported each time that it's sent. The report
   writes each value as a JSON string.

@@ -67,6 +67,18 @@ read, and a change is on disk before its reply, so a coordinator can drive a run
 A session is like a client that blocks. If it needs a lock that's taken, it waits, its later
 statements queue up, and the rest of the script goes on. Lines that start with `#` are comments.
 
+An abort can overtake its prepare. If ID is neither undecided nor on record as forced,
+`verdict ID abort` cancels every stalled prepare of it:
+
+    verdict h: aborted before it was prepared
+    u: canceled by the verdict, with 2 stalled statements
+
+That drops the prepare and the stalled statements before it, back to the session's nearest stalled
+commit, abort or prepare, which stays. If there's one, the session keeps its open transaction and
+its place in line. Otherwise it's rolled back, and runs what it has left ahead of any other waiter.
+The abort saves nothing, so it works on a full log or disk. `verdict ID commit` and `force` are
+refused until the prepare has gone through.
+
 | Exit code | Meaning |
 |-|-|
 | 0 | Everything was done |

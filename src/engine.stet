@@ -552,6 +552,11 @@ fn Engine.hear_verdict(edit self, id: Str, verdict: Outcome, edit replies: Repli
     return replies.say("{subject}: {verdict.past}")
   }
 
+  if verdict == :abort and not @store.ledger.knows(id) and @backlog.has_prepare(id) {
+    replies.say("{subject}: aborted before it was prepared")
+    return @cancel_prepares(id, edit replies)
+  }
+
   entry = @store.ledger.forced.get(id)
     else return replies.refuse(subject, "it's neither undecided nor on record as forced")
 
@@ -565,6 +570,27 @@ fn Engine.hear_verdict(edit self, id: Str, verdict: Outcome, edit replies: Repli
       "told to {verdict.name}, but it was forced to {entry.outcome.name}",
     )
     reports.show_damage(entry, @store.ledger, edit replies)
+  }
+}
+
+// Drops each transaction whose prepare of `id` is stalled.
+fn Engine.cancel_prepares(edit self, id: Str, edit replies: Replies) {
+  var rolled_back = List<Text>()
+  for (session, number) in @backlog.prepares_of(id) {
+    dropped = @backlog.drop_transaction(session, number)
+    statements = reports.counted(dropped.statements, "stalled statement")
+    replies.say("{session}: canceled by the verdict, with {statements}")
+
+    // An earlier prepare of this id may have rolled the session back already.
+    if dropped.was_first and @transactions.has(session) {
+      @waits.remove(session)
+      _ = @end(session)
+      rolled_back.push(session)
+    }
+  }
+
+  for session in rolled_back {
+    if @backlog.stalled_in(session) > 0 { @waits.wake(session) }
   }
 }
 

@@ -445,6 +445,20 @@ fn eager_line(edit rng: random.Rng, model: Model) -> Line {
   Line { ..line, value: line.value.repeat(1 + rng.below(30)) }
 }
 
+// Once several sessions wait, mostly sends them more transactions, and aborts those.
+fn hasty_line(edit rng: random.Rng, model: Model) -> Line {
+  if model.stalled.size < 2 or rng.below(5) == 0 { return eager_line(edit rng, model) }
+
+  (name, id) = (pick(edit rng, model.stalled.keys()), pick(edit rng, ids))
+  has_ended = model.stalled[name].last()?.verb is some("commit" | "abort" | "prepare")
+  match rng.below(7) {
+    0 => Line { verb: "verdict", name: id, arg: "abort" }
+    _ if has_ended => Line { verb: "begin", name }
+    1..=3 => Line { verb: "put", name, arg: pick(edit rng, keys), value: "1" }
+    else => Line { verb: "prepare", name, arg: id }
+  }
+}
+
 // Runs a statement on both, and returns its replies.
 fn compare_after(line: Line, edit engine: Engine, edit model: Model) -> List<Text> {
   replies = play(edit engine, "{line.verb} {line.name} {line.arg} {line.value}")
@@ -513,14 +527,7 @@ test "they agree when aborts overtake long lines of statements, in a full log or
     var model = Model { log_size, is_disk_full: seed % 4 == 1 }
     if model.is_disk_full { Fs.free_bytes = 0 }
     for _ in 0..300 {
-      // Much of what would end a wait becomes a prepare for a session that's waiting.
-      var line = random_line(edit rng)
-      if line.verb is "verdict" | "force" | "cancel" | "restart"
-          and rng.below(3) > 0
-          and rng.choice(model.stalled.keys()) is some(name) {
-        line = Line { verb: "prepare", name, arg: pick(edit rng, ids) }
-      }
-
+      line = hasty_line(edit rng, model)
       replies = compare_after(line, edit engine, edit model)
       if replies[0].ends_with("before it was prepared") { aborts.push(replies) }
     }

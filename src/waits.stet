@@ -22,6 +22,7 @@ pub type Waits {
   // Keys that have been released, each with a ticket that no waiter who can have it is ahead of.
   // This saves looking at every waiter after every commit.
   released: SortedSet<(Int, Text)> = SortedSet(),
+  woken: Deque<Text> = Deque(),  // sessions that no longer need a lock, and have yet to resume
   last_ticket: Int = 0,
 }
 
@@ -92,8 +93,14 @@ pub fn Waits.note_release(edit self, key: Str) {
   if @by_key.has(key) { _ = @released.add((0, key)) }
 }
 
-// Returns the session that has waited longest, of those that can now have their locks.
+// Has a session whose wait was removed resume ahead of all the waiters.
+pub fn Waits.wake(edit self, session: Str) { @woken.push_back(session) }
+
+// Returns the session that was woken first, or else the one that has waited longest, of those that
+// can now have their locks.
 pub fn Waits.next_ready(edit self, table: LockTable) -> Text? {
+  if @woken.pop_front() is some(session) { return session }
+
   while @released.pop_first() is some((bound, key)) {
     session = @first_ready(key, table) else continue
     ticket = @by_session[session].ticket
