@@ -105,6 +105,10 @@ rewrite. Recovery assumes that a power cut doesn't damage bytes that a write lef
 - A verdict or a forced outcome ends the promise, and makes all of its writes or, for an abort, none.
   A commit that isn't refused makes all of its session's writes. A verdict that comes after a forced
   outcome makes none.
+- An abort of an id that's neither undecided nor on record is refused just when no prepare of it is
+  stalled. Until a session resumes, it changes no value, promise or count. It leaves no such prepare
+  stalled, drops no stalled statement of another transaction, and rolls back each open transaction
+  that such a prepare would have ended.
 - A session holds a key when it reads it, and holds it exclusively for as long as it has an
   unfinished write to it. Nobody else holds a key that's held exclusively.
 - The log always has the reserved room for every step that's still to come. Saving a verdict, a
@@ -140,4 +144,7 @@ after a crash or a failed write. A claim about a call's result doesn't cover a p
   what it should, and the replies, including the damage report. A plain model is compared with the
   engine after each statement of random scripts, in roomy and cramped logs and on a disk that's
   sometimes full.
+- That a transaction whose prepare was canceled is never promised or written later, and that the
+  other transactions and their places in line are left alone. Aborts are sent at random times to
+  clients that don't wait for their replies.
 - Parsing, the exit codes, and that only one run has the store at a time.

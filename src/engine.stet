@@ -78,6 +78,14 @@ spec fn makes_writes(before: Ledger, writes: Writes, after: Ledger) -> Bool {
   }
 }
 
+// No stalled statement has changed, but for dropping those that were to be prepared as `id`.
+spec fn drops_only(before: Backlog, id: Str, after: Backlog) -> Bool {
+  every session: Text, number: Int {
+    after.at(session, number) == before.at(session, number)
+      or (after.at(session, number) is none and before.leads_to_prepare(session, number, id))
+  }
+}
+
 // The same ledger and the same locks for each promise, with no session left.
 spec fn is_restored(before: Engine, after: Engine) -> Bool {
   opaque
@@ -249,6 +257,18 @@ fn Engine.answer(edit self, statement: Statement, edit replies: Replies) {
     replies.status == :contradicted
       and @store.ledger.forced.get(id) is some(kept)
       and kept.is_contradicted
+  }
+
+  // An abort of an id that the store doesn't know leaves no prepare of it to be run later.
+  claim if statement is :settle(id, :verdict(:abort)) and not (old @store.ledger).knows(id) {
+    succeeds
+      and not @backlog.is_preparing(id)
+      and drops_only(old @backlog, id, @backlog)
+      and identical(@store.ledger, old @store.ledger)
+      and (Replies.refuse called) == not (old @backlog).is_preparing(id)
+      and every session: Text, number: Int {
+        if (old @backlog).prepares_open(session, number, id) { not @transactions.has(session) }
+      }
   }
 
   // Only a session's work or a decision changes a value. So a late verdict changes none.
@@ -575,8 +595,28 @@ fn Engine.hear_verdict(edit self, id: Str, verdict: Outcome, edit replies: Repli
 
 // Drops each transaction whose prepare of `id` is stalled.
 fn Engine.cancel_prepares(edit self, id: Str, edit replies: Replies) {
+  claim never uses files
+  claim identical(@store.ledger, old @store.ledger)
+  claim not @backlog.is_preparing(id)
+  claim drops_only(old @backlog, id, @backlog)
+  claim every session: Text, number: Int {
+    if (old @backlog).prepares_open(session, number, id) { not @transactions.has(session) }
+  }
+
   var rolled_back = List<Text>()
-  for (session, number) in @backlog.prepares_of(id) {
+  prepares = @backlog.prepares_of(id)
+  for done, (session, number) in prepares {
+    invariant drops_only(old @backlog, id, @backlog)
+    invariant every other: Text, at: Int {
+      if @backlog.at(other, at) == Action.prepare(id) { prepares[done..].has((other, at)) }
+    }
+
+    invariant every other: Text, at: Int {
+      if (old @backlog).prepares_open(other, at, id) and @transactions.has(other) {
+        prepares[done..].has((other, at))
+      }
+    }
+
     dropped = @backlog.drop_transaction(session, number)
     statements = reports.counted(dropped.statements, "stalled statement")
     replies.say("{session}: canceled by the verdict, with {statements}")
