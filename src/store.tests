@@ -131,3 +131,22 @@ test "a checkpoint that fails doesn't go on with a log of another size" {
   Fs.free_bytes = 0
   expect store.checkpoint() fails Damaged { problem: "its log has changed size" }
 }
+
+fn expect_promise_to_survive(take store: Store) {
+  store.add(promise_of("g"))
+  Disk.restart(each(0..10))
+  reopened = Store.open("db")
+  expect reopened.ledger.promises.has("g") and reopened.ledger == store.ledger
+}
+
+test "a promise survives a power cut after a checkpoint whose rename couldn't be synced" {
+  var store = new_store(1000)
+  store.add(commit_of("a", :present("1")))
+  earlier = io.read("db/store")
+  Fs.syncs_before_failure = 1  // The new file is synced, and its folder isn't.
+  expect store.checkpoint() fails _
+  expect io.read("db/store") != earlier
+
+  Fs.syncs_before_failure = none
+  expect_promise_to_survive(Store.open("db"))
+}
