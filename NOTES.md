@@ -26,7 +26,8 @@ SPEC.md is a brief, so these were decided here. The owner may want them otherwis
    verdict, forced outcome or dismissal is ever refused for lack of room.
 4. A forced outcome stays on record until someone dismisses it, and any verdict that contradicts it
    is reported and stays on record with it.
-5. What was acknowledged survives a crash, and a transaction takes effect whole or not at all.
+5. What was acknowledged survives a crash, and a transaction takes effect whole or not at all. So
+   a promise survives a power cut, even after a checkpoint that was interrupted.
 6. Nobody sees or overwrites another transaction's unfinished work.
 7. Once an abort is answered "aborted before it was prepared", no prepare of that id that was sent
    before it makes a promise, and none of that transaction's writes appear.

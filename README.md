@@ -125,6 +125,7 @@ rewrite. Recovery assumes that a power cut doesn't damage bytes that a write lef
 - If the file gives those back, then recovery, at a `restart` or in a new run, accepts them. It
   restores the same values, promises, locks of promises, forced outcomes, counts of blocked requests
   and reserved space, and leaves no transaction open.
+- Opening the file, in a new run, at a `restart` or after a checkpoint, syncs its folder.
 
 These proofs stop at the file. They don't cover its framing and checksums, or what the disk holds
 after a crash or a failed write. A claim about a call's result doesn't cover a panic.
@@ -138,6 +139,7 @@ after a crash or a failed write. A claim about a call's result doesn't cover a p
 **Only tested:**
 - That the file gives back what was saved, and that a change that a crash interrupts is made whole
   or not at all. Simulations kill the program, cut the power and fail the disk.
+- That a promise survives a power cut after a checkpoint that died or failed at any of its steps.
 - That a damaged file is refused, and that the files of earlier builds still open.
 - What a read returns, that a session keeps its shared locks to its end, waiting, that a session's
   statements are each run once and in order, deadlocks, the ranking, that the engine refuses only

@@ -89,6 +89,9 @@ pub fn open(folder: Path) -> (LogFile, Contents) {
     result.0.snapshot == result.1.snapshot and result.0.records == result.1.records
   }
 
+  // Records that are added to a file whose name isn't on the disk would be lost with that name.
+  claim if succeeds { io.sync(folder) returned _ }
+
   file = io.open_to_write(path_in(folder), create: false)
   io.sync(folder)  // A checkpoint may have been interrupted just after its rename.
   bytes = file.read_all()

@@ -150,3 +150,42 @@ test "a promise survives a power cut after a checkpoint whose rename couldn't be
   Fs.syncs_before_failure = none
   expect_promise_to_survive(Store.open("db"))
 }
+
+// More than it takes to make a store, or to checkpoint one.
+const max_changes = 16
+
+test "wherever a run dies in a checkpoint, the next run's promise survives a power cut" {
+  var store = new_store(1000)
+  store.add(commit_of("a", :present("1")))
+  before = Fs.changes_tried
+  Disk.snapshot_at = each(0..max_changes)
+  store.checkpoint()
+  expect Fs.changes_tried - before < max_changes
+
+  with Fs, Disk, FileInfo, FileControl = Disk.at_snapshot() {
+    expect_promise_to_survive(Store.open("db"))
+  }
+}
+
+test "wherever the making of a store dies, its first promise survives a power cut" {
+  Disk.snapshot_at = each(0..max_changes)
+  create("db", 1000)
+  expect Fs.changes_tried < max_changes
+
+  with Fs, Disk, FileInfo, FileControl = Disk.at_snapshot() {
+    if not io.exists("db/store") { create("db", 1000) }
+    expect_promise_to_survive(Store.open("db"))
+  }
+}
+
+test "whichever step of a checkpoint fails, the same run's promise survives a power cut" {
+  var store = new_store(1000)
+  store.add(commit_of("a", :present("1")))
+  Fs.failing_changes = [each(0..max_changes)]
+  store.checkpoint() catch e {
+    if e is not Refusal(_) { store = Store.open("db") }  // Only a refusal lets the run go on.
+  }
+
+  Fs.failing_changes = []
+  expect_promise_to_survive(store)
+}
