@@ -1,27 +1,12 @@
 # Notes
 
 ## Open questions
-SPEC.md is a brief, so these were decided here. The owner may want them otherwise.
-
-- **What is "work blocked"?** First the statements that are stalled behind a prepared transaction
-  now, directly or behind other waiters. Then the requests that have had to wait for it since it was
-  prepared, a count that outlasts restarts. That includes those that were already waiting for its
-  locks when it was prepared, but not those that only wait behind other waiters.
-- **May a forced outcome be dismissed before its verdict comes?** Yes, since the coordinator may be
-  gone for good. The reply warns that a later verdict can then no longer be checked.
-- **What does a repeated verdict get?** A transaction that its coordinator has decided is forgotten,
-  so the repeat is refused as unknown, and the id may be used again. If it is, a late repeat decides
-  the new transaction. Preventing that would take remembering every decided id.
-- **Should a damaged store be salvageable?** It's refused whole, and no command opens what's left,
-  since that could abort promises. Only a backup brings it back.
-- **May readers overtake a waiting writer?** Yes, so they can keep it waiting for ever. Otherwise
-  one writer behind a promise's shared lock would stall all that key's readers until the verdict.
-- **Are shared locks kept after a prepare?** Yes: "exactly its locks" is taken to include them.
+None.
 
 ## Rules that must always hold
 1. A prepared transaction ends only when its coordinator or an operator says so.
-2. Until then it holds exactly the locks that it had when it was prepared, through any number of
-   restarts and checkpoints.
+2. Until then it holds exactly the locks that it had when it was prepared, shared ones included,
+   through any number of restarts and checkpoints.
 3. A promise can always be kept. A prepare is refused unless the log has room to finish, and no
    verdict, forced outcome or dismissal is ever refused for lack of room.
 4. A forced outcome stays on record until someone dismisses it, and any verdict that contradicts it
@@ -41,11 +26,17 @@ SPEC.md is a brief, so these were decided here. The owner may want them otherwis
   the order sent. All are dropped before any session resumes, and the sessions that were rolled back
   resume in order of name. The counts of blocked requests stay as they were.
 - A forced outcome keeps what's left of its reservation until it's dismissed.
+- It may be dismissed before its verdict comes. The reply warns that a later verdict can then no
+  longer be checked.
 - A contradicting verdict changes no value. It's reported each time that it's sent. The report
   writes each value as a JSON string.
-- A request is granted if no holder conflicts with it, even while others wait. Of the waiters that
-  can go on, the one that came first does.
+- A request is granted if no holder conflicts with it, even while others wait. So readers can keep a
+  writer waiting for ever. Of the waiters that can go on, the one that came first does.
 - The request that would close a cycle of waits is refused, and its transaction is rolled back.
+- The ranking goes first by the statements that are stalled behind a prepared transaction now,
+  directly or behind other waiters. Then it goes by the requests that have had to wait for it since
+  it was prepared, a count that outlasts restarts. That includes those that were already waiting for
+  its locks when it was prepared, but not those that only wait behind other waiters.
 - Ties in the ranking go to the transaction with more locks, and then by id.
 - A wait that there's no room to log isn't counted in the ranking's history, and its reply says so.
 - A restart, or the end of a script, rolls back the open transactions and drops stalled statements.
@@ -63,4 +54,5 @@ SPEC.md is a brief, so these were decided here. The owner may want them otherwis
 - A write that a crash cut short is dropped. Damage to what was saved gets the store refused, and
   left as it is. The end of the log can only be lost unnoticed if the file's mark is lost or out of
   date too, as it may be from a crash until the next run.
+- No command salvages a damaged store, since that could abort promises. Only a backup brings it back.
 - A store from before the mark gets one at its next checkpoint. Earlier releases then refuse it.

@@ -79,6 +79,10 @@ its place in line. Otherwise it's rolled back, and runs what it has left ahead o
 The abort saves nothing, so it works on a full log or disk. `verdict ID commit` and `force` are
 refused until the prepare has gone through.
 
+**A coordinator should never reuse an id.** The store forgets an id once its verdict has been carried
+out, and refuses a repeat of that verdict as unknown. But if the id has been used again, a late
+repeat decides the new transaction.
+
 | Exit code | Meaning |
 |-|-|
 | 0 | Everything was done |
