@@ -54,5 +54,5 @@ None.
 - A write that a crash cut short is dropped. Damage to what was saved gets the store refused, and
   left as it is. The end of the log can only be lost unnoticed if the file's mark is lost or out of
   date too, as it may be from a crash until the next run.
-- No command salvages a damaged store, since that could abort promises. Only a backup brings it back.
+- No command salvages a damaged store, since that could abort promises. It takes a backup.
 - A store from before the mark gets one at its next checkpoint. Earlier releases then refuse it.
