@@ -17,6 +17,12 @@ None.
 7. Once an abort is answered "aborted before it was prepared", no prepare of that id that was sent
    before it makes a promise, and none of that transaction's writes appear.
 8. Such an abort never ends a promise, and never drops a statement of another transaction.
+9. Until a forced outcome is dismissed, its trace misses no key whose last writer was exposed to it,
+   through any chain of transactions, restarts and checkpoints.
+10. A repair never changes a key that's locked or was written after the force, and takes effect
+    whole or not at all, even in a crash.
+11. Neither tracing nor a repair ever leaves a verdict, a forced outcome or a dismissal without room.
+12. A store that an earlier release wrote still opens and keeps its promises, even with a full log.
 
 ## Other rules that a user would notice
 - A commit or a prepare that's refused rolls its transaction back. A transaction that's larger than
@@ -30,6 +36,12 @@ None.
   longer be checked.
 - A contradicting verdict changes no value. It's reported each time that it's sent. The report
   writes each value as a JSON string.
+- A dismissal ends an outcome's trace, with every exposure to it and entanglement with it. An outcome
+  that's later forced under the same id inherits none of those.
+- An exposed transaction's commit or prepare takes a little more of the log, so it can be refused
+  where the same writes would otherwise fit. A repair's record takes the same room however much it
+  restores.
+- A verdict that confirms an outcome after its repair doesn't undo the repair.
 - A request is granted if no holder conflicts with it, even while others wait. So readers can keep a
   writer waiting for ever. Of the waiters that can go on, the one that came first does.
 - The request that would close a cycle of waits is refused, and its transaction is rolled back.
@@ -56,3 +68,5 @@ None.
   date too, as it may be from a crash until the next run.
 - No command salvages a damaged store, since that could abort promises. It takes a backup.
 - A store from before the mark gets one at its next checkpoint. Earlier releases then refuse it.
+- Releases from before tracing refuse a store that this one has made, checkpointed or forced an
+  outcome in.
