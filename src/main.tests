@@ -256,6 +256,30 @@ test "a store that an earlier build wrote gives back all that it held, and goes 
   })
 }
 
+// The last release before tracing wrote this, so never write it again. The outcome e is in its
+// snapshot, the outcome f is in its log, and the promise g took the last free byte.
+const full_log: [u8] = embed "full-log.store"
+
+test "a full log that an earlier release wrote still has room for every step" with scenarios {
+  with_store(() => {
+    write_file("db/store", full_log)
+    expect run_script("show space").stdout.lines() == [
+      "space: 440 bytes of log",
+      "  58 carried for undecided transactions",
+      "  315 reserved for finishing",
+      "  67 to be freed by a checkpoint",
+      "  0 free",
+    ]
+    if each(false, true) { expect run_script("checkpoint").exit_code == 0 }
+
+    expect run_script("force g commit; verdict g commit; verdict f commit").exit_code == 0
+    expect run_script("verdict g abort; verdict f abort; verdict e abort").exit_code == 4
+    expect run_script("dismiss e; dismiss f; dismiss g").exit_code == 0
+    expect run_script(show_all).stdout
+      == "values: 2\n  b = 2\n  c = 00000000000003\nlocks: 0\nundecided: 0\nforced: 0\n"
+  })
+}
+
 table Change   | script: Str {
   commit       | "begin t\nput t a 1\nput t b 2\ncommit t\n"
   prepare      | "begin t\nget t a\nput t b 2\nprepare t new\n"
