@@ -1,0 +1,53 @@
+// A set of the serial numbers that traced outcomes go by.
+//
+// Outcomes that are forced on one busy key can all taint each other's keys, so thousands of sets
+// may have thousands of members each. That's why they're kept as bits. The bits are in blocks, so
+// that a set of one is small however high its number is.
+import bytes { Bytes }
+
+pub type Serial = Size
+pub type Block = Size
+
+const block_size = 64
+
+pub type Serials { pub readonly blocks: Map<Block, u64> = Map() }
+  claim every _, bits in @blocks { bits != 0 }
+
+pub Serials is Bytes
+
+pub fn block_of(serial: Serial) -> Block { serial / block_size }
+
+fn bit_of(serial: Serial) -> u64 { u64(1) << (serial % block_size) }
+
+pub fn Serials.new() -> Serials { Serials {} }
+
+pub fn Serials.of(serial: Serial) -> Serials {
+  Serials { blocks: Map.of_pairs([(block_of(serial), bit_of(serial))]) }
+}
+
+pub fn Serials.is_empty(self) -> Bool { @blocks.is_empty() }
+
+pub fn Serials.has(self, serial: Serial) -> Bool {
+  @blocks.get(block_of(serial)) is some(bits) and (bits & bit_of(serial)) != 0
+}
+
+pub fn Serials.list(self) -> List<Serial> {
+  var members = List<Serial>()
+  for block, _ in @blocks {
+    for serial in block * block_size..(block + 1) * block_size {
+      if @has(serial) { members.push(serial) }
+    }
+  }
+
+  members
+}
+
+pub fn Serials.add_all(edit self, more: Serials) {
+  for block, bits in more.blocks { @blocks[block] = (@blocks.get(block) else 0) | bits }
+}
+
+pub fn Serials.remove(edit self, serial: Serial) {
+  block = block_of(serial)
+  bits = (@blocks.get(block) else return) & ~bit_of(serial)
+  if bits == 0 { @blocks.swap_remove(block) } else { @blocks[block] = bits }
+}
