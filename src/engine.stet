@@ -589,7 +589,7 @@ fn Engine.hear_verdict(edit self, id: Str, verdict: Outcome, edit replies: Repli
       subject,
       "told to {verdict.name}, but it was forced to {entry.outcome.name}",
     )
-    reports.show_damage(entry, @store.ledger, edit replies)
+    reports.show_damage(id, @store.ledger, edit replies)
   }
 }
 
@@ -643,7 +643,7 @@ fn Engine.force(edit self, id: Str, outcome: Outcome, edit replies: Replies) {
     return replies.refuse("force {id}", "it isn't undecided")
   }
 
-  @decide(id, :force(outcome))
+  @decide(id, :traced_force(outcome))
   replies.say("force {id}: {outcome.past}, and on record until dismissed")
 }
 

@@ -195,7 +195,7 @@ test "a contradicting verdict is reported each time, with its damage, and change
   set_up(edit engine, "force g abort; begin u; put u b 2; commit u; checkpoint; restart")
   damage: List<Text> = [
     `    a: was left "0", should have been absent, is now "0"`,
-    `    b: was left absent, should have been "1", is now "2"`,
+    `    b: was left absent, should have been "1", is now "2", replaced`,
   ]
   for _ in 0..10 {
     replies = play(edit engine, "verdict g commit")

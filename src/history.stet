@@ -21,7 +21,7 @@ spec fn promise_after(records: [Record], id: Text) -> Work? {
   last = records.last() else return none
   match last {
     :prepared(named, work) if named == id => work
-    :settled(named, :verdict(_) | :force(_)) if named == id => none
+    :settled(named, :verdict(_) | :traced_force(_) | :untraced_force(_)) if named == id => none
     else => promise_after(records[..records.size - 1], id)
   }
 }
@@ -35,8 +35,8 @@ spec fn value_after(snapshot: Snapshot, records: [Record], key: Text) -> Value {
   was = value_after(snapshot, earlier, key)
   match last {
     :committed(writes) => writes.get(key) else was
-    :settled(id, :verdict(:commit) | :force(:commit)) if promise_after(earlier, id) is some(work) =>
-      work.writes.get(key) else was
+    :settled(id, :verdict(:commit) | :traced_force(:commit) | :untraced_force(:commit))
+      if promise_after(earlier, id) is some(work) => work.writes.get(key) else was
     else => was
   }
 }
@@ -45,7 +45,7 @@ spec fn standing_after(snapshot: Snapshot, records: [Record], id: Text) -> Stand
   last = records.last() else return standing_of(snapshot.forced.get(id))
   was = standing_after(snapshot, records[..records.size - 1], id)
   match last {
-    :settled(named, :force(outcome)) if named == id => Standing {
+    :settled(named, :traced_force(outcome) | :untraced_force(outcome)) if named == id => Standing {
       outcome,
       is_confirmed: false,
       is_contradicted: false,
@@ -66,7 +66,7 @@ spec fn has_change_after(snapshot: Snapshot, records: [Record], id: Text, change
     records.last() else return snapshot.forced.get(id) is some(entry) and entry.changes.has(change)
 
   earlier = records[..records.size - 1]
-  if last is :settled(named, :force(_)) and named == id {
+  if last is :settled(named, :traced_force(_) | :untraced_force(_)) and named == id {
     promise_after(earlier, id) is some(work)
       and work.writes.get(change.key) == change.promised
       and value_after(snapshot, earlier, change.key) == change.before
@@ -82,7 +82,7 @@ spec fn blocked_after(snapshot: Snapshot, records: [Record], id: Text) -> Int {
   match last {
     :blocked(ids) => min(was + ids.count_of(id), Int.max_value())
     :inherited(named, requests) if named == id => min(was + requests, Int.max_value())
-    :settled(named, :verdict(_) | :force(_))
+    :settled(named, :verdict(_) | :traced_force(_) | :untraced_force(_))
       if named == id and promise_after(earlier, id) is not none => 0
     else => was
   }
@@ -101,7 +101,7 @@ spec fn may_follow(snapshot: Snapshot, records: [Record], record: Record) -> Boo
       }
       none => promise_after(records, id) is not none
     }
-    :settled(id, :force(_)) => promise_after(records, id) is not none
+    :settled(id, :traced_force(_) | :untraced_force(_)) => promise_after(records, id) is not none
     :settled(id, :dismiss) => standing_after(snapshot, records, id) is not none
     :blocked(ids) => every id in ids { promise_after(records, id) is not none }
     :inherited(id, _) => promise_after(records, id) is not none

@@ -3,6 +3,7 @@
 import bytes { Bytes }
 import ./frames
 import ./locks { Held }
+import ./traces { Traces }
 
 pub type Value = present(Text) | absent
 pub type Writes = Map<Text, Value>
@@ -15,8 +16,11 @@ pub table Outcome | past: Str {
   abort           | "aborted"
 }
 
-// What can happen to a transaction after it has been prepared.
-pub type Step = verdict(Outcome) | force(Outcome) | dismiss
+// What can happen to a transaction after it has been prepared. Only releases from before tracing
+// saved an untraced force.
+pub type Step = verdict(Outcome) | traced_force(Outcome) | untraced_force(Outcome) | dismiss
+
+pub Step is Bytes { untraced_force as "force" }
 
 // One of a forced transaction's writes, with the value that it had to replace.
 pub data Change { key: Text, before: Value, promised: Value }
@@ -50,6 +54,7 @@ pub data Snapshot {
   values: Map<Text, Text> = Map(),
   forced: Map<Text, Forced> = Map(),
   blocked: Map<Text, Int> = Map(),
+  traces: Traces = Traces.new(),
 }
 
 pub Snapshot is Bytes { is_saved = true }
@@ -60,6 +65,7 @@ pub type Ledger {
   pub readonly forced: Map<Text, Forced>,
   pub readonly blocked: Map<Text, Int>,  // how many requests have had to wait for each promise
   pub readonly reserved: Int,            // the log space that all the steps still to come may need
+  pub readonly traces: Traces,
 }
   claim every id, _ in @promises { not @forced.has(id) }
   claim @reserved
@@ -83,7 +89,8 @@ pub spec fn promises_follow(before: Ledger, record: Record, after: Ledger) -> Bo
   every id: Text {
     match record {
       :prepared(named, work) if named == id => identical(after.promises.get(id), some(work))
-      :settled(named, :verdict(_) | :force(_)) if named == id => not after.promises.has(id)
+      :settled(named, :verdict(_) | :traced_force(_) | :untraced_force(_)) if named == id =>
+        not after.promises.has(id)
       else => identical(after.promises.get(id), before.promises.get(id))
     }
   }
@@ -103,7 +110,7 @@ pub spec fn lists_writes(changes: [Change], before: Ledger, id: Str) -> Bool {
 
 // A forced outcome goes on record, and stays there with its damage until it's dismissed.
 pub spec fn forced_follow(before: Ledger, record: Record, after: Ledger) -> Bool {
-  is_recorded = if record is :settled(id, :force(outcome)) {
+  is_recorded = if record is :settled(id, :traced_force(outcome) | :untraced_force(outcome)) {
     after.forced.get(id) is some(added)
       and added.outcome == outcome
       and lists_writes(added.changes, before, id)
@@ -137,8 +144,8 @@ pub spec fn values_follow(before: Ledger, record: Record, after: Ledger) -> Bool
 spec fn written(before: Ledger, record: Record, key: Str) -> Value? {
   match record {
     :committed(writes) => writes.get(key)
-    :settled(id, :verdict(:commit) | :force(:commit)) if before.promises.has(id) =>
-      before.promises[id].writes.get(key)
+    :settled(id, :verdict(:commit) | :traced_force(:commit) | :untraced_force(:commit))
+      if before.promises.has(id) => before.promises[id].writes.get(key)
     else => none
   }
 }
@@ -147,7 +154,7 @@ spec fn written(before: Ledger, record: Record, key: Str) -> Value? {
 spec fn only_forces_add(before: Ledger, record: Record, after: Ledger) -> Bool {
   every id: Text {
     match record {
-      :settled(named, :force(_)) if named == id => true
+      :settled(named, :traced_force(_) | :untraced_force(_)) if named == id => true
       :settled(named, :dismiss) if named == id => not after.forced.has(id)
       :settled(named, :verdict(verdict)) if named == id and before.forced.get(id) is some(entry) =>
         after.forced.get(id) is some(kept)
@@ -164,7 +171,8 @@ spec fn counts_follow(before: Ledger, record: Record, after: Ledger) -> Bool {
       :blocked(ids) => min(before.requests_blocked_by(id) + ids.count_of(id), Int.max_value())
       :inherited(named, requests) if named == id =>
         min(before.requests_blocked_by(id) + requests, Int.max_value())
-      :settled(named, :verdict(_) | :force(_)) if named == id and before.promises.has(id) => 0
+      :settled(named, :verdict(_) | :traced_force(_) | :untraced_force(_))
+        if named == id and before.promises.has(id) => 0
       else => before.requests_blocked_by(id)
     }
   }
@@ -188,14 +196,14 @@ pub fn step_space(id: Str) -> Int { frames.header_size + 18 + id.size }
 pub fn reservation(id: Str) -> Int { 4 * step_space(id) }
 
 pub fn Ledger.restore(take snapshot: Snapshot) -> Ledger {
-  Snapshot { values, forced, blocked } = take snapshot
+  Snapshot { values, forced, blocked, traces } = take snapshot
   var reserved = 0
   for id, entry in forced { reserved += entry.steps_left() * step_space(id) }
-  Ledger { values, forced, blocked, reserved }
+  Ledger { values, forced, blocked, reserved, traces }
 }
 
 pub fn Ledger.snapshot(self) -> Snapshot {
-  Snapshot { values: @values, forced: @forced, blocked: @blocked }
+  Snapshot { values: @values, forced: @forced, blocked: @blocked, traces: @traces }
 }
 
 pub fn Ledger.value_of(self, key: Str) -> Value {
@@ -214,7 +222,7 @@ pub fn Ledger.accepts(self, record: Record) -> Bool {
     :settled(id, :verdict(verdict)) => {
       if @forced.get(id) is some(entry) { not entry.has_heard(verdict) } else { @promises.has(id) }
     }
-    :settled(id, :force(_)) => @promises.has(id)
+    :settled(id, :traced_force(_) | :untraced_force(_)) => @promises.has(id)
     :settled(id, :dismiss) => @forced.has(id)
     :blocked(ids) => ids.all(id => @promises.has(id))
     :inherited(id, _) => @promises.has(id)
@@ -239,7 +247,10 @@ pub fn Ledger.apply(edit self, record: Record) {
   }
 
   match record {
-    :committed(writes) => write_all(edit @values, writes)
+    :committed(writes) => {
+      write_all(edit @values, writes)
+      @traces.note_writes(writes)
+    }
     :prepared(id, work) => {
       @promises[id] = work
       @reserved += reservation(id)
@@ -255,15 +266,17 @@ pub fn Ledger.apply(edit self, record: Record) {
     } else {
       @decide(id, verdict)
     }
-    :settled(id, :force(outcome)) => {
+    :settled(id, :traced_force(outcome) | :untraced_force(outcome)) => {
       entry = Forced { outcome, changes: @changes_by(id) }
       @decide(id, outcome)
+      if record is :settled(_, :traced_force(_)) { @traces.start(id, entry.changes) }
       @reserved += entry.steps_left() * step_space(id)
       @forced[id] = entry
     }
     :settled(id, :dismiss) => {
       @reserved -= @forced[id].steps_left() * step_space(id)
       @forced.swap_remove(id)
+      @traces.dismiss(id)
     }
     :blocked(ids) => count_each(edit @blocked, ids)
     :inherited(id, requests) => @blocked[id] = @requests_blocked_by(id).saturating_add(requests)
@@ -283,7 +296,10 @@ fn Ledger.decide(edit self, id: Str, outcome: Outcome) {
   work = @promises.swap_remove(id) else panic("only a promise is decided")
   @reserved -= reservation(id)
   @blocked.swap_remove(id)
-  if outcome == :commit { write_all(edit @values, work.writes) }
+  if outcome == :commit {
+    write_all(edit @values, work.writes)
+    @traces.note_writes(work.writes)
+  }
 }
 
 fn write_all(edit values: Map<Text, Text>, writes: Writes) {

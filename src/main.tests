@@ -246,6 +246,7 @@ test "a store that an earlier build wrote gives back all that it held, and goes 
       "forced: 1",
       "  f: forced to abort, CONTRADICTED by its verdict",
       `    bob: was left absent, should have been "5", is now absent`,
+      "    not traced",
     ]
     expect read_file_bytes("db/store") == sample
 
@@ -277,6 +278,28 @@ test "a full log that an earlier release wrote still has room for every step" wi
     expect run_script("dismiss e; dismiss f; dismiss g").exit_code == 0
     expect run_script(show_all).stdout
       == "values: 2\n  b = 2\n  c = 00000000000003\nlocks: 0\nundecided: 0\nforced: 0\n"
+  })
+}
+
+test "an earlier release's outcomes aren't traced, but its promises are once they're forced"
+    with scenarios {
+  with_store(() => {
+    write_file("db/store", full_log)
+    expect run_script("force g abort; verdict g commit; verdict f abort").exit_code == 4
+    if each(false, true) { expect run_script("checkpoint").exit_code == 0 }
+
+    expect run_script("begin t; get t b; put t a 5; put t c 6; commit t").exit_code == 0
+    expect run_script("show forced").stdout.lines() == [
+      "forced: 3",
+      "  e: forced to abort, CONTRADICTED by its verdict",
+      `    a: was left absent, should have been "1", is now "5"`,
+      "    not traced",
+      "  f: forced to commit, CONTRADICTED by its verdict",
+      `    b: was left "2", should have been absent, is now "2"`,
+      "    not traced",
+      "  g: forced to abort, CONTRADICTED by its verdict",
+      `    c: was left absent, should have been "00000000000003", is now "6", replaced`,
+    ]
   })
 }
 

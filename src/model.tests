@@ -30,6 +30,7 @@ data Override {
   written: Set<Text>,
   after: Map<Text, Map<Text, Text>>,
   heard: Set<Text> = Set(),
+  endings: Map<Text, Text> = Map(),  // for each key that has been written since the force
 }
 
 data Model {
@@ -97,7 +98,7 @@ fn Model.log(edit self, size: Int, reservation: Int = 0) -> Text? {
 // A step is never refused, and takes no checkpoint.
 fn Model.log_step(edit self, line: Line) {
   step: Step = match Outcome.from_name(line.arg) {
-    some(outcome) => if line.verb == "force" { :force(outcome) } else { :verdict(outcome) }
+    some(outcome) => if line.verb == "force" { :traced_force(outcome) } else { :verdict(outcome) }
     none => :dismiss
   }
 
@@ -128,8 +129,15 @@ fn Model.values_after(self, owner: Str, outcome: Str) -> Map<Text, Text> {
   values
 }
 
+fn Model.trace(edit self, owner: Str) {
+  for id in @forced.keys() {
+    for key, _ in @live[owner].writes { @forced[id].endings[key] = ", replaced" }
+  }
+}
+
 fn Model.finish(edit self, owner: Str, outcome: Str) {
   @values = @values_after(owner, outcome)
+  if outcome == "commit" { @trace(owner) }
   @live.swap_remove(owner)
 }
 
@@ -276,8 +284,9 @@ fn Model.settle(edit self, line: Line) {
     "force" if @live.has(promise) => {
       @log_step(line)
       after = Map.of(outcomes, each => (copy each, @values_after(promise, each)))
-      @forced[id] = Override { outcome, written: Set.of(@live[promise].writes.keys()), after }
+      entry = Override { outcome, written: Set.of(@live[promise].writes.keys()), after }
       @finish(promise, outcome)
+      @forced[id] = entry
       @say(subject, "{past(outcome)}, and on record until dismissed")
     }
     "force" => @say(subject, "refused: it isn't undecided")
@@ -386,7 +395,8 @@ fn Model.damage_rows(self, id: Str) -> List<Text> {
   verdict = entry.heard.keys().first_where(heard => heard != entry.outcome) else return []
   keys.filter(key => entry.written.has(key)).map(key => {
     (left, due) = (quoted(entry.after[entry.outcome], key), quoted(entry.after[verdict], key))
-    "    {key}: was left {left}, should have been {due}, is now {quoted(@values, key)}"
+    now = "is now {quoted(@values, key)}{entry.endings.get(key) else ""}"
+    "    {key}: was left {left}, should have been {due}, {now}"
   })
 }
 

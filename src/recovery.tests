@@ -39,7 +39,7 @@ test "a file is refused if a record makes no sense after those before it" {
     promise("g", :shared),
     Record.settled("g", :dismiss),
     Record.settled("other", :verdict(:commit)),
-    Record.settled("other", :force(:abort)),
+    Record.settled("other", :traced_force(:abort)),
     Record.blocked(["g", "other"]),
     Record.inherited("other", 1),
   )

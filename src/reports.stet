@@ -5,6 +5,7 @@ import ./locks { LockTable, Owner }
 import ./ranking { Blocker }
 import ./replies { Replies }
 import ./store { Refusal, Store }
+import ./traces { LastWriter }
 
 pub fn refusal_text(refusal: Refusal) -> Text {
   match refusal {
@@ -73,7 +74,9 @@ pub fn forced_text(entry: Forced) -> Text {
 }
 
 // Lists what an operator needs to repair each key of a forced outcome that was wrong.
-pub fn show_damage(entry: Forced, ledger: Ledger, edit replies: Replies) {
+pub fn show_damage(id: Str, ledger: Ledger, edit replies: Replies) {
+  entry = ledger.forced[id]
+  is_traced = ledger.traces.is_traced(id)
   for change in entry.changes {
     (left, due) = match entry.outcome {
       :commit => (value_text(change.promised), value_text(change.before))
@@ -81,7 +84,17 @@ pub fn show_damage(entry: Forced, ledger: Ledger, edit replies: Replies) {
     }
 
     now = value_text(ledger.value_of(change.key))
-    replies.say("    {change.key}: was left {left}, should have been {due}, is now {now}")
+    end = if is_traced { ending(ledger.traces.last_writer(id, change.key)) } else { "" }
+    replies.say("    {change.key}: was left {left}, should have been {due}, is now {now}{end}")
+  }
+
+  if not is_traced { replies.say("    not traced") }
+}
+
+fn ending(writer: LastWriter) -> Text {
+  match writer {
+    :nobody => ""
+    :other => ", replaced"
   }
 }
 
@@ -97,6 +110,6 @@ pub fn show_forced(ledger: Ledger, edit replies: Replies) {
   for id in ledger.forced.keys().sorted() {
     entry = ledger.forced[id]
     replies.say("  {id}: {forced_text(entry)}")
-    if entry.is_contradicted { show_damage(entry, ledger, edit replies) }
+    if entry.is_contradicted { show_damage(id, ledger, edit replies) }
   }
 }

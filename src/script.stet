@@ -1,5 +1,5 @@
 // Parses a script, which has one statement on each line.
-import ./ledger { Outcome, Step }
+import ./ledger { Outcome }
 
 // What a session asks of its transaction.
 pub type Action =
@@ -11,12 +11,15 @@ pub type Action =
   | abort
   | prepare(id: Text)
 
+// What a coordinator or an operator says about an id.
+pub type Order = verdict(Outcome) | force(Outcome) | dismiss
+
 pub type Report = values | locks | space | undecided | forced
 
 pub type Statement =
   | work(session: Text, Action)
   | cancel(session: Text)
-  | settle(id: Text, Step)
+  | settle(id: Text, Order)
   | checkpoint
   | restart
   | show(Report)

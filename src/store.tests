@@ -74,7 +74,7 @@ test "every promise can be kept when both the log and the disk are full" {
   expect ids.size > 0
   Fs.free_bytes = 0
   store = Store.open("db")
-  longest: List<Step> = [:force(:commit), :verdict(:commit), :verdict(:abort), :dismiss]
+  longest: List<Step> = [:traced_force(:commit), :verdict(:commit), :verdict(:abort), :dismiss]
   for step in if each(true, false) { longest } else { [:verdict(:commit)] } {
     for id in ids { store.settle(id, step) }
   }
@@ -104,7 +104,7 @@ test "a step's record fits in the space for it" (step: Step) {
 test "a forced outcome is carried through checkpoints, with what's left of its reservation" {
   var store = new_store(400)
   store.add(promise_of("g"))
-  store.settle("g", :force(:abort))
+  store.settle("g", :traced_force(:abort))
   store.settle("g", :verdict(:commit))
   if each(false, true) { store.checkpoint() }
 
