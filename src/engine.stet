@@ -8,6 +8,7 @@ import ./history
 import ./ledger { Ledger, Outcome, Record, Step, Value, Work, Writes }
 import ./locks { Held, LockTable, Mode, Owner }
 import ./log_file { Damaged }
+import ./marks { Marks }
 import ./ranking
 import ./replies { Replies }
 import ./reports
@@ -19,6 +20,7 @@ pub type Engine {
   store: Store,
   locks: LockTable,
   transactions: Map<Text, Work>,  // the open ones, by their session's name
+  exposed: Marks,  // the sessions whose open transactions are exposed to each outcome
   waits: Waits,
   backlog: Backlog,
 }
@@ -151,7 +153,14 @@ pub fn Engine.open(folder: Path) -> Engine {
   }
 
   locks = restore_locks(store.ledger.promises)
-  Engine { store, locks, transactions: Map(), waits: Waits.new(), backlog: Backlog.new() }
+  Engine {
+    store,
+    locks,
+    transactions: Map(),
+    exposed: Marks.new(),
+    waits: Waits.new(),
+    backlog: Backlog.new(),
+  }
 }
 
 fn restore_locks(promises: Map<Text, Work>) -> LockTable {
@@ -462,7 +471,7 @@ fn Engine.perform(edit self, session: Str, action: Action, edit replies: Replies
       @transactions[session] = Work {}
       replies.say("{session}: begun")
     }
-    :get(key) => match @value_for(session, key) {
+    :get(key) => match @read(session, key) {
       :present(text) => replies.say("{session}: {key} = {text}")
       :absent => replies.say("{session}: {key} is absent")
     }
@@ -502,14 +511,23 @@ fn Engine.lock(edit self, session: Str, key: Str, mode: Mode) -> Bool {
   true
 }
 
-fn Engine.value_for(self, session: Str, key: Str) -> Value {
-  @transactions[session].writes.get(key) else @store.ledger.value_of(key)
+fn Engine.read(edit self, session: Str, key: Str) -> Value {
+  if @transactions[session].writes.get(key) is some(own) { return own }
+  if @store.ledger.traces.suspect.on(key) is some(outcomes) { @exposed.add_all(session, outcomes) }
+  @store.ledger.value_of(key)
 }
 
 fn Engine.commit(edit self, session: Str, edit replies: Replies) {
+  exposed_to = @exposed.clear(session)
   Work { writes, .. } = @end(session)
   if not writes.is_empty() {
-    @store.add(:committed(writes)) catch Refusal(refusal) {
+    record: Record = if exposed_to.is_empty() {
+      :committed(writes)
+    } else {
+      :exposed_commit(writes, session, exposed_to)
+    }
+
+    @store.add(record) catch Refusal(refusal) {
       return replies.refuse(session, "{reports.refusal_text(refusal)}; rolled back")
     }
   }
@@ -543,12 +561,19 @@ fn Engine.prepare(edit self, session: Str, id: Str, edit replies: Replies) {
     }
   }
 
+  exposed_to = @exposed.clear(session)
   work = @end(session)
   if @store.ledger.knows(id) {
     return replies.refuse(session, "the id {id} is in use; rolled back")
   }
 
-  @store.add(:prepared(id, work)) catch Refusal(refusal) {
+  record: Record = if exposed_to.is_empty() {
+    :prepared(id, work)
+  } else {
+    :exposed_prepare(id, work, exposed_to)
+  }
+
+  @store.add(record) catch Refusal(refusal) {
     return replies.refuse(session, "{reports.refusal_text(refusal)}; rolled back")
   }
 
@@ -657,6 +682,7 @@ fn Engine.dismiss(edit self, id: Str, edit replies: Replies) {
   entry = @store.ledger.forced.get(id)
     else return replies.refuse("dismiss {id}", "it isn't on record as forced")
 
+  if @store.ledger.traces.serial_of(id) is some(serial) { @exposed.forget(serial) }
   @store.settle(id, :dismiss)
   replies.say("dismiss {id}: done; it was {reports.forced_text(entry)}")
   if not entry.is_confirmed and not entry.is_contradicted {
@@ -678,6 +704,7 @@ fn Engine.end(edit self, session: Str) -> Work {
   claim identical(@store.ledger, old @store.ledger)
 
   work = @transactions.swap_remove(session) else panic("the session has a transaction")
+  @exposed.clear(session)
   release(edit @locks, edit @waits, :session(session), work.held)
   work
 }

@@ -20,7 +20,7 @@ spec fn standing_of(entry: Forced?) -> Standing? {
 spec fn promise_after(records: [Record], id: Text) -> Work? {
   last = records.last() else return none
   match last {
-    :prepared(named, work) if named == id => work
+    :prepared(named, work) | :exposed_prepare(named, work, _) if named == id => work
     :settled(named, :verdict(_) | :traced_force(_) | :untraced_force(_)) if named == id => none
     else => promise_after(records[..records.size - 1], id)
   }
@@ -34,7 +34,7 @@ spec fn value_after(snapshot: Snapshot, records: [Record], key: Text) -> Value {
   earlier = records[..records.size - 1]
   was = value_after(snapshot, earlier, key)
   match last {
-    :committed(writes) => writes.get(key) else was
+    :committed(writes) | :exposed_commit(writes, _, _) => writes.get(key) else was
     :settled(id, :verdict(:commit) | :traced_force(:commit) | :untraced_force(:commit))
       if promise_after(earlier, id) is some(work) => work.writes.get(key) else was
     else => was
@@ -90,8 +90,8 @@ spec fn blocked_after(snapshot: Snapshot, records: [Record], id: Text) -> Int {
 
 spec fn may_follow(snapshot: Snapshot, records: [Record], record: Record) -> Bool {
   match record {
-    :committed(_) => true
-    :prepared(id, _) =>
+    :committed(_) | :exposed_commit(_, _, _) => true
+    :prepared(id, _) | :exposed_prepare(id, _, _) =>
       promise_after(records, id) is none and standing_after(snapshot, records, id) is none
     :settled(id, :verdict(verdict)) => match standing_after(snapshot, records, id) {
       some(entry) => not if verdict == entry.outcome {

@@ -3,7 +3,8 @@
 import bytes { Bytes }
 import ./frames
 import ./locks { Held }
-import ./traces { Traces }
+import ./serials { Serials }
+import ./traces { Exposure, Traces }
 
 pub type Value = present(Text) | absent
 pub type Writes = Map<Text, Value>
@@ -16,6 +17,10 @@ pub table Outcome | past: Str {
   abort           | "aborted"
 }
 
+pub fn Outcome.opposite(self) -> Outcome {
+  if self == :commit { :abort } else { :commit }
+}
+
 // What can happen to a transaction after it has been prepared. Only releases from before tracing
 // saved an untraced force.
 pub type Step = verdict(Outcome) | traced_force(Outcome) | untraced_force(Outcome) | dismiss
@@ -24,6 +29,11 @@ pub Step is Bytes { untraced_force as "force" }
 
 // One of a forced transaction's writes, with the value that it had to replace.
 pub data Change { key: Text, before: Value, promised: Value }
+
+// Returns the value that an outcome gives the key.
+pub fn Change.after(self, outcome: Outcome) -> read Value {
+  if outcome == :commit { @promised } else { @before }
+}
 
 // An outcome that an operator chose. A confused coordinator can both confirm and contradict it.
 pub data Forced {
@@ -40,16 +50,20 @@ pub fn Forced.has_heard(self, verdict: Outcome) -> Bool {
 // Counts the verdicts that would still be news, and the dismissal.
 fn Forced.steps_left(self) -> Int { Int(not @is_confirmed) + Int(not @is_contradicted) + 1 }
 
+// An exposure has cases of its own. A new field would make the records that earlier releases saved
+// larger, and a full log couldn't then be carried through a checkpoint.
 pub type Record =
   | committed(Writes)
   | prepared(id: Text, Work)
   | settled(id: Text, Step)
   | blocked(ids: List<Text>)             // a request began to wait for these promises
   | inherited(id: Text, requests: Size)  // these were waiting when it was prepared
+  | exposed_commit(Writes, session: Text, to: Serials)
+  | exposed_prepare(id: Text, Work, to: Serials)
 
 pub Record is Bytes { is_saved = true }
 
-// What a checkpoint saves outside the log. Promises stay in the log.
+// What a checkpoint saves outside the log. Promises stay in the log, but their exposures don't.
 pub data Snapshot {
   values: Map<Text, Text> = Map(),
   forced: Map<Text, Forced> = Map(),
@@ -88,7 +102,8 @@ pub spec fn exact_steps_left(entry: Forced) -> Int {
 pub spec fn promises_follow(before: Ledger, record: Record, after: Ledger) -> Bool {
   every id: Text {
     match record {
-      :prepared(named, work) if named == id => identical(after.promises.get(id), some(work))
+      :prepared(named, work) | :exposed_prepare(named, work, _) if named == id =>
+        identical(after.promises.get(id), some(work))
       :settled(named, :verdict(_) | :traced_force(_) | :untraced_force(_)) if named == id =>
         not after.promises.has(id)
       else => identical(after.promises.get(id), before.promises.get(id))
@@ -143,7 +158,7 @@ pub spec fn values_follow(before: Ledger, record: Record, after: Ledger) -> Bool
 // What a record writes to a key, if anything.
 spec fn written(before: Ledger, record: Record, key: Str) -> Value? {
   match record {
-    :committed(writes) => writes.get(key)
+    :committed(writes) | :exposed_commit(writes, _, _) => writes.get(key)
     :settled(id, :verdict(:commit) | :traced_force(:commit) | :untraced_force(:commit))
       if before.promises.has(id) => before.promises[id].writes.get(key)
     else => none
@@ -217,8 +232,8 @@ pub fn Ledger.knows(self, id: Str) -> Bool { @promises.has(id) or @forced.has(id
 // Returns whether the record makes sense as the next one.
 pub fn Ledger.accepts(self, record: Record) -> Bool {
   match record {
-    :committed(_) => true
-    :prepared(id, _) => not @knows(id)
+    :committed(_) | :exposed_commit(_, _, _) => true
+    :prepared(id, _) | :exposed_prepare(id, _, _) => not @knows(id)
     :settled(id, :verdict(verdict)) => {
       if @forced.get(id) is some(entry) { not entry.has_heard(verdict) } else { @promises.has(id) }
     }
@@ -241,19 +256,19 @@ pub fn Ledger.apply(edit self, record: Record) {
 
   // Each step gives back at least the space that its record can take.
   claim match record {
-    :prepared(id, _) => @reserved == old @reserved + reservation(id)
+    :prepared(id, _) | :exposed_prepare(id, _, _) => @reserved == old @reserved + reservation(id)
     :settled(id, _) => 0 <= @reserved <= old @reserved - step_space(id)
-    :committed(_) | :blocked(_) | :inherited(_, _) => @reserved == old @reserved
+    :committed(_) | :exposed_commit(_, _, _) | :blocked(_) | :inherited(_, _) =>
+      @reserved == old @reserved
   }
 
   match record {
-    :committed(writes) => {
-      write_all(edit @values, writes)
-      @traces.note_writes(writes)
-    }
-    :prepared(id, work) => {
+    :committed(writes) => @write(writes, none)
+    :exposed_commit(writes, session, to) => @write(writes, Exposure { of: :session(session), to })
+    :prepared(id, work) | :exposed_prepare(id, work, _) => {
       @promises[id] = work
       @reserved += reservation(id)
+      if record is :exposed_prepare(_, _, to) { @traces.note_promise(id, to) }
     }
     :settled(id, :verdict(verdict)) => if edit @forced.get(id) is some(entry) {
       if verdict == entry.outcome {
@@ -296,10 +311,13 @@ fn Ledger.decide(edit self, id: Str, outcome: Outcome) {
   work = @promises.swap_remove(id) else panic("only a promise is decided")
   @reserved -= reservation(id)
   @blocked.swap_remove(id)
-  if outcome == :commit {
-    write_all(edit @values, work.writes)
-    @traces.note_writes(work.writes)
-  }
+  exposure = @traces.end_promise(id)
+  if outcome == :commit { @write(work.writes, exposure) }
+}
+
+fn Ledger.write(edit self, writes: Writes, exposure: Exposure?) {
+  write_all(edit @values, writes)
+  @traces.note_writes(writes, exposure)
 }
 
 fn write_all(edit values: Map<Text, Text>, writes: Writes) {

@@ -139,7 +139,7 @@ test "nor is a path that the system can't follow" with scenarios {
 
 test "a damaged store is refused" with scenarios {
   with_store(() => {
-    write_file("db/store", (read_file_bytes("db/store") else panic("init made it"))[..100])
+    write_file("db/store", (read_file_bytes("db/store") else panic("init made it"))[..500])
     expect run_script("show values")
       == stopped(3, "the store's file is damaged: it has the wrong size")
   })

@@ -39,15 +39,21 @@ pub fn Marks.clear(edit self, name: Str) -> ignorable Serials {
   marks
 }
 
-// Removes a serial from every name.
-pub fn Marks.forget(edit self, serial: Serial) {
+// Removes a serial from every name. Returns the names that this leaves with no marks.
+pub fn Marks.forget(edit self, serial: Serial) -> ignorable List<Text> {
   block = block_of(serial)
+  var cleared = List<Text>()
   for name in @names_with(serial) {
     edit marks = @by_name[name]
     marks.remove(serial)
     if not marks.blocks.has(block) { unlist(edit @by_block, block, name) }
-    if marks.is_empty() { @by_name.swap_remove(name) }
+    if marks.is_empty() {
+      @by_name.swap_remove(name)
+      cleared.push(name)
+    }
   }
+
+  cleared
 }
 
 fn unlist(edit by_block: Map<Block, Set<Text>>, block: Block, name: Str) {

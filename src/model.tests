@@ -10,6 +10,7 @@ import ./helpers { new_engine, play }
 import ./ledger { Outcome, Record, Step, Value, Work, Writes }
 import ./locks { Held }
 import ./log_file { Capacity }
+import ./serials { Serial, Serials }
 
 with Fs, Disk, FileInfo, FileControl = FakeDisk.new()
 
@@ -22,13 +23,20 @@ const outcomes: List<Text> = ["commit", "abort"]
 data Line { verb: Text, name: Text = "", arg: Text = "", value: Text = "" }
 
 // An empty value stands for none. A promise's owner is "prepared ID".
-data Transaction { reads: Set<Text> = Set(), writes: Map<Text, Text> = Map(), blocked: Int = 0 }
+data Transaction {
+  reads: Set<Text> = Set(),
+  writes: Map<Text, Text> = Map(),
+  blocked: Int = 0,
+  exposed_to: Set<Text> = Set(),  // ids
+}
 
 // A forced outcome, with all the values as they'd have been just after each outcome.
 data Override {
   outcome: Text,
   written: Set<Text>,
   after: Map<Text, Map<Text, Text>>,
+  serial: Serial,
+  suspects: Set<Text>,
   heard: Set<Text> = Set(),
   endings: Map<Text, Text> = Map(),  // for each key that has been written since the force
 }
@@ -37,6 +45,7 @@ data Model {
   log_size: Int,
   logged: Int = 0,  // how much of the log has been written
   is_disk_full: Bool = false,
+  forces: Size = 0,
   values: Map<Text, Text> = Map(),
   live: Map<Text, Transaction> = Map(),  // by owner
   forced: Map<Text, Override> = Map(),
@@ -54,11 +63,33 @@ fn Transaction.saved_writes(self) -> Writes {
   })
 }
 
-fn Transaction.size_as(self, id: Str) -> Int {
+fn Transaction.saved_work(self) -> Work {
   var held: Held = Map()
   for key in @reads { held[key] = :shared }
   for key, _ in @writes { held[key] = :exclusive }
-  size_of(:prepared(id, Work { held, writes: @saved_writes() }))
+  Work { held, writes: @saved_writes() }
+}
+
+fn Transaction.size_as(self, id: Str) -> Int { size_of(:prepared(id, @saved_work())) }
+
+fn Model.saved_exposure(self, name: Str) -> Serials {
+  var serials = Serials.new()
+  for id in @live[name].exposed_to { serials.add_all(Serials.of(@forced[id].serial)) }
+  serials
+}
+
+fn Model.commit_size(self, name: Str) -> Int {
+  (writes, exposure) = (@live[name].saved_writes(), @saved_exposure(name))
+  size_of(
+    if exposure.is_empty() { :committed(writes) } else { :exposed_commit(writes, name, exposure) }
+  )
+}
+
+fn Model.prepare_size(self, name: Str, id: Str) -> Int {
+  (work, exposure) = (@live[name].saved_work(), @saved_exposure(name))
+  size_of(
+    if exposure.is_empty() { :prepared(id, work) } else { :exposed_prepare(id, work, exposure) }
+  )
 }
 
 fn Model.carried(self) -> Int {
@@ -131,7 +162,16 @@ fn Model.values_after(self, owner: Str, outcome: Str) -> Map<Text, Text> {
 
 fn Model.trace(edit self, owner: Str) {
   for id in @forced.keys() {
-    for key, _ in @live[owner].writes { @forced[id].endings[key] = ", replaced" }
+    edit entry = @forced[id]
+    for key, _ in @live[owner].writes {
+      if @live[owner].exposed_to.has(id) {
+        entry.suspects.add(key)
+        entry.endings[key] = ", tainted by {owner}"
+      } else {
+        entry.suspects.swap_remove(key)
+        entry.endings[key] = ", replaced"
+      }
+    }
   }
 }
 
@@ -170,6 +210,12 @@ fn Model.work(edit self, line: Line) {
     }
     "get" => {
       @live[name].reads.add(arg)
+      for id, entry in @forced {
+        if entry.suspects.has(arg) and not @live[name].writes.has(arg) {
+          @live[name].exposed_to.add(id)
+        }
+      }
+
       value = @live[name].writes.get(arg) else @values.get(arg) else ""
       @say(name, if value == "" { "{arg} is absent" } else { "{arg} = {value}" })
     }
@@ -179,10 +225,9 @@ fn Model.work(edit self, line: Line) {
     }
     "prepare" => @prepare(name, arg)
     else => {
-      writes = @live[name].saved_writes()
       if line.verb == "commit"
-          and writes.size > 0
-          and @log(size_of(:committed(writes))) is some(reason) {
+          and @live[name].writes.size > 0
+          and @log(@commit_size(name)) is some(reason) {
         return @roll_back(name, reason)
       }
 
@@ -211,7 +256,7 @@ fn Model.prepare(edit self, name: Str, id: Str) {
     return @roll_back(name, "the id {id} is in use")
   }
 
-  if @log(@live[name].size_as(id), room_for_steps(id)) is some(reason) {
+  if @log(@prepare_size(name, id), room_for_steps(id)) is some(reason) {
     return @roll_back(name, reason)
   }
 
@@ -284,7 +329,10 @@ fn Model.settle(edit self, line: Line) {
     "force" if @live.has(promise) => {
       @log_step(line)
       after = Map.of(outcomes, each => (copy each, @values_after(promise, each)))
-      entry = Override { outcome, written: Set.of(@live[promise].writes.keys()), after }
+      written = Set.of(@live[promise].writes.keys())
+      suspects = written.filter(key => quoted(after["commit"], key) != quoted(after["abort"], key))
+      @forces += 1
+      entry = Override { outcome, written, after, serial: @forces, suspects }
       @finish(promise, outcome)
       @forced[id] = entry
       @say(subject, "{past(outcome)}, and on record until dismissed")
@@ -292,6 +340,7 @@ fn Model.settle(edit self, line: Line) {
     "force" => @say(subject, "refused: it isn't undecided")
     _ if @forced.swap_remove(id) is some(entry) => {
       @log_step(line)
+      for owner in @live.keys() { @live[owner].exposed_to.swap_remove(id) }
       @say(subject, "done; it was {entry.summary()}")
       if entry.heard.is_empty() {
         @replies.push("  a verdict that comes now can't be checked against it")
@@ -393,9 +442,10 @@ fn Override.summary(self) -> Text {
 fn Model.damage_rows(self, id: Str) -> List<Text> {
   entry = @forced[id]
   verdict = entry.heard.keys().first_where(heard => heard != entry.outcome) else return []
-  keys.filter(key => entry.written.has(key)).map(key => {
+  keys.filter(key => entry.written.has(key) or entry.suspects.has(key)).map(key => {
     (left, due) = (quoted(entry.after[entry.outcome], key), quoted(entry.after[verdict], key))
     now = "is now {quoted(@values, key)}{entry.endings.get(key) else ""}"
+    if not entry.written.has(key) { return "    {key}: {now}" }
     "    {key}: was left {left}, should have been {due}, {now}"
   })
 }
@@ -481,18 +531,19 @@ fn compare_after(line: Line, edit engine: Engine, edit model: Model) -> List<Tex
   replies
 }
 
+fn toggle_full_disk(edit model: Model) {
+  io.sync("db")  // The fake disk only frees a replaced file's space at the next sync.
+  model.is_disk_full = not model.is_disk_full
+  Fs.free_bytes = if model.is_disk_full { 0 } else { 1_000_000 }
+}
+
 // Runs a random script on both, and returns the replies to each of its statements. A tight run is
 // eager, and its disk is full about half of the time.
 fn compare(log_size: Capacity, seed: u64, is_tight: Bool) -> List<List<Text>> {
   var engine = new_engine(log_size), model = Model { log_size }, rng = random.new(seed)
   var transcript = List<List<Text>>()
   for _ in 0..300 {
-    if is_tight and rng.below(40) == 0 {
-      io.sync("db")  // The fake disk only frees a replaced file's space at the next sync.
-      model.is_disk_full = not model.is_disk_full
-      Fs.free_bytes = if model.is_disk_full { 0 } else { 1_000_000 }
-    }
-
+    if is_tight and rng.below(40) == 0 { toggle_full_disk(edit model) }
     line = if is_tight { eager_line(edit rng, model) } else { random_line(edit rng) }
     transcript.push(compare_after(line, edit engine, edit model))
   }
@@ -547,6 +598,54 @@ test "they agree when aborts overtake long lines of statements, in a full log or
   expect aborts.count(replies => replies.count(reply => reply.contains("canceled")) >= 3) >= 10
   expect aborts.count(replies => replies.count(reply => reply.ends_with("resumed")) >= 2) >= 10
   expect aborts.count(replies => replies.any(reply => reply.contains("waits for"))) >= 5
+}
+
+// Keeps outcomes on record for longer than `eager_line`, and seldom lets sessions pile up, so that
+// what's forced is read and copied.
+fn forceful_line(edit rng: random.Rng, model: Model) -> Line {
+  (id, outcome) = (pick(edit rng, ids), pick(edit rng, outcomes))
+  if model.live.has("prepared {id}") and rng.below(4) == 0 {
+    return Line { verb: pick(edit rng, ["force", "force", "verdict"]), name: id, arg: outcome }
+  }
+
+  if model.forced.get(id) is some(entry) and entry.heard.is_empty() and rng.below(4) == 0 {
+    return Line { verb: "verdict", name: id, arg: opposite(entry.outcome) }
+  }
+
+  line = eager_line(edit rng, model)
+  if line.verb is "verdict" | "dismiss" and rng.below(4) > 0 {
+    return forceful_line(edit rng, model)
+  }
+
+  if model.stalled.has(line.name) { return Line { verb: "cancel", name: line.name } }
+  if not sessions.has(line.name) or rng.below(2) == 0 { return line }
+  if not model.live.has("s") { return Line { verb: "begin", name: "s" } }
+  Line { ..line, name: "s", value: line.value.first_bytes(1) }
+}
+
+fn opposite(outcome: Str) -> Text {
+  if outcome == "commit" { "abort" } else { "commit" }
+}
+
+test "they agree on where forced outcomes spread, in a full log or disk too" {
+  set_time_limit(120s)
+  var all = List<Text>()
+  for seed in 0..60 {
+    Fs.files.clear()
+    Fs.free_bytes = 1_000_000
+    log_size = Capacity(if seed % 2 == 0 { 2000 } else { 200 + 6 * seed })
+    var engine = new_engine(log_size), model = Model { log_size }, rng = random.new(u64(seed))
+    for _ in 0..400 {
+      if seed % 4 == 1 and rng.below(40) == 0 { toggle_full_disk(edit model) }
+      all.append(compare_after(forceful_line(edit rng, model), edit engine, edit model))
+      all.append(model.forced_report())
+    }
+  }
+
+  // The scripts have to reach the cases that are hardest to get right.
+  for words in [": is now", ", tainted by s", ", tainted by prepared", ", replaced"] {
+    expect all.count(reply => reply.contains(words)) >= 100
+  }
 }
 
 type SmallLog = Int where 1 <= it <= 600

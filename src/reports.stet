@@ -73,27 +73,32 @@ pub fn forced_text(entry: Forced) -> Text {
   "forced to {entry.outcome.name}, {standing}"
 }
 
-// Lists what an operator needs to repair each key of a forced outcome that was wrong.
+// Lists the keys of a forced outcome that was wrong, and those that it has spread to.
 pub fn show_damage(id: Str, ledger: Ledger, edit replies: Replies) {
   entry = ledger.forced[id]
-  is_traced = ledger.traces.is_traced(id)
-  for change in entry.changes {
-    (left, due) = match entry.outcome {
-      :commit => (value_text(change.promised), value_text(change.before))
-      :abort => (value_text(change.before), value_text(change.promised))
-    }
-
-    now = value_text(ledger.value_of(change.key))
-    end = if is_traced { ending(ledger.traces.last_writer(id, change.key)) } else { "" }
-    replies.say("    {change.key}: was left {left}, should have been {due}, is now {now}{end}")
+  serial = ledger.traces.serial_of(id)
+  var pasts = Map<Text, Text>()  // what each key's line has before its value
+  if serial is some(traced) {
+    for key in ledger.traces.suspect.names_with(traced) { pasts[key] = "" }
   }
 
-  if not is_traced { replies.say("    not traced") }
+  for change in entry.changes {
+    (left, due) = (change.after(entry.outcome), change.after(entry.outcome.opposite()))
+    pasts[change.key] = "was left {value_text(left)}, should have been {value_text(due)}, "
+  }
+
+  for key in pasts.keys().sorted() {
+    end = if serial is some(traced) { ending(ledger.traces.last_writer(key, traced)) } else { "" }
+    replies.say("    {key}: {pasts[key]}is now {value_text(ledger.value_of(key))}{end}")
+  }
+
+  if serial is none { replies.say("    not traced") }
 }
 
 fn ending(writer: LastWriter) -> Text {
   match writer {
     :nobody => ""
+    :exposed(owner) => ", tainted by {owners_text([owner])}"
     :other => ", replaced"
   }
 }

@@ -9,7 +9,7 @@
 import bytes
 import io
 import ./history
-import ./ledger { Ledger, Record, Snapshot, Step }
+import ./ledger { Ledger, Record, Snapshot, Step, Work }
 import ./log_file { Capacity, Contents, Damaged, LogFile, Payload }
 import ./recovery { Past, is_saved, reads_as, replay, still_saved }
 
@@ -36,7 +36,12 @@ spec fn carried_for(state: Ledger) -> Int {
 
 // Whether the record, and a prepare's reservation, fit in a log that has only the promises in it.
 spec fn has_room(capacity: Int, state: Ledger, record: Record) -> Bool {
-  reservation = if record is :prepared(id, _) { 4 * (34 + id.size) } else { 0 }
+  reservation = if record is :prepared(id, _) | :exposed_prepare(id, _, _) {
+    4 * (34 + id.size)
+  } else {
+    0
+  }
+
   carried_for(state) + state.reserved + record_space(record) + reservation <= capacity
 }
 
@@ -80,6 +85,8 @@ fn promise_records(ledger: Ledger) -> List<Payload> {
   ledger.promises.map((id, work) => encode(:prepared(id, work)))
 }
 
+fn carried_space(id: Str, work: Work) -> Int { log_file.space_for(encode(:prepared(id, work))) }
+
 pub fn Store.capacity(self) -> Int { @log.capacity }
 
 // Returns how much of the log can be used without a checkpoint.
@@ -104,7 +111,12 @@ pub fn Store.add(edit self, record: Record) {
 
   payload = encode(record)
   space = log_file.space_for(payload)
-  needed = if record is :prepared(id, _) { space + ledger.reservation(id) } else { space }
+  needed = if record is :prepared(id, _) | :exposed_prepare(id, _, _) {
+    space + ledger.reservation(id)
+  } else {
+    space
+  }
+
   if needed > @available() { fail Refusal.no_room(needed, @available()) }
   if needed > @free() { @checkpoint() }
 
@@ -112,6 +124,7 @@ pub fn Store.add(edit self, record: Record) {
   @log.append(payload)
   @ledger.apply(record)
   if record is :prepared(_, _) { @carried += space }
+  if record is :exposed_prepare(id, work, _) { @carried += carried_space(id, work) }
   proof still_saved(was.log.snapshot, was.log.records, @past, was.ledger, payload, record, @ledger)
   @past = proof_only(@past.then(record))
 }
@@ -136,9 +149,7 @@ pub fn Store.settle(edit self, id: Str, step: Step) {
 
   spec was = self
   @log.append(payload)
-  if @ledger.promises.get(id) is some(work) {
-    @carried -= log_file.space_for(encode(:prepared(id, work)))
-  }
+  if @ledger.promises.get(id) is some(work) { @carried -= carried_space(id, work) }
 
   @ledger.apply(record)
   proof still_saved(was.log.snapshot, was.log.records, @past, was.ledger, payload, record, @ledger)

@@ -3,43 +3,73 @@
 // space for them.
 import bytes { Bytes }
 import ./ledger { Change, Writes }
+import ./locks { Owner }
 import ./marks { Marks }
-import ./serials { Serial }
+import ./serials { Serial, Serials }
+
+// The outcomes whose suspect keys a transaction has read.
+pub data Exposure { of: Owner, to: Serials }
 
 // Who last wrote a key after a force.
-pub type LastWriter = nobody | other
+pub type LastWriter = nobody | exposed(Owner) | other
 
 // An outcome goes by a serial here. Those are never used again, as ids may be.
 pub type Traces {
   last_serial: Serial = 0,
   serials: Map<Text, Serial> = Map(),  // by id
-  untouched: Marks = Marks.new(),      // each outcome's own keys that nothing has written since
+  pub readonly suspect: Marks = Marks.new(),  // each outcome's suspect keys
+  untouched: Marks = Marks.new(),  // its own keys that nothing has written since the force
+  exposed: Marks = Marks.new(),  // the ids of the promises that are exposed to it
+  writers: Map<Text, Owner> = Map(),  // of the keys whose last writer was exposed
 }
 
 pub Traces is Bytes
 
 pub fn Traces.new() -> Traces { Traces {} }
 
-pub fn Traces.is_traced(self, id: Str) -> Bool { @serials.has(id) }
+// Returns none unless the outcome is on record and traced.
+pub fn Traces.serial_of(self, id: Str) -> Serial? { @serials.get(id) }
 
-pub fn Traces.last_writer(self, id: Str, key: Str) -> LastWriter {
-  require @is_traced(id)
-
-  if @untouched.has(key, @serials[id]) { :nobody } else { :other }
+pub fn Traces.last_writer(self, key: Str, serial: Serial) -> LastWriter {
+  if @untouched.has(key, serial) { return :nobody }
+  if @suspect.has(key, serial) { :exposed(@writers[key]) } else { :other }
 }
 
 // Starts a trace, once any writes of the forced outcome have been noted.
 pub fn Traces.start(edit self, id: Str, changes: [Change]) {
   @last_serial += 1
   @serials[id] = @last_serial
-  for change in changes { @untouched.add(change.key, @last_serial) }
+  for change in changes {
+    @untouched.add(change.key, @last_serial)
+    if change.before != change.promised { @suspect.add(change.key, @last_serial) }
+  }
 }
 
-pub fn Traces.note_writes(edit self, writes: Writes) {
-  for key, _ in writes { @untouched.clear(key) }
+pub fn Traces.note_promise(edit self, id: Str, exposed_to: Serials) {
+  @exposed.add_all(id, exposed_to)
+}
+
+// Returns what a promise that has been decided was exposed to.
+pub fn Traces.end_promise(edit self, id: Str) -> Exposure {
+  Exposure { of: :promise(id), to: @exposed.clear(id) }
+}
+
+pub fn Traces.note_writes(edit self, writes: Writes, exposure: Exposure?) {
+  for key, _ in writes {
+    @untouched.clear(key)
+    @suspect.clear(key)
+    if exposure is some(Exposure { of: writer, to: outcomes }) and not outcomes.is_empty() {
+      @suspect.add_all(key, outcomes)
+      @writers[key] = writer
+    } else {
+      @writers.swap_remove(key)
+    }
+  }
 }
 
 pub fn Traces.dismiss(edit self, id: Str) {
   serial = @serials.swap_remove(id) else return
   @untouched.forget(serial)
+  @exposed.forget(serial)
+  for key in @suspect.forget(serial) { @writers.swap_remove(key) }
 }

@@ -1,0 +1,107 @@
+import system { FakeDisk }
+import ./engine { Engine }
+import ./helpers { new_engine, play, set_up }
+import ./store
+
+with Fs, Disk, FileInfo, FileControl = FakeDisk.new()
+
+// Returns an engine in which g has been wrongly forced to commit the key p.
+fn after_wrong_force() -> Engine {
+  var engine = new_engine()
+  set_up(edit engine, "begin t; put t p 1; prepare t g; force g commit; verdict g abort")
+  engine
+}
+
+// Returns the lines of g's damage report, other than p's.
+fn spread(edit engine: Engine) -> List<Text> {
+  play(edit engine, "verdict g abort")[1..].filter(line => not line.starts_with("    p:"))
+}
+
+fn interrupt(edit engine: Engine) {
+  set_up(edit engine, each("show space", "restart", "checkpoint; restart"))
+}
+
+test "a trace follows a chain of commits, verdicts and forces through restarts and checkpoints" {
+  var engine = after_wrong_force()
+  set_up(edit engine, "begin u; get u p; delete u a; commit u")
+  interrupt(edit engine)
+  set_up(edit engine, "begin u; get u a; put u b 2; prepare u h")
+  interrupt(edit engine)
+  expect spread(edit engine) == ["    a: is now absent, tainted by u"]
+
+  set_up(edit engine, each("verdict h commit", "force h commit"))
+  interrupt(edit engine)
+  set_up(edit engine, "begin v; put v c 3; get v b; commit v")
+  expect spread(edit engine) == [
+    "    a: is now absent, tainted by u",
+    `    b: is now "2", tainted by prepared h`,
+    `    c: is now "3", tainted by v`,
+  ]
+}
+
+test "an exposure ends with its transaction, however that ends" {
+  var engine = after_wrong_force()
+  set_up(edit engine, "begin u; get u p; put u a 1")
+  _ = play(
+    edit engine,
+    each(
+      "abort u",
+      "cancel u",
+      "restart",
+      "prepare u g",
+      "put u a {"x".repeat(10_000)}; commit u",
+      "prepare u h; verdict h abort",
+      "prepare u h; force h abort; dismiss h",
+      "begin v; put v k 1; get v a; get u k; abort v",
+      "begin v; put v k 1; get u k; prepare u h; verdict h abort; abort v",
+    ),
+  )
+  set_up(edit engine, "begin u; put u b 1; {each("commit u", "prepare u h; verdict h commit")}")
+  expect spread(edit engine) == []
+}
+
+test "overwriting a key that was read doesn't undo the exposure, but reading one's own write is none" {
+  var engine = after_wrong_force()
+  is_read_first = each(false, true)
+  work = if is_read_first { "get u p; put u p 2" } else { "put u p 2; get u p" }
+  set_up(edit engine, "begin u; {work}; put u a 1; prepare u h")
+  interrupt(edit engine)
+  set_up(edit engine, "verdict h commit")
+  expect spread(edit engine).size == Int(is_read_first)
+}
+
+test "an id that's forced again inherits no exposure" {
+  var engine = after_wrong_force()
+  set_up(edit engine, "begin u; get u p; put u a 1; begin v; get v p; put v b 1; prepare v h")
+  set_up(edit engine, "dismiss g; begin t; put t q 1; prepare t g; force g commit; commit u")
+  interrupt(edit engine)
+  set_up(edit engine, "verdict h commit")
+  expect spread(edit engine) == [`    q: was left "1", should have been absent, is now "1"`]
+}
+
+test "each of 200 outcomes keeps its own trace when the others are dismissed" {
+  var engine = new_engine(100_000)
+  for i in 0..200 {
+    set_up(edit engine, "begin t; put t k{i} 1; prepare t g{i}; force g{i} commit")
+    set_up(edit engine, "begin u; get u sum; get u k{i}; put u sum {i}; commit u")
+  }
+
+  interrupt(edit engine)
+  for step in 0..200 {
+    i = step * 77 % 200
+    expect play(edit engine, "verdict g{i} abort; dismiss g{i}")[1..3] == [
+      "    k{i}: was left \"1\", should have been absent, is now \"1\"",
+      `    sum: is now "199", tainted by u`,
+    ]
+  }
+}
+
+test "nothing is kept of a trace once its outcome is dismissed" {
+  var engine = after_wrong_force()
+  set_up(
+    edit engine,
+    "begin u; get u p; put u a 1; commit u; begin u; get u a; put u b 1; prepare u h",
+  )
+  set_up(edit engine, "begin v; get v p; put v c 1; dismiss g; commit v")
+  expect store.Store.open("db").ledger.traces == Traces { last_serial: 1 }
+}
