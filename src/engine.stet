@@ -280,9 +280,9 @@ fn Engine.answer(edit self, statement: Statement, edit replies: Replies) {
       }
   }
 
-  // Only a session's work or a decision changes a value. So a late verdict changes none.
+  // Only a session's work, a decision or a repair changes a value. So a late verdict changes none.
   claim match statement {
-    :work(_, _) | :restart => true
+    :work(_, _) | :repair(_) | :restart => true
     :settle(id, :verdict(_) | :force(_)) if (old @store.ledger).promises.has(id) => true
     else => keeps_values(old @store.ledger, @store.ledger)
   }
@@ -293,6 +293,7 @@ fn Engine.answer(edit self, statement: Statement, edit replies: Replies) {
     :settle(id, :verdict(verdict)) => @hear_verdict(id, verdict, edit replies)
     :settle(id, :force(outcome)) => @force(id, outcome, edit replies)
     :settle(id, :dismiss) => @dismiss(id, edit replies)
+    :repair(id) => @repair(id, edit replies)
     :checkpoint => @checkpoint(edit replies)
     :restart => @restart(edit replies)
     :show(:values) => reports.show_values(@store.ledger, edit replies)
@@ -688,6 +689,35 @@ fn Engine.dismiss(edit self, id: Str, edit replies: Replies) {
   if not entry.is_confirmed and not entry.is_contradicted {
     replies.say("  a verdict that comes now can't be checked against it")
   }
+}
+
+fn Engine.repair(edit self, id: Str, edit replies: Replies) {
+  subject = "repair {id}"
+  if @why_not_repair(id) is some(reason) { return replies.refuse(subject, reason) }
+
+  restored = @store.ledger.repairs(id).size
+  if restored > 0 {
+    @store.add(:repaired(id)) catch Refusal(refusal) {
+      return replies.refuse(subject, reports.refusal_text(refusal))
+    }
+  }
+
+  left = @store.ledger.traces.suspect_keys(id).size
+  replies.say("{subject}: restored {reports.counted(restored, "key")}, {left} still suspect")
+}
+
+fn Engine.why_not_repair(self, id: Str) -> Text? {
+  entry = @store.ledger.forced.get(id) else return "it isn't on record as forced"
+  if @store.ledger.traces.serial_of(id) is none { return "it wasn't traced" }
+  if not entry.is_contradicted { return "no verdict contradicts it" }
+  if entry.is_confirmed { return "its verdicts disagree" }
+
+  for key, _ in @store.ledger.repairs(id) {
+    holders = @locks.holders(key)
+    if not holders.is_empty() { return "{key} is held by {reports.owners_text(holders)}" }
+  }
+
+  none
 }
 
 // Ends a promise, and releases its locks.

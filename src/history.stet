@@ -102,7 +102,7 @@ spec fn may_follow(snapshot: Snapshot, records: [Record], record: Record) -> Boo
       none => promise_after(records, id) is not none
     }
     :settled(id, :traced_force(_) | :untraced_force(_)) => promise_after(records, id) is not none
-    :settled(id, :dismiss) => standing_after(snapshot, records, id) is not none
+    :settled(id, :dismiss) | :repaired(id) => standing_after(snapshot, records, id) is not none
     :blocked(ids) => every id in ids { promise_after(records, id) is not none }
     :inherited(id, _) => promise_after(records, id) is not none
   }

@@ -60,6 +60,7 @@ pub type Record =
   | inherited(id: Text, requests: Size)  // these were waiting when it was prepared
   | exposed_commit(Writes, session: Text, to: Serials)
   | exposed_prepare(id: Text, Work, to: Serials)
+  | repaired(id: Text)  // its writes follow from the ledger, so they needn't fit in the log
 
 pub Record is Bytes { is_saved = true }
 
@@ -229,6 +230,21 @@ pub fn Ledger.requests_blocked_by(self, id: Str) -> Int { @blocked.get(id) else 
 
 pub fn Ledger.knows(self, id: Str) -> Bool { @promises.has(id) or @forced.has(id) }
 
+// Returns the writes that would repair a forced outcome, in key order.
+pub fn Ledger.repairs(self, id: Str) -> Writes {
+  require @forced.has(id)
+
+  entry = @forced[id]
+  var writes: Writes = Map()
+  for change in entry.changes {
+    if @traces.is_restorable(change.key, id) {
+      writes[change.key] = change.after(entry.outcome.opposite())
+    }
+  }
+
+  writes
+}
+
 // Returns whether the record makes sense as the next one.
 pub fn Ledger.accepts(self, record: Record) -> Bool {
   match record {
@@ -238,7 +254,7 @@ pub fn Ledger.accepts(self, record: Record) -> Bool {
       if @forced.get(id) is some(entry) { not entry.has_heard(verdict) } else { @promises.has(id) }
     }
     :settled(id, :traced_force(_) | :untraced_force(_)) => @promises.has(id)
-    :settled(id, :dismiss) => @forced.has(id)
+    :settled(id, :dismiss) | :repaired(id) => @forced.has(id)
     :blocked(ids) => ids.all(id => @promises.has(id))
     :inherited(id, _) => @promises.has(id)
   }
@@ -258,7 +274,7 @@ pub fn Ledger.apply(edit self, record: Record) {
   claim match record {
     :prepared(id, _) | :exposed_prepare(id, _, _) => @reserved == old @reserved + reservation(id)
     :settled(id, _) => 0 <= @reserved <= old @reserved - step_space(id)
-    :committed(_) | :exposed_commit(_, _, _) | :blocked(_) | :inherited(_, _) =>
+    :committed(_) | :exposed_commit(_, _, _) | :blocked(_) | :inherited(_, _) | :repaired(_) =>
       @reserved == old @reserved
   }
 
@@ -295,6 +311,11 @@ pub fn Ledger.apply(edit self, record: Record) {
     }
     :blocked(ids) => count_each(edit @blocked, ids)
     :inherited(id, requests) => @blocked[id] = @requests_blocked_by(id).saturating_add(requests)
+    :repaired(id) => {
+      writes = @repairs(id)
+      @write(writes, none)
+      @traces.note_repair(id, writes)
+    }
   }
 }
 

@@ -289,6 +289,8 @@ test "an earlier release's outcomes aren't traced, but its promises are once the
     if each(false, true) { expect run_script("checkpoint").exit_code == 0 }
 
     expect run_script("begin t; get t b; put t a 5; put t c 6; commit t").exit_code == 0
+    expect run_script("repair e")
+      == CommandResult { exit_code: 1, stdout: "repair e: refused: it wasn't traced\n" }
     expect run_script("show forced").stdout.lines() == [
       "forced: 3",
       "  e: forced to abort, CONTRADICTED by its verdict",
@@ -320,6 +322,27 @@ test "whatever fails, a change is made whole or not at all" with scenarios {
     write_file("look", show_all)
     expect run_script("begin t; put t c 1; prepare t f; force f abort").exit_code == 0
     expect run_script("begin t; get t c; put t d 1; put t e 1; prepare t g").exit_code == 0
+    check_all_or_nothing("run db", input: change.script, reads: ["run db look"])
+  })
+}
+
+table Traced      | script: Str {
+  exposed_commit  | "begin t\nget t a\nput t x 1\ndelete t b\ncommit t\n"
+  exposed_verdict | "verdict g commit\n"
+  exposed_force   | "force g commit\n"
+  repair          | "repair f\n"
+}
+
+test "whatever fails, a repair or a tainted write is made whole or not at all" with scenarios {
+  set_time_limit(120s)
+  change = each(Traced.all)
+  with_store(() => {
+    write_file("look", show_all)
+    expect run_script(
+      "begin t; put t a 1; put t b 1; put t c 1; prepare t f; force f abort"
+    ).exit_code == 0
+    expect run_script("begin t; get t c; put t d 1; commit t; verdict f commit").exit_code == 4
+    expect run_script("begin t; get t d; put t e 1; prepare t g").exit_code == 0
     check_all_or_nothing("run db", input: change.script, reads: ["run db look"])
   })
 }

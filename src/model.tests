@@ -350,6 +350,32 @@ fn Model.settle(edit self, line: Line) {
   }
 }
 
+fn Model.repair(edit self, id: Str) -> Text {
+  entry = copy (@forced.get(id) else return "refused: it isn't on record as forced")
+  if not entry.heard.has(opposite(entry.outcome)) { return "refused: no verdict contradicts it" }
+  if entry.heard.has(entry.outcome) { return "refused: its verdicts disagree" }
+
+  restored = keys.filter(key => entry.suspects.has(key) and not entry.endings.has(key))
+  for key in restored {
+    holders = @blockers(Line { verb: "put", arg: key }).sorted()
+    if not holders.is_empty() { return "refused: {key} is held by {holders.join(", ")}" }
+  }
+
+  if restored.size > 0 and @log(size_of(:repaired(id))) is some(reason) {
+    return "refused: {reason}"
+  }
+
+  for key in restored {
+    @values[key] = entry.after[opposite(entry.outcome)].get(key) else ""
+    for other in @forced.keys() {
+      @forced[other].suspects.swap_remove(key)
+      @forced[other].endings[key] = if other == id { ", repaired" } else { ", replaced" }
+    }
+  }
+
+  "restored {counted(restored.size, "key")}, {@forced[id].suspects.size} still suspect"
+}
+
 fn Model.execute(edit self, line: Line) -> List<Text> {
   name = line.name
   match line.verb[..] {
@@ -373,6 +399,10 @@ fn Model.execute(edit self, line: Line) -> List<Text> {
     }
     "cancel" => @say(name, "refused: no transaction is open")
     "verdict" | "force" | "dismiss" => @settle(line)
+    "repair" => {
+      reply = @repair(name)
+      @say("repair {name}", reply)
+    }
     _ if @stalled.has(name) => {
       @stalled[name].push(line)
       @say(name, "queued")
@@ -600,34 +630,43 @@ test "they agree when aborts overtake long lines of statements, in a full log or
   expect aborts.count(replies => replies.any(reply => reply.contains("waits for"))) >= 5
 }
 
-// Keeps outcomes on record for longer than `eager_line`, and seldom lets sessions pile up, so that
-// what's forced is read and copied.
+// Mostly runs short transactions, forces them, contradicts those outcomes and repairs them. There
+// are few values, so that a write often leaves its key as it was.
 fn forceful_line(edit rng: random.Rng, model: Model) -> Line {
-  (id, outcome) = (pick(edit rng, ids), pick(edit rng, outcomes))
-  if model.live.has("prepared {id}") and rng.below(4) == 0 {
-    return Line { verb: pick(edit rng, ["force", "force", "verdict"]), name: id, arg: outcome }
+  (name, key, id) =
+    (pick(edit rng, ["s", "s", "s", "t"]), pick(edit rng, keys), pick(edit rng, ids))
+  outcome = pick(edit rng, outcomes)
+  is_prepared = model.live.has("prepared {id}")
+  match rng.below(32) {
+    0..=1 => random_line(edit rng)
+    2..=7 if is_prepared => Line {
+      verb: pick(edit rng, ["force", "force", "verdict"]),
+      name: id,
+      arg: outcome,
+    }
+    2..=4 if model.forced.get(id) is some(entry) => Line {
+      verb: "verdict",
+      name: id,
+      arg: opposite(entry.outcome),
+    }
+    5..=7 => Line { verb: "repair", name: id }
+    8..=9 => Line { verb: "dismiss", name: id }
+    _ if model.stalled.has(name) => Line { verb: "cancel", name }
+    _ if not model.live.has(name) => Line { verb: "begin", name }
+    10..=16 => Line { verb: "get", name, arg: key }
+    17..=22 => Line { verb: "put", name, arg: key, value: "{rng.below(3)}" }
+    23 => Line { verb: "delete", name, arg: key }
+    _ if not is_prepared and not model.forced.has(id) => Line { verb: "prepare", name, arg: id }
+    24..=27 => Line { verb: "commit", name }
+    else => Line { verb: "get", name, arg: key }
   }
-
-  if model.forced.get(id) is some(entry) and entry.heard.is_empty() and rng.below(4) == 0 {
-    return Line { verb: "verdict", name: id, arg: opposite(entry.outcome) }
-  }
-
-  line = eager_line(edit rng, model)
-  if line.verb is "verdict" | "dismiss" and rng.below(4) > 0 {
-    return forceful_line(edit rng, model)
-  }
-
-  if model.stalled.has(line.name) { return Line { verb: "cancel", name: line.name } }
-  if not sessions.has(line.name) or rng.below(2) == 0 { return line }
-  if not model.live.has("s") { return Line { verb: "begin", name: "s" } }
-  Line { ..line, name: "s", value: line.value.first_bytes(1) }
 }
 
 fn opposite(outcome: Str) -> Text {
   if outcome == "commit" { "abort" } else { "commit" }
 }
 
-test "they agree on where forced outcomes spread, in a full log or disk too" {
+test "they agree on where forced outcomes spread and on their repairs, in a full log or disk too" {
   set_time_limit(120s)
   var all = List<Text>()
   for seed in 0..60 {
@@ -643,8 +682,12 @@ test "they agree on where forced outcomes spread, in a full log or disk too" {
   }
 
   // The scripts have to reach the cases that are hardest to get right.
-  for words in [": is now", ", tainted by s", ", tainted by prepared", ", replaced"] {
+  for words in [": is now", ", tainted by s", ", tainted by prepared", ", replaced", ", repaired"] {
     expect all.count(reply => reply.contains(words)) >= 100
+  }
+
+  for words in ["restored 1", "restored 0", "disagree", "is held by"] {
+    expect all.count(reply => reply.starts_with("repair") and reply.contains(words)) >= 5
   }
 }
 

@@ -42,6 +42,7 @@ test "a file is refused if a record makes no sense after those before it" {
     Record.settled("other", :traced_force(:abort)),
     Record.blocked(["g", "other"]),
     Record.inherited("other", 1),
+    Record.repaired("g"),
   )
   save([promise("g", :shared), last])
   expect Engine.open("db") fails Damaged { problem: "its records contradict each other" }

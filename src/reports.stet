@@ -78,10 +78,7 @@ pub fn show_damage(id: Str, ledger: Ledger, edit replies: Replies) {
   entry = ledger.forced[id]
   serial = ledger.traces.serial_of(id)
   var pasts = Map<Text, Text>()  // what each key's line has before its value
-  if serial is some(traced) {
-    for key in ledger.traces.suspect.names_with(traced) { pasts[key] = "" }
-  }
-
+  for key in ledger.traces.suspect_keys(id) { pasts[key] = "" }
   for change in entry.changes {
     (left, due) = (change.after(entry.outcome), change.after(entry.outcome.opposite()))
     pasts[change.key] = "was left {value_text(left)}, should have been {value_text(due)}, "
@@ -99,6 +96,7 @@ fn ending(writer: LastWriter) -> Text {
   match writer {
     :nobody => ""
     :exposed(owner) => ", tainted by {owners_text([owner])}"
+    :repair => ", repaired"
     :other => ", replaced"
   }
 }

@@ -20,6 +20,7 @@ pub type Statement =
   | work(session: Text, Action)
   | cancel(session: Text)
   | settle(id: Text, Order)
+  | repair(id: Text)
   | checkpoint
   | restart
   | show(Report)
@@ -37,6 +38,7 @@ table Verb   | operands: Str {
   verdict    | " ID commit|abort"
   force      | " ID commit|abort"
   dismiss    | " ID"
+  repair     | " ID"
   cancel     | " SESSION"
   checkpoint | ""
   restart    | ""
@@ -75,6 +77,7 @@ fn statement_of(verb: Verb, operands: Str) -> Statement? {
     (:verdict, [id, outcome]) => :settle(id, :verdict(try Outcome.from_name(outcome)))
     (:force, [id, outcome]) => :settle(id, :force(try Outcome.from_name(outcome)))
     (:dismiss, [id]) => :settle(id, :dismiss)
+    (:repair, [id]) => :repair(id)
     (:cancel, [session]) => :cancel(session)
     (:checkpoint, []) => :checkpoint
     (:restart, []) => :restart

@@ -8,6 +8,7 @@ test "each statement parses" {
   expect parse("verdict g abort") == :settle("g", :verdict(:abort))
   expect parse("force g commit") == :settle("g", :force(:commit))
   expect parse("dismiss g") == :settle("g", :dismiss)
+  expect parse("repair g") == :repair("g")
   expect parse("cancel t") == :cancel("t")
   expect parse("checkpoint") == :checkpoint
   expect parse("restart") == :restart
@@ -25,6 +26,7 @@ test "a mistake says what was expected" {
   expect parse("put t k") fails SyntaxError { problem: "expected put SESSION KEY VALUE" }
   expect parse("restart now") fails SyntaxError { problem: "expected restart" }
   expect parse("verdict g maybe") fails SyntaxError { problem: "expected verdict ID commit|abort" }
+  expect parse("repair g now") fails SyntaxError { problem: "expected repair ID" }
   expect parse("show") fails SyntaxError { .. }
   expect parse("show all") fails SyntaxError { .. }
   expect parse("start t") fails SyntaxError { problem: "there's no statement \"start\"" }

@@ -11,7 +11,7 @@ import ./serials { Serial, Serials }
 pub data Exposure { of: Owner, to: Serials }
 
 // Who last wrote a key after a force.
-pub type LastWriter = nobody | exposed(Owner) | other
+pub type LastWriter = nobody | exposed(Owner) | repair | other
 
 // An outcome goes by a serial here. Those are never used again, as ids may be.
 pub type Traces {
@@ -19,6 +19,7 @@ pub type Traces {
   serials: Map<Text, Serial> = Map(),  // by id
   pub readonly suspect: Marks = Marks.new(),  // each outcome's suspect keys
   untouched: Marks = Marks.new(),  // its own keys that nothing has written since the force
+  repaired: Marks = Marks.new(),  // those that its repair was the last to write
   exposed: Marks = Marks.new(),  // the ids of the promises that are exposed to it
   writers: Map<Text, Owner> = Map(),  // of the keys whose last writer was exposed
 }
@@ -30,9 +31,18 @@ pub fn Traces.new() -> Traces { Traces {} }
 // Returns none unless the outcome is on record and traced.
 pub fn Traces.serial_of(self, id: Str) -> Serial? { @serials.get(id) }
 
+pub fn Traces.suspect_keys(self, id: Str) -> List<Text> {
+  @suspect.names_with(@serials.get(id) else return [])
+}
+
 pub fn Traces.last_writer(self, key: Str, serial: Serial) -> LastWriter {
   if @untouched.has(key, serial) { return :nobody }
+  if @repaired.has(key, serial) { return :repair }
   if @suspect.has(key, serial) { :exposed(@writers[key]) } else { :other }
+}
+
+pub fn Traces.is_restorable(self, key: Str, id: Str) -> Bool {
+  @serials.get(id) is some(serial) and @suspect.has(key, serial) and @untouched.has(key, serial)
 }
 
 // Starts a trace, once any writes of the forced outcome have been noted.
@@ -57,6 +67,7 @@ pub fn Traces.end_promise(edit self, id: Str) -> Exposure {
 pub fn Traces.note_writes(edit self, writes: Writes, exposure: Exposure?) {
   for key, _ in writes {
     @untouched.clear(key)
+    @repaired.clear(key)
     @suspect.clear(key)
     if exposure is some(Exposure { of: writer, to: outcomes }) and not outcomes.is_empty() {
       @suspect.add_all(key, outcomes)
@@ -67,9 +78,15 @@ pub fn Traces.note_writes(edit self, writes: Writes, exposure: Exposure?) {
   }
 }
 
+// Says whose the writes were, once they've been noted.
+pub fn Traces.note_repair(edit self, id: Str, writes: Writes) {
+  for key, _ in writes { @repaired.add(key, @serials[id]) }
+}
+
 pub fn Traces.dismiss(edit self, id: Str) {
   serial = @serials.swap_remove(id) else return
   @untouched.forget(serial)
+  @repaired.forget(serial)
   @exposed.forget(serial)
   for key in @suspect.forget(serial) { @writers.swap_remove(key) }
 }

@@ -1,3 +1,4 @@
+import io
 import system { FakeDisk }
 import ./engine { Engine }
 import ./helpers { new_engine, play, set_up }
@@ -102,6 +103,87 @@ test "nothing is kept of a trace once its outcome is dismissed" {
     edit engine,
     "begin u; get u p; put u a 1; commit u; begin u; get u a; put u b 1; prepare u h",
   )
-  set_up(edit engine, "begin v; get v p; put v c 1; dismiss g; commit v")
+  set_up(edit engine, "repair g; begin v; get v a; put v c 1; dismiss g; commit v")
   expect store.Store.open("db").ledger.traces == Traces { last_serial: 1 }
+}
+
+// Prepares a promise that takes all the room that's left in the log.
+fn fill_log(edit engine: Engine) {
+  for size in reverse 1..1000 {
+    replies = play(edit engine, "begin t; put t pad {"x".repeat(size)}; prepare t pad")
+    if replies[2] == "t: prepared as pad" { break }
+  }
+
+  expect play(edit engine, "show space")[3..] == ["  0 to be freed by a checkpoint", "  0 free"]
+}
+
+test "a repair that has no room changes nothing, and a trace goes on without any" {
+  var engine = new_engine(1000)
+  set_up(edit engine, "begin t; put t p 1; prepare t g; force g commit; verdict g abort")
+  set_up(edit engine, "begin u; get u p; put u a 1; commit u")
+  set_up(edit engine, "begin u; get u a; put u b 1; prepare u h; checkpoint")
+  fill_log(edit engine)
+  Fs.free_bytes = 0
+  file = io.read("db/store")
+  expect play(edit engine, "repair g")
+    == ["repair g: refused: it needs 21 bytes of log, and 0 are available"]
+  expect io.read("db/store") == file
+
+  set_up(edit engine, "force h commit; verdict h commit; verdict h abort; dismiss h; restart")
+  expect play(edit engine, "verdict g abort")[1..] == [
+    `    a: is now "1", tainted by u`,
+    `    b: is now "1", tainted by prepared h`,
+    `    p: was left "1", should have been absent, is now "1"`,
+  ]
+  set_up(edit engine, "verdict g commit; dismiss g; verdict pad abort")
+}
+
+test "a repair that needs a checkpoint is refused while the disk is full" {
+  var engine = new_engine(1000)
+  set_up(
+    edit engine,
+    "begin t; put t p 1; prepare t g; force g commit; verdict g abort; checkpoint",
+  )
+  set_up(edit engine, "begin t; put t pad {"x".repeat(890)}; commit t")
+  Fs.free_bytes = 0
+  expect play(edit engine, "repair g")
+    == ["repair g: refused: the checkpoint failed (the disk is full)"]
+  Fs.free_bytes = 1_000_000
+  expect play(edit engine, "repair g") == ["repair g: restored 1 key, 0 still suspect"]
+}
+
+test "a repair with nothing to restore saves nothing, and minds no lock" {
+  var engine = after_wrong_force()
+  set_up(edit engine, "{each("repair g", "begin u; put u p 1; commit u")}; begin v; put v p 5")
+  file = io.read("db/store")
+  expect play(edit engine, "repair g") == ["repair g: restored 0 keys, 0 still suspect"]
+  expect io.read("db/store") == file
+}
+
+test "a repair can put back more than the log holds" {
+  var engine = new_engine(500)
+  for key in ["a", "b", "c"] {
+    set_up(edit engine, "begin t; put t {key} {key.repeat(400)}; commit t")
+  }
+
+  before = play(edit engine, "show values")
+  set_up(edit engine, "begin t; delete t a; delete t b; delete t c; prepare t g; force g commit")
+  set_up(edit engine, "verdict g abort; repair g")
+  interrupt(edit engine)
+  expect play(edit engine, "show values") == before
+}
+
+test "to another outcome, a repair is a write like any other" {
+  var engine = after_wrong_force()
+  set_up(
+    edit engine,
+    "repair g; begin t; put t p 2; prepare t h; force h abort; verdict h commit; repair h",
+  )
+  interrupt(edit engine)
+  expect play(edit engine, "show forced")[1..] == [
+    "  g: forced to commit, CONTRADICTED by its verdict",
+    `    p: was left "1", should have been absent, is now "2", replaced`,
+    "  h: forced to abort, CONTRADICTED by its verdict",
+    `    p: was left absent, should have been "2", is now "2", repaired`,
+  ]
 }
