@@ -711,6 +711,9 @@ fn Engine.why_not_repair(self, id: Str) -> Text? {
   if @store.ledger.traces.serial_of(id) is none { return "it wasn't traced" }
   if not entry.is_contradicted { return "no verdict contradicts it" }
   if entry.is_confirmed { return "its verdicts disagree" }
+  if @store.ledger.traces.first_entangled(id) is some(other) {
+    return "it's entangled with {other}"
+  }
 
   for key, _ in @store.ledger.repairs(id) {
     holders = @locks.holders(key)

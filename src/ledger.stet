@@ -299,8 +299,10 @@ pub fn Ledger.apply(edit self, record: Record) {
     }
     :settled(id, :traced_force(outcome) | :untraced_force(outcome)) => {
       entry = Forced { outcome, changes: @changes_by(id) }
+      is_traced = record is :settled(_, :traced_force(_))
+      if is_traced { @traces.entangle(id, @promises[id].held) }
       @decide(id, outcome)
-      if record is :settled(_, :traced_force(_)) { @traces.start(id, entry.changes) }
+      if is_traced { @traces.start(id, entry.changes) }
       @reserved += entry.steps_left() * step_space(id)
       @forced[id] = entry
     }

@@ -37,6 +37,7 @@ data Override {
   after: Map<Text, Map<Text, Text>>,
   serial: Serial,
   suspects: Set<Text>,
+  entangled: Set<Text> = Set(),  // ids
   heard: Set<Text> = Set(),
   endings: Map<Text, Text> = Map(),  // for each key that has been written since the force
 }
@@ -332,7 +333,14 @@ fn Model.settle(edit self, line: Line) {
       written = Set.of(@live[promise].writes.keys())
       suspects = written.filter(key => quoted(after["commit"], key) != quoted(after["abort"], key))
       @forces += 1
-      entry = Override { outcome, written, after, serial: @forces, suspects }
+      var entry = Override { outcome, written, after, serial: @forces, suspects }
+      for other in @forced.keys() {
+        if @forced[other].suspects.has_any(written.union(@live[promise].reads)) {
+          @forced[other].entangled.add(id)
+          entry.entangled.add(other)
+        }
+      }
+
       @finish(promise, outcome)
       @forced[id] = entry
       @say(subject, "{past(outcome)}, and on record until dismissed")
@@ -341,6 +349,7 @@ fn Model.settle(edit self, line: Line) {
     _ if @forced.swap_remove(id) is some(entry) => {
       @log_step(line)
       for owner in @live.keys() { @live[owner].exposed_to.swap_remove(id) }
+      for other in @forced.keys() { @forced[other].entangled.swap_remove(id) }
       @say(subject, "done; it was {entry.summary()}")
       if entry.heard.is_empty() {
         @replies.push("  a verdict that comes now can't be checked against it")
@@ -354,6 +363,7 @@ fn Model.repair(edit self, id: Str) -> Text {
   entry = copy (@forced.get(id) else return "refused: it isn't on record as forced")
   if not entry.heard.has(opposite(entry.outcome)) { return "refused: no verdict contradicts it" }
   if entry.heard.has(entry.outcome) { return "refused: its verdicts disagree" }
+  if entry.entangled.keys().min() is some(other) { return "refused: it's entangled with {other}" }
 
   restored = keys.filter(key => entry.suspects.has(key) and not entry.endings.has(key))
   for key in restored {
@@ -686,7 +696,7 @@ test "they agree on where forced outcomes spread and on their repairs, in a full
     expect all.count(reply => reply.contains(words)) >= 100
   }
 
-  for words in ["restored 1", "restored 0", "disagree", "is held by"] {
+  for words in ["restored 1", "restored 0", "disagree", "entangled", "is held by"] {
     expect all.count(reply => reply.starts_with("repair") and reply.contains(words)) >= 5
   }
 }

@@ -3,7 +3,7 @@
 // space for them.
 import bytes { Bytes }
 import ./ledger { Change, Writes }
-import ./locks { Owner }
+import ./locks { Held, Owner }
 import ./marks { Marks }
 import ./serials { Serial, Serials }
 
@@ -13,15 +13,20 @@ pub data Exposure { of: Owner, to: Serials }
 // Who last wrote a key after a force.
 pub type LastWriter = nobody | exposed(Owner) | repair | other
 
-// An outcome goes by a serial here. Those are never used again, as ids may be.
+// An outcome goes by a serial here. Those are never used again, as ids may be. Each comment below
+// says what an outcome's serial is marked on.
 pub type Traces {
   last_serial: Serial = 0,
-  serials: Map<Text, Serial> = Map(),  // by id
-  pub readonly suspect: Marks = Marks.new(),  // each outcome's suspect keys
-  untouched: Marks = Marks.new(),  // its own keys that nothing has written since the force
-  repaired: Marks = Marks.new(),  // those that its repair was the last to write
-  exposed: Marks = Marks.new(),  // the ids of the promises that are exposed to it
-  writers: Map<Text, Owner> = Map(),  // of the keys whose last writer was exposed
+  serials: Map<Text, Serial> = Map(),
+  ids: Map<Serial, Text> = Map(),
+  pub readonly suspect: Marks = Marks.new(),  // its suspect keys
+  untouched: Marks = Marks.new(),             // its own keys that nothing has written since
+  repaired: Marks = Marks.new(),              // the keys that its repair was the last to write
+  exposed: Marks = Marks.new(),               // the promises that are exposed to it
+  met: Marks = Marks.new(),                   // the later outcomes that are entangled with it
+
+  // The last writer of each suspect key, if that was exposed.
+  writers: Map<Text, Owner> = Map(),
 }
 
 pub Traces is Bytes
@@ -45,10 +50,25 @@ pub fn Traces.is_restorable(self, key: Str, id: Str) -> Bool {
   @serials.get(id) is some(serial) and @suspect.has(key, serial) and @untouched.has(key, serial)
 }
 
+// Returns the first by id of the outcomes on record that this one is entangled with.
+pub fn Traces.first_entangled(self, id: Str) -> Text? {
+  var others = @met.names_with(try @serials.get(id))
+  if @met.on(id) is some(earlier) { others.append(earlier.list().map(serial => @ids[serial])) }
+  others.min()
+}
+
+// Notes the locks of a promise that's being forced, before any of its writes.
+pub fn Traces.entangle(edit self, id: Str, held: Held) {
+  for key, _ in held {
+    if @suspect.on(key) is some(outcomes) { @met.add_all(id, outcomes) }
+  }
+}
+
 // Starts a trace, once any writes of the forced outcome have been noted.
 pub fn Traces.start(edit self, id: Str, changes: [Change]) {
   @last_serial += 1
   @serials[id] = @last_serial
+  @ids[@last_serial] = id
   for change in changes {
     @untouched.add(change.key, @last_serial)
     if change.before != change.promised { @suspect.add(change.key, @last_serial) }
@@ -85,6 +105,9 @@ pub fn Traces.note_repair(edit self, id: Str, writes: Writes) {
 
 pub fn Traces.dismiss(edit self, id: Str) {
   serial = @serials.swap_remove(id) else return
+  @ids.swap_remove(serial)
+  @met.clear(id)
+  @met.forget(serial)
   @untouched.forget(serial)
   @repaired.forget(serial)
   @exposed.forget(serial)

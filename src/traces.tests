@@ -103,8 +103,12 @@ test "nothing is kept of a trace once its outcome is dismissed" {
     edit engine,
     "begin u; get u p; put u a 1; commit u; begin u; get u a; put u b 1; prepare u h",
   )
-  set_up(edit engine, "repair g; begin v; get v a; put v c 1; dismiss g; commit v")
-  expect store.Store.open("db").ledger.traces == Traces { last_serial: 1 }
+  set_up(edit engine, "repair g; begin v; get v a; put v c 1; prepare v f; force f commit")
+  set_up(
+    edit engine,
+    "begin v; get v c; put v d 1; {each("dismiss g; dismiss f", "dismiss f; dismiss g")}; commit v",
+  )
+  expect store.Store.open("db").ledger.traces == Traces { last_serial: 2 }
 }
 
 // Prepares a promise that takes all the room that's left in the log.
@@ -186,4 +190,36 @@ test "to another outcome, a repair is a write like any other" {
     "  h: forced to abort, CONTRADICTED by its verdict",
     `    p: was left absent, should have been "2", is now "2", repaired`,
   ]
+}
+
+test "any lock on a suspect key entangles two outcomes, until one is dismissed" {
+  var engine = after_wrong_force()
+  (outcome, verdict) = each(("commit", "abort"), ("abort", "commit"))
+  lock = each("get u p", "put u p 1", "delete u p")
+  set_up(edit engine, "begin u; {lock}; prepare u h; force h {outcome}; verdict h {verdict}")
+  set_up(edit engine, "begin v; put v p 9; commit v")
+  interrupt(edit engine)
+  expect play(edit engine, "repair g; repair h")
+    == ["repair g: refused: it's entangled with h", "repair h: refused: it's entangled with g"]
+
+  (gone, kept) = each(("g", "h"), ("h", "g"))
+  set_up(edit engine, "dismiss {gone}; begin t; put t z 1; prepare t {gone}; force {gone} commit")
+  set_up(edit engine, "verdict {gone} abort; repair {gone}; repair {kept}")
+}
+
+test "a refusal names the first by id, whether it was forced earlier or later" {
+  var engine = new_engine(100_000)
+  ids = List.filled_by(150, i => "g{i * 77 % 150}")
+  for id in ids {
+    set_up(edit engine, "begin t; put t p 1; prepare t {id}; force {id} abort")
+  }
+
+  mine = ids[each(0, 70, 149)]
+  set_up(edit engine, "verdict {mine} commit")
+  for other in ids.filter(id => id != mine).sorted() {
+    expect play(edit engine, "repair {mine}; dismiss {other}")[0]
+      == "repair {mine}: refused: it's entangled with {other}"
+  }
+
+  expect play(edit engine, "repair {mine}") == ["repair {mine}: restored 1 key, 0 still suspect"]
 }
