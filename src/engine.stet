@@ -13,6 +13,7 @@ import ./ranking
 import ./replies { Replies }
 import ./reports
 import ./script { Action, Statement }
+import ./serials { Serial }
 import ./store { Refusal, Store }
 import ./waits { Waits }
 
@@ -77,6 +78,18 @@ spec fn keeps_values(before: Ledger, after: Ledger) -> Bool {
 spec fn makes_writes(before: Ledger, writes: Writes, after: Ledger) -> Bool {
   every key: Text {
     after.value_of(key) == (writes.get(key) else before.value_of(key))
+  }
+}
+
+// It has made all of a repair's writes, and none of them was to a key that anyone had locked.
+spec fn is_repaired(before: Engine, id: Str, after: Ledger) -> Bool {
+  every key: Text {
+    match ledger.restored(before.store.ledger, id, key) {
+      some(due) => after.value_of(key) == due
+        and not after.traces.is_suspect(key, id)
+        and every owner: Owner { before.locks.mode(owner, key) is none }
+      none => after.value_of(key) == before.store.ledger.value_of(key)
+    }
   }
 }
 
@@ -280,6 +293,15 @@ fn Engine.answer(edit self, statement: Statement, edit replies: Replies) {
       }
   }
 
+  // A repair is made whole, or else it changes nothing.
+  claim if statement is :repair(id) {
+    if succeeds and not Replies.refuse called {
+      is_repaired(old self, id, @store.ledger)
+    } else {
+      identical(@store.ledger, old @store.ledger)
+    }
+  }
+
   // Only a session's work, a decision or a repair changes a value. So a late verdict changes none.
   claim match statement {
     :work(_, _) | :repair(_) | :restart => true
@@ -417,6 +439,10 @@ fn Engine.count_waits(edit self, record: Record, edit replies: Replies) {
   claim identical(@store.ledger.forced, old @store.ledger.forced)
   claim keeps_values(old @store.ledger, @store.ledger)
   claim replies.status == old replies.status
+  claim every id: Text, serial: Serial {
+    @store.ledger.traces.exposed.has(id, serial)
+      == (old @store.ledger).traces.exposed.has(id, serial)
+  }
 
   @store.add(record) catch Refusal(refusal) {
     replies.say("  the wait wasn't counted: {reports.refusal_text(refusal)}")
@@ -467,6 +493,31 @@ fn Engine.perform(edit self, session: Str, action: Action, edit replies: Replies
     }
   }
 
+  // Reading a suspect key exposes a transaction until it ends, unless it reads its own write.
+  claim every other: Text, serial: Serial {
+    was = (old @exposed).has(other, serial)
+    @exposed.has(other, serial) == match action {
+      _ if other != session => was
+      :get(key) if pending_write(old @transactions, session, key) is none =>
+        was or (old @store.ledger).traces.suspect.has(key, serial)
+      :begin | :get(_) | :put(_, _) | :delete(_) => was
+      :commit | :abort | :prepare(_) => false
+    }
+  }
+
+  // A commit passes its exposure on to the keys that it wrote, and a prepare to its promise.
+  claim if succeeds and not Replies.refuse called {
+    every key: Text, serial: Serial {
+      was = (old @exposed).has(session, serial)
+      match action {
+        :commit if pending_write(old @transactions, session, key) is not none =>
+          @store.ledger.traces.suspect.has(key, serial) == was
+        :prepare(id) if was => @store.ledger.traces.exposed.has(id, serial)
+        else => true
+      }
+    }
+  }
+
   match action {
     :begin => {
       @transactions[session] = Work {}
@@ -513,12 +564,28 @@ fn Engine.lock(edit self, session: Str, key: Str, mode: Mode) -> Bool {
 }
 
 fn Engine.read(edit self, session: Str, key: Str) -> Value {
+  claim identical(@store.ledger, old @store.ledger) and identical(@transactions, old @transactions)
+  claim every other: Text, serial: Serial {
+    @exposed.has(other, serial)
+      == ((old @exposed).has(other, serial)
+        or (other == session
+          and pending_write(@transactions, session, key) is none
+          and @store.ledger.traces.suspect.has(key, serial)))
+  }
+
   if @transactions[session].writes.get(key) is some(own) { return own }
   if @store.ledger.traces.suspect.on(key) is some(outcomes) { @exposed.add_all(session, outcomes) }
   @store.ledger.value_of(key)
 }
 
 fn Engine.commit(edit self, session: Str, edit replies: Replies) {
+  require @transactions.has(session)
+  claim if succeeds and not Replies.refuse called {
+    makes_writes(old @store.ledger, (old @transactions)[session].writes, @store.ledger)
+  } else {
+    keeps_values(old @store.ledger, @store.ledger)
+  }
+
   exposed_to = @exposed.clear(session)
   Work { writes, .. } = @end(session)
   if not writes.is_empty() {
@@ -554,6 +621,16 @@ fn Engine.prepare(edit self, session: Str, id: Str, edit replies: Replies) {
   claim Replies.refuse called
     or is_promised(old @transactions, session, @store.ledger, id)
     or (fails and identical(@store.ledger, old @store.ledger))
+
+  claim every other: Text, serial: Serial {
+    @exposed.has(other, serial) == ((old @exposed).has(other, serial) and other != session)
+  }
+
+  claim if succeeds and not Replies.refuse called {
+    every serial: Serial {
+      if (old @exposed).has(session, serial) { @store.ledger.traces.exposed.has(id, serial) }
+    }
+  }
 
   // A new promise holds just the locks that its session held.
   claim if @store.ledger.promises.has(id) and not (old @store.ledger).promises.has(id) {
@@ -692,13 +769,36 @@ fn Engine.dismiss(edit self, id: Str, edit replies: Replies) {
 }
 
 fn Engine.repair(edit self, id: Str, edit replies: Replies) {
+  claim only_adds_promises(old @store.ledger, @store.ledger)
+  claim if succeeds and not Replies.refuse called {
+    is_repaired(old self, id, @store.ledger)
+  } else {
+    identical(@store.ledger, old @store.ledger)
+  }
+
   subject = "repair {id}"
   if @why_not_repair(id) is some(reason) { return replies.refuse(subject, reason) }
 
+  spec before = self
   restored = @store.ledger.repairs(id).size
+  prove if restored == 0 {
+    every key: Text { ledger.restored(before.store.ledger, id, key) is none }
+  }
+
   if restored > 0 {
     @store.add(:repaired(id)) catch Refusal(refusal) {
       return replies.refuse(subject, reports.refusal_text(refusal))
+    }
+
+    prove every key: Text {
+      @store.ledger.value_of(key)
+        == (ledger.restored(before.store.ledger, id, key) else before.store.ledger.value_of(key))
+    }
+
+    prove every key: Text {
+      if ledger.restored(before.store.ledger, id, key) is not none {
+        not @store.ledger.traces.is_suspect(key, id)
+      }
     }
   }
 
@@ -707,6 +807,12 @@ fn Engine.repair(edit self, id: Str, edit replies: Replies) {
 }
 
 fn Engine.why_not_repair(self, id: Str) -> Text? {
+  claim if result is none {
+    @store.ledger.forced.has(id) and every key: Text, owner: Owner {
+      ledger.restored(@store.ledger, id, key) is none or @locks.mode(owner, key) is none
+    }
+  }
+
   entry = @store.ledger.forced.get(id) else return "it isn't on record as forced"
   if @store.ledger.traces.serial_of(id) is none { return "it wasn't traced" }
   if not entry.is_contradicted { return "no verdict contradicts it" }
@@ -715,7 +821,12 @@ fn Engine.why_not_repair(self, id: Str) -> Text? {
     return "it's entangled with {other}"
   }
 
-  for key, _ in @store.ledger.repairs(id) {
+  writes = @store.ledger.repairs(id)
+  for key, _ in writes {
+    invariant every done: Text, owner: Owner {
+      if writes.has(done) and not _rest.has(done) { @locks.mode(owner, done) is none }
+    }
+
     holders = @locks.holders(key)
     if not holders.is_empty() { return "{key} is held by {reports.owners_text(holders)}" }
   }

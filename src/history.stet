@@ -5,6 +5,9 @@ import ./ledger {
   Change, Forced, Ledger, Outcome, Record, Snapshot, Value, Work, exact_step_space,
   exact_steps_left,
 }
+import ./marks
+import ./serials { Serial }
+import ./traces { Traces }
 
 spec data Standing { outcome: Outcome, is_confirmed: Bool, is_contradicted: Bool }
 
@@ -27,17 +30,30 @@ spec fn promise_after(records: [Record], id: Text) -> Work? {
 }
 
 spec fn value_after(snapshot: Snapshot, records: [Record], key: Text) -> Value {
+  decreases (records.size, 0)
+
   last = records.last() else {
     return if snapshot.values.get(key) is some(text) { :present(text) } else { :absent }
   }
 
   earlier = records[..records.size - 1]
-  was = value_after(snapshot, earlier, key)
-  match last {
-    :committed(writes) | :exposed_commit(writes, _, _) => writes.get(key) else was
+  written_by(snapshot, earlier, last, key) else value_after(snapshot, earlier, key)
+}
+
+// What a record writes to a key, if it comes after these.
+spec fn written_by(snapshot: Snapshot, records: [Record], record: Record, key: Text) -> Value? {
+  decreases (records.size, 1)
+
+  match record {
+    :committed(writes) | :exposed_commit(writes, _, _) => writes.get(key)
     :settled(id, :verdict(:commit) | :traced_force(:commit) | :untraced_force(:commit))
-      if promise_after(earlier, id) is some(work) => work.writes.get(key) else was
-    else => was
+      if promise_after(records, id) is some(work) => work.writes.get(key)
+    :repaired(id)
+      if serial_after(snapshot, records, id) is some(serial)
+        and is_suspect_after(snapshot, records, key, serial)
+        and is_untouched_after(snapshot, records, key, serial) =>
+          due_after(snapshot, records, id, key)
+    else => none
   }
 }
 
@@ -88,6 +104,107 @@ spec fn blocked_after(snapshot: Snapshot, records: [Record], id: Text) -> Int {
   }
 }
 
+// Only for an id that's on record as forced.
+spec fn due_after(snapshot: Snapshot, records: [Record], id: Text, key: Text) -> Value? {
+  decreases (records.size, 0)
+
+  last = records.last() else {
+    return if snapshot.forced.get(id) is some(entry) { entry.due(key) } else { none }
+  }
+
+  earlier = records[..records.size - 1]
+  if last is :settled(named, :traced_force(outcome) | :untraced_force(outcome)) and named == id {
+    work = promise_after(earlier, id) else return none
+    promised = work.writes.get(key) else return none
+    if outcome == :commit { value_after(snapshot, earlier, key) } else { promised }
+  } else {
+    due_after(snapshot, earlier, id, key)
+  }
+}
+
+spec fn last_serial_after(snapshot: Snapshot, records: [Record]) -> Int {
+  last = records.last() else return snapshot.traces.last_serial
+  last_serial_after(snapshot, records[..records.size - 1])
+    + Int(last is :settled(_, :traced_force(_)))
+}
+
+spec fn serial_after(snapshot: Snapshot, records: [Record], id: Text) -> Serial? {
+  last = records.last() else return snapshot.traces.serials.get(id)
+  match last {
+    :settled(named, :traced_force(_)) if named == id => {
+      serial = last_serial_after(snapshot, records)
+      if 0 <= serial <= Size.largest() { serial } else { none }
+    }
+    :settled(named, :dismiss) if named == id => none
+    else => serial_after(snapshot, records[..records.size - 1], id)
+  }
+}
+
+spec fn ends_trace(snapshot: Snapshot, records: [Record], record: Record, serial: Serial) -> Bool {
+  record is :settled(id, :dismiss) and serial_after(snapshot, records, id) == serial
+}
+
+spec fn forced_write(
+  snapshot: Snapshot,
+  records: [Record],
+  record: Record,
+  key: Text,
+  serial: Serial,
+) -> Value? {
+  :settled(id, :traced_force(_)) = record else return none
+  work = promise_after(records, id) else return none
+  if serial == last_serial_after(snapshot, records) + 1 { work.writes.get(key) } else { none }
+}
+
+spec fn is_exposed_after(snapshot: Snapshot, records: [Record], id: Text, serial: Serial) -> Bool {
+  last = records.last() else return snapshot.traces.exposed.has(id, serial)
+  earlier = records[..records.size - 1]
+  was = is_exposed_after(snapshot, earlier, id, serial)
+  match last {
+    :exposed_prepare(named, _, to) if named == id => was or to.has(serial)
+    :settled(named, _) if named == id and promise_after(earlier, id) is not none => false
+    else => was and not ends_trace(snapshot, earlier, last, serial)
+  }
+}
+
+spec fn is_suspect_after(snapshot: Snapshot, records: [Record], key: Text, serial: Serial) -> Bool {
+  decreases (records.size, 0)
+
+  last = records.last() else return snapshot.traces.suspect.has(key, serial)
+  earlier = records[..records.size - 1]
+  if ends_trace(snapshot, earlier, last, serial) { return false }
+  if forced_write(snapshot, earlier, last, key, serial) is some(value)
+      and value != value_after(snapshot, earlier, key) {
+    return true
+  }
+
+  if written_by(snapshot, earlier, last, key) is none {
+    return is_suspect_after(snapshot, earlier, key, serial)
+  }
+
+  match last {
+    :exposed_commit(_, _, to) => to.has(serial)
+    :settled(id, _) => is_exposed_after(snapshot, earlier, id, serial)
+    else => false
+  }
+}
+
+spec fn is_untouched_after(
+  snapshot: Snapshot,
+  records: [Record],
+  key: Text,
+  serial: Serial,
+) -> Bool {
+  decreases (records.size, 0)
+
+  last = records.last() else return snapshot.traces.untouched.has(key, serial)
+  earlier = records[..records.size - 1]
+  forced_write(snapshot, earlier, last, key, serial) is not none
+    or (is_untouched_after(snapshot, earlier, key, serial)
+      and written_by(snapshot, earlier, last, key) is none
+      and not ends_trace(snapshot, earlier, last, serial))
+}
+
 spec fn may_follow(snapshot: Snapshot, records: [Record], record: Record) -> Bool {
   match record {
     :committed(_) | :exposed_commit(_, _, _) => true
@@ -130,6 +247,38 @@ pub spec fn leads_to(snapshot: Snapshot, records: [Record], state: Ledger) -> Bo
     and (every id: Text {
       state.requests_blocked_by(id) == blocked_after(snapshot, records, id)
     })
+    and leads_to_dues(snapshot, records, state.forced)
+    and leads_to_traces(snapshot, records, state.traces)
+}
+
+spec fn leads_to_dues(snapshot: Snapshot, records: [Record], forced: Map<Text, Forced>) -> Bool {
+  every id: Text, key: Text {
+    if forced.get(id) is some(entry) { entry.due(key) == due_after(snapshot, records, id, key) }
+  }
+}
+
+spec fn leads_to_traces(snapshot: Snapshot, records: [Record], state: Traces) -> Bool {
+  state.last_serial == last_serial_after(snapshot, records)
+    and (every id: Text { state.serials.get(id) == serial_after(snapshot, records, id) })
+    and (every id: Text, serial: Serial {
+      state.exposed.has(id, serial) == is_exposed_after(snapshot, records, id, serial)
+    })
+    and (every key: Text, serial: Serial {
+      state.suspect.has(key, serial) == is_suspect_after(snapshot, records, key, serial)
+    })
+    and (every key: Text, serial: Serial {
+      state.untouched.has(key, serial) == is_untouched_after(snapshot, records, key, serial)
+    })
+}
+
+// `found` is the copy of `snapshot` that was read back.
+pub proof fn starts_from(snapshot: Snapshot, found: Snapshot, state: Ledger) {
+  require found == snapshot and leads_to(found, [], state)
+  claim leads_to(snapshot, [], state)
+
+  marks.equal_marks(found.traces.suspect, snapshot.traces.suspect)
+  marks.equal_marks(found.traces.untouched, snapshot.traces.untouched)
+  marks.equal_marks(found.traces.exposed, snapshot.traces.exposed)
 }
 
 // `applied` may be the copy of `record` that was read back.
@@ -144,6 +293,24 @@ pub proof fn one_more(
   require leads_to(snapshot, records, before)
   require applied == record and before.accepts(applied) and ledger.follows(before, applied, after)
   claim leads_to(snapshot, records + [record], after)
+
+  prove every key: Text {
+    ledger.written(before, applied, key) == written_by(snapshot, records, record, key)
+  }
+
+  prove leads_to_dues(snapshot, records + [record], after.forced) by {
+    prove every id: Text, key: Text {
+      if applied is :settled(named, :traced_force(_) | :untraced_force(_))
+          and named == id
+          and after.forced.get(id) is some(entry) {
+        entry.due(key) == due_after(snapshot, records + [record], id, key)
+      }
+    } by {
+      if after.forced.get(id) is some(entry) { ledger.due_is_listed(entry, before, id, key) }
+    }
+  }
+
+  prove leads_to_traces(snapshot, records + [record], after.traces)
 }
 
 pub proof fn stays_sound(
@@ -179,6 +346,7 @@ pub proof fn checkpoint_is_whole(state: Ledger, snapshot: Snapshot) {
   require identical(snapshot.values, state.values)
   require identical(snapshot.forced, state.forced)
   require identical(snapshot.blocked, state.blocked)
+  require identical(snapshot.traces, state.traces)
   claim leads_to(snapshot, promises_as_records(state.promises.entry_list()), state)
   claim is_sound(snapshot, promises_as_records(state.promises.entry_list()))
 
@@ -230,10 +398,17 @@ proof fn only_promises(snapshot: Snapshot, records: [Record]) {
     blocked_after(snapshot, records, id) == blocked_after(snapshot, [], id)
   }
 
+  claim every id: Text, key: Text {
+    due_after(snapshot, records, id, key) == due_after(snapshot, [], id, key)
+  }
+
+  claim leads_to_traces(snapshot, records, snapshot.traces)
+
   if records.size > 0 { only_promises(snapshot, records[..records.size - 1]) }
 }
 
-// Two ledgers with the same values, promises, forced outcomes and counts. Order is left out.
+// Two ledgers with the same values, promises, forced outcomes, counts and traces. Order is left
+// out, and so is what only words a trace's report or refuses its repair.
 pub spec fn are_alike(a: Ledger, b: Ledger) -> Bool {
   opaque
   (every key: Text { a.value_of(key) == b.value_of(key) })
@@ -248,12 +423,21 @@ pub spec fn are_alike(a: Ledger, b: Ledger) -> Bool {
     })
     and (every id: Text { a.requests_blocked_by(id) == b.requests_blocked_by(id) })
     and a.reserved == b.reserved
+    and (every id: Text { a.traces.serials.get(id) == b.traces.serials.get(id) })
+    and every name: Text, serial: Serial {
+      a.traces.suspect.has(name, serial) == b.traces.suspect.has(name, serial)
+        and a.traces.untouched.has(name, serial) == b.traces.untouched.has(name, serial)
+        and a.traces.exposed.has(name, serial) == b.traces.exposed.has(name, serial)
+    }
 }
 
 pub proof fn leads_to_equal(snapshot: Snapshot, records: [Record], a: Ledger, b: Ledger) {
   require leads_to(snapshot, records, a) and a == b
   claim leads_to(snapshot, records, b)
 
+  marks.equal_marks(a.traces.suspect, b.traces.suspect)
+  marks.equal_marks(a.traces.untouched, b.traces.untouched)
+  marks.equal_marks(a.traces.exposed, b.traces.exposed)
   prove every id: Text { b.promises.get(id) == promise_after(records, id) } by {
     same_work(a.promises.get(id), b.promises.get(id), promise_after(records, id))
   }

@@ -3,7 +3,7 @@
 import bytes { Bytes }
 import ./frames
 import ./locks { Held }
-import ./serials { Serials }
+import ./serials { Serial, Serials }
 import ./traces { Exposure, Traces }
 
 pub type Value = present(Text) | absent
@@ -45,6 +45,23 @@ pub data Forced {
 
 pub fn Forced.has_heard(self, verdict: Outcome) -> Bool {
   if verdict == @outcome { @is_confirmed } else { @is_contradicted }
+}
+
+// What one of its own keys should have been.
+pub spec fn Forced.due(self, key: Str) -> Value? { due_in(@changes, @outcome, key) }
+
+pub spec fn due_in(changes: [Change], outcome: Outcome, key: Str) -> Value? {
+  claim (result is none) == every change in changes { change.key != key }
+  claim if result is some(value) {
+    any change in changes {
+      change.key == key
+        and value == if outcome == :commit { change.before } else { change.promised }
+    }
+  }
+
+  last = changes.last() else return none
+  if last.key != key { return due_in(changes[..changes.size - 1], outcome, key) }
+  if outcome == :commit { last.before } else { last.promised }
 }
 
 // Counts the verdicts that would still be news, and the dismissal.
@@ -124,6 +141,19 @@ pub spec fn lists_writes(changes: [Change], before: Ledger, id: Str) -> Bool {
     }
 }
 
+// A key that the promise wrote should have had what the other outcome would have left.
+pub proof fn due_is_listed(entry: Forced, before: Ledger, id: Str, key: Text) {
+  require lists_writes(entry.changes, before, id) and before.promises.has(id)
+  claim entry.due(key) == match before.promises[id].writes.get(key) {
+    some(promised) => some(if entry.outcome == :commit { before.value_of(key) } else { promised })
+    none => none
+  }
+
+  if before.promises[id].writes.get(key) is some(promised) {
+    prove entry.changes.has(Change { key, before: before.value_of(key), promised })
+  }
+}
+
 // A forced outcome goes on record, and stays there with its damage until it's dismissed.
 pub spec fn forced_follow(before: Ledger, record: Record, after: Ledger) -> Bool {
   is_recorded = if record is :settled(id, :traced_force(outcome) | :untraced_force(outcome)) {
@@ -149,7 +179,7 @@ spec fn contradicts(record: Record, id: Str, entry: Forced) -> Bool {
   record is :settled(named, :verdict(verdict)) and named == id and verdict != entry.outcome
 }
 
-// A commit makes all of its writes, and nothing else changes a value.
+// A commit or a repair makes all of its writes, and nothing else changes a value.
 pub spec fn values_follow(before: Ledger, record: Record, after: Ledger) -> Bool {
   every key: Text {
     after.value_of(key) == (written(before, record, key) else before.value_of(key))
@@ -157,13 +187,105 @@ pub spec fn values_follow(before: Ledger, record: Record, after: Ledger) -> Bool
 }
 
 // What a record writes to a key, if anything.
-spec fn written(before: Ledger, record: Record, key: Str) -> Value? {
+pub spec fn written(before: Ledger, record: Record, key: Str) -> Value? {
   match record {
     :committed(writes) | :exposed_commit(writes, _, _) => writes.get(key)
     :settled(id, :verdict(:commit) | :traced_force(:commit) | :untraced_force(:commit))
       if before.promises.has(id) => before.promises[id].writes.get(key)
+    :repaired(id) => restored(before, id, key)
     else => none
   }
+}
+
+// A repair writes just the suspect keys that nothing has written since the force.
+pub spec fn restored(before: Ledger, id: Str, key: Str) -> Value? {
+  entry = before.forced.get(id) else return none
+  serial = before.traces.serials.get(id) else return none
+  if before.traces.suspect.has(key, serial) and before.traces.untouched.has(key, serial) {
+    entry.due(key)
+  } else {
+    none
+  }
+}
+
+// Whether the transaction whose writes a record makes was exposed to an outcome.
+spec fn is_exposed(before: Ledger, record: Record, serial: Serial) -> Bool {
+  match record {
+    :exposed_commit(_, _, to) => to.has(serial)
+    :settled(id, _) => before.traces.exposed.has(id, serial)
+    else => false
+  }
+}
+
+// If a record is the force that starts this trace, what its promise would write to a key.
+spec fn forced_write(before: Ledger, record: Record, key: Str, serial: Serial) -> Value? {
+  :settled(id, :traced_force(_)) = record else return none
+  work = before.promises.get(id) else return none
+  if serial == before.traces.last_serial + 1 { work.writes.get(key) } else { none }
+}
+
+spec fn ends_trace(before: Ledger, record: Record, serial: Serial) -> Bool {
+  record is :settled(id, :dismiss) and before.traces.serials.get(id) == serial
+}
+
+// An outcome has the same serial from its force until its dismissal.
+pub spec fn serials_follow(before: Ledger, record: Record, after: Ledger) -> Bool {
+  after.traces.last_serial
+      == before.traces.last_serial + Int(record is :settled(_, :traced_force(_)))
+    and every id: Text {
+      after.traces.serials.get(id) == match record {
+        :settled(named, :traced_force(_)) if named == id => some(after.traces.last_serial)
+        :settled(named, :dismiss) if named == id => none
+        else => before.traces.serials.get(id)
+      }
+    }
+}
+
+// A key is suspect if the force left it wrong, or else if its last writer was exposed.
+pub spec fn suspects_follow(before: Ledger, record: Record, after: Ledger) -> Bool {
+  every key: Text, serial: Serial {
+    after.traces.suspect.has(key, serial)
+      == if ends_trace(before, record, serial) {
+        false
+      } else if forced_write(before, record, key, serial) is some(value)
+          and value != before.value_of(key) {
+            true
+          } else if written(before, record, key) is not none {
+            is_exposed(before, record, serial)
+          } else {
+            before.traces.suspect.has(key, serial)
+          }
+  }
+}
+
+// An outcome's own key is untouched from the force until the next write, whoever makes that.
+pub spec fn untouched_follow(before: Ledger, record: Record, after: Ledger) -> Bool {
+  every key: Text, serial: Serial {
+    after.traces.untouched.has(key, serial)
+      == (forced_write(before, record, key, serial) is not none
+        or (before.traces.untouched.has(key, serial)
+          and written(before, record, key) is none
+          and not ends_trace(before, record, serial)))
+  }
+}
+
+// A promise keeps the exposure that it was prepared with, until it's decided.
+pub spec fn exposures_follow(before: Ledger, record: Record, after: Ledger) -> Bool {
+  every id: Text, serial: Serial {
+    was = before.traces.exposed.has(id, serial)
+    after.traces.exposed.has(id, serial) == match record {
+      :exposed_prepare(named, _, to) if named == id => was or to.has(serial)
+      :settled(named, _) if named == id and before.promises.has(id) => false
+      else => was and not ends_trace(before, record, serial)
+    }
+  }
+}
+
+pub spec fn traces_follow(before: Ledger, record: Record, after: Ledger) -> Bool {
+  serials_follow(before, record, after)
+    and suspects_follow(before, record, after)
+    and untouched_follow(before, record, after)
+    and exposures_follow(before, record, after)
 }
 
 // Nothing else goes on record as forced, and only a verdict that agrees confirms an entry.
@@ -201,6 +323,30 @@ pub spec fn follows(before: Ledger, record: Record, after: Ledger) -> Bool {
     and forced_follow(before, record, after)
     and only_forces_add(before, record, after)
     and counts_follow(before, record, after)
+    and traces_follow(before, record, after)
+}
+
+// Whatever else is forced, repaired or dismissed, a trace misses no key whose last writer was
+// exposed to it, and a key that has been written since the force is never restored.
+pub proof fn trace_goes_on(before: Ledger, record: Record, after: Ledger, id: Text, key: Text) {
+  require before.accepts(record) and follows(before, record, after)
+  require before.forced.has(id)
+    and before.traces.serials.has(id)
+    and record != :settled(id, :dismiss)
+
+  spec serial = before.traces.serials[id]
+  spec is_written = written(before, record, key) is not none
+  claim after.traces.serials.get(id) == serial
+  claim after.traces.is_suspect(key, id)
+    == if is_written {
+      is_exposed(before, record, serial)
+    } else {
+      before.traces.is_suspect(key, id)
+    }
+
+  claim if is_written or not before.traces.untouched.has(key, serial) {
+    not after.traces.untouched.has(key, serial) and restored(after, id, key) is none
+  }
 }
 
 // Returns the most log space that a step's record can take. Beside the id, it has three cases of 3
@@ -233,10 +379,20 @@ pub fn Ledger.knows(self, id: Str) -> Bool { @promises.has(id) or @forced.has(id
 // Returns the writes that would repair a forced outcome, in key order.
 pub fn Ledger.repairs(self, id: Str) -> Writes {
   require @forced.has(id)
+  claim every key: Text { result.get(key) == restored(self, id, key) }
 
   entry = @forced[id]
   var writes: Writes = Map()
-  for change in entry.changes {
+  for done, change in entry.changes {
+    invariant every key: Text {
+      writes.get(key)
+        == if @traces.is_restorable(key, id) {
+          due_in(entry.changes[..done], entry.outcome, key)
+        } else {
+          none
+        }
+    }
+
     if @traces.is_restorable(change.key, id) {
       writes[change.key] = change.after(entry.outcome.opposite())
     }
@@ -268,6 +424,10 @@ pub fn Ledger.apply(edit self, record: Record) {
   claim forced_follow(old self, record, self)
   claim only_forces_add(old self, record, self)
   claim counts_follow(old self, record, self)
+  claim serials_follow(old self, record, self)
+  claim suspects_follow(old self, record, self)
+  claim untouched_follow(old self, record, self)
+  claim exposures_follow(old self, record, self)
   claim record is :settled(_, _) or identical(@forced, old @forced)
 
   // Each step gives back at least the space that its record can take.

@@ -33,6 +33,8 @@ pub proof fn exclusive_is_alone(table: LockTable, key: Str, a: Owner, b: Owner) 
 pub fn LockTable.keys(self) -> List<Text> { @locks.keys() }
 
 pub fn LockTable.holders(self, key: Str) -> List<Owner> {
+  claim every owner: Owner { result.has(owner) == (@mode(owner, key) is not none) }
+
   match @locks.get(key) else return [] {
     :shared(owners) => owners.keys()
     :exclusive(holder) => [holder]

@@ -36,6 +36,14 @@ pub fn replay(contents: Contents) -> (Ledger, ProofOnly<Past>) {
   spec first = snapshot
   spec var records = List<Record>()
   var ledger = Ledger.restore(snapshot)
+  prove every past: Past, state: Ledger {
+    if is_saved(contents.snapshot, contents.records, past, state) {
+      history.leads_to(past.snapshot, [], ledger)
+    }
+  } by {
+    history.starts_from(past.snapshot, first, ledger)
+  }
+
   for at, payload in contents.records {
     invariant is_saved(
       contents.snapshot,

@@ -22,6 +22,8 @@ fn bit_of(serial: Serial) -> u64 { u64(1) << (serial % block_size) }
 pub fn Serials.new() -> Serials { Serials {} }
 
 pub fn Serials.of(serial: Serial) -> Serials {
+  claim every other: Serial { result.has(other) == (other == serial) }
+
   Serials { blocks: Map.of_pairs([(block_of(serial), bit_of(serial))]) }
 }
 
@@ -43,10 +45,27 @@ pub fn Serials.list(self) -> List<Serial> {
 }
 
 pub fn Serials.add_all(edit self, more: Serials) {
-  for block, bits in more.blocks { @blocks[block] = (@blocks.get(block) else 0) | bits }
+  claim every serial: Serial { @has(serial) == ((old self).has(serial) or more.has(serial)) }
+  claim every block: Block {
+    @blocks.has(block) == ((old @blocks).has(block) or more.blocks.has(block))
+  }
+
+  for block, bits in more.blocks {
+    invariant every at: Block {
+      added = if _rest.has(at) { 0 } else { more.blocks.get(at) else 0 }
+      (@blocks.get(at) else 0) == (((old @blocks).get(at) else 0) | added)
+    }
+
+    @blocks[block] = (@blocks.get(block) else 0) | bits
+  }
 }
 
 pub fn Serials.remove(edit self, serial: Serial) {
+  claim every other: Serial { @has(other) == ((old self).has(other) and other != serial) }
+  claim every at: Block {
+    if @blocks.has(at) { (old @blocks).has(at) }
+  }
+
   block = block_of(serial)
   bits = (@blocks.get(block) else return) & ~bit_of(serial)
   if bits == 0 { @blocks.swap_remove(block) } else { @blocks[block] = bits }

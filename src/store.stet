@@ -101,6 +101,7 @@ pub fn Store.add(edit self, record: Record) {
   claim if succeeds { LogFile.append returned _ } else { identical(@ledger, old @ledger) }
   claim if succeeds { ledger.promises_follow(old @ledger, record, @ledger) }
   claim if succeeds { ledger.values_follow(old @ledger, record, @ledger) }
+  claim if succeeds { ledger.traces_follow(old @ledger, record, @ledger) }
   claim identical(@ledger.forced, old @ledger.forced)
 
   // It's refused for lack of room just when there's none. Otherwise only the disk can stop it.
@@ -141,6 +142,7 @@ pub fn Store.settle(edit self, id: Str, step: Step) {
     ledger.promises_follow(old @ledger, :settled(id, step), @ledger)
       and ledger.values_follow(old @ledger, :settled(id, step), @ledger)
       and ledger.forced_follow(old @ledger, :settled(id, step), @ledger)
+      and ledger.traces_follow(old @ledger, :settled(id, step), @ledger)
   }
 
   record: Record = :settled(id, step)

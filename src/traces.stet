@@ -16,18 +16,20 @@ pub type LastWriter = nobody | exposed(Owner) | repair | other
 // An outcome goes by a serial here. Those are never used again, as ids may be. Each comment below
 // says what an outcome's serial is marked on.
 pub type Traces {
-  last_serial: Serial = 0,
-  serials: Map<Text, Serial> = Map(),
+  pub readonly last_serial: Serial = 0,
+  pub readonly serials: Map<Text, Serial> = Map(),
   ids: Map<Serial, Text> = Map(),
-  pub readonly suspect: Marks = Marks.new(),  // its suspect keys
-  untouched: Marks = Marks.new(),             // its own keys that nothing has written since
-  repaired: Marks = Marks.new(),              // the keys that its repair was the last to write
-  exposed: Marks = Marks.new(),               // the promises that are exposed to it
-  met: Marks = Marks.new(),                   // the later outcomes that are entangled with it
+  pub readonly suspect: Marks = Marks.new(),    // its suspect keys
+  pub readonly untouched: Marks = Marks.new(),  // its own keys that nothing has written since
+  repaired: Marks = Marks.new(),                // the keys that its repair was the last to write
+  pub readonly exposed: Marks = Marks.new(),    // the promises that are exposed to it
+  met: Marks = Marks.new(),                     // the later outcomes that are entangled with it
 
   // The last writer of each suspect key, if that was exposed.
   writers: Map<Text, Owner> = Map(),
 }
+  // No two outcomes share a serial, and the next one is unused.
+  claim every id, serial in @serials { @ids.get(serial) == id and serial <= @last_serial }
 
 pub Traces is Bytes
 
@@ -36,7 +38,13 @@ pub fn Traces.new() -> Traces { Traces {} }
 // Returns none unless the outcome is on record and traced.
 pub fn Traces.serial_of(self, id: Str) -> Serial? { @serials.get(id) }
 
+pub spec fn Traces.is_suspect(self, key: Str, id: Str) -> Bool {
+  @serials.get(id) is some(serial) and @suspect.has(key, serial)
+}
+
 pub fn Traces.suspect_keys(self, id: Str) -> List<Text> {
+  claim every key: Text { result.has(key) == @is_suspect(key, id) }
+
   @suspect.names_with(@serials.get(id) else return [])
 }
 
@@ -66,10 +74,41 @@ pub fn Traces.entangle(edit self, id: Str, held: Held) {
 
 // Starts a trace, once any writes of the forced outcome have been noted.
 pub fn Traces.start(edit self, id: Str, changes: [Change]) {
+  claim @last_serial == old @last_serial + 1
+  claim every other: Text {
+    @serials.get(other) == if other == id { some(@last_serial) } else { (old @serials).get(other) }
+  }
+
+  claim every key: Text, serial: Serial {
+    @untouched.has(key, serial)
+      == ((old @untouched).has(key, serial)
+        or (serial == @last_serial and changes.any(change => change.key == key)))
+  }
+
+  claim every key: Text, serial: Serial {
+    @suspect.has(key, serial)
+      == ((old @suspect).has(key, serial)
+        or (serial == @last_serial
+          and changes.any(change => change.key == key and change.before != change.promised)))
+  }
+
   @last_serial += 1
   @serials[id] = @last_serial
   @ids[@last_serial] = id
-  for change in changes {
+  for done, change in changes {
+    invariant every key: Text, serial: Serial {
+      @untouched.has(key, serial)
+        == ((old @untouched).has(key, serial)
+          or (serial == @last_serial and changes[..done].any(seen => seen.key == key)))
+    }
+
+    invariant every key: Text, serial: Serial {
+      @suspect.has(key, serial)
+        == ((old @suspect).has(key, serial)
+          or (serial == @last_serial
+            and changes[..done].any(seen => seen.key == key and seen.before != seen.promised)))
+    }
+
     @untouched.add(change.key, @last_serial)
     if change.before != change.promised { @suspect.add(change.key, @last_serial) }
   }
@@ -85,7 +124,34 @@ pub fn Traces.end_promise(edit self, id: Str) -> Exposure {
 }
 
 pub fn Traces.note_writes(edit self, writes: Writes, exposure: Exposure?) {
+  claim every key: Text, serial: Serial {
+    @untouched.has(key, serial) == ((old @untouched).has(key, serial) and not writes.has(key))
+  }
+
+  claim every key: Text, serial: Serial {
+    @suspect.has(key, serial)
+      == if writes.has(key) {
+        exposure is some(found) and found.to.has(serial)
+      } else {
+        (old @suspect).has(key, serial)
+      }
+  }
+
   for key, _ in writes {
+    invariant every at: Text, serial: Serial {
+      @untouched.has(at, serial)
+        == ((old @untouched).has(at, serial) and not (writes.has(at) and not _rest.has(at)))
+    }
+
+    invariant every at: Text, serial: Serial {
+      @suspect.has(at, serial)
+        == if writes.has(at) and not _rest.has(at) {
+          exposure is some(found) and found.to.has(serial)
+        } else {
+          (old @suspect).has(at, serial)
+        }
+    }
+
     @untouched.clear(key)
     @repaired.clear(key)
     @suspect.clear(key)
@@ -104,6 +170,17 @@ pub fn Traces.note_repair(edit self, id: Str, writes: Writes) {
 }
 
 pub fn Traces.dismiss(edit self, id: Str) {
+  claim every other: Text {
+    @serials.get(other) == if other == id { none } else { (old @serials).get(other) }
+  }
+
+  claim every name: Text, mark: Serial {
+    is_kept = (old @serials).get(id) != mark
+    @suspect.has(name, mark) == ((old @suspect).has(name, mark) and is_kept)
+      and @untouched.has(name, mark) == ((old @untouched).has(name, mark) and is_kept)
+      and @exposed.has(name, mark) == ((old @exposed).has(name, mark) and is_kept)
+  }
+
   serial = @serials.swap_remove(id) else return
   @ids.swap_remove(serial)
   @met.clear(id)
