@@ -81,6 +81,12 @@ fn encode(record: Record) -> Payload {
   bytes.encode(record)
 }
 
+fn encode_snapshot(snapshot: Snapshot) -> List<u8> {
+  claim reads_as(result, snapshot)
+
+  bytes.encode(snapshot)
+}
+
 fn promise_records(ledger: Ledger) -> List<Payload> {
   ledger.promises.map((id, work) => encode(:prepared(id, work)))
 }
@@ -165,7 +171,7 @@ pub fn Store.checkpoint(edit self) {
   claim if succeeds { @log.used == @carried }
 
   contents = Contents {
-    snapshot: bytes.encode(@ledger.snapshot()),
+    snapshot: encode_snapshot(@ledger.snapshot()),
     records: promise_records(@ledger),
   }
 
