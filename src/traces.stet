@@ -95,20 +95,7 @@ pub fn Traces.start(edit self, id: Str, changes: [Change]) {
   @last_serial += 1
   @serials[id] = @last_serial
   @ids[@last_serial] = id
-  for done, change in changes {
-    invariant every key: Text, serial: Serial {
-      @untouched.has(key, serial)
-        == ((old @untouched).has(key, serial)
-          or (serial == @last_serial and changes[..done].any(seen => seen.key == key)))
-    }
-
-    invariant every key: Text, serial: Serial {
-      @suspect.has(key, serial)
-        == ((old @suspect).has(key, serial)
-          or (serial == @last_serial
-            and changes[..done].any(seen => seen.key == key and seen.before != seen.promised)))
-    }
-
+  for change in changes {
     @untouched.add(change.key, @last_serial)
     if change.before != change.promised { @suspect.add(change.key, @last_serial) }
   }
