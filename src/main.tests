@@ -305,6 +305,33 @@ test "an earlier release's outcomes aren't traced, but its promises are once the
   })
 }
 
+// The first release with tracing wrote this, so never write it again. It has an exposure and a
+// repair both in its snapshot and in its log.
+const traced: [u8] = embed "traced.store"
+
+test "a store that was saved with traces gives them back, and goes on with them" with scenarios {
+  with_store(() => {
+    write_file("db/store", traced)
+    expect run_script("verdict g commit; verdict h commit; repair f; show forced").stdout
+        .lines()[2..]
+      == [
+        "repair f: refused: it's entangled with e",
+        "forced: 3",
+        "  e: forced to commit, CONTRADICTED by its verdict",
+        `    a: is now "2", tainted by u`,
+        `    b: is now "4", tainted by prepared g`,
+        `    c: is now "5", tainted by prepared h`,
+        `    d: is now "6", tainted by v`,
+        `    p: was left "1", should have been absent, is now absent, repaired`,
+        `    q: was left "1", should have been absent, is now absent, repaired`,
+        "  f: forced to abort, CONTRADICTED by its verdict",
+        `    r: was left absent, should have been "3", is now absent`,
+        "  i: forced to abort, CONTRADICTED by its verdict",
+        `    s: was left absent, should have been "7", is now "7", repaired`,
+      ]
+  })
+}
+
 table Change   | script: Str {
   commit       | "begin t\nput t a 1\nput t b 2\ncommit t\n"
   prepare      | "begin t\nget t a\nput t b 2\nprepare t new\n"
