@@ -21,7 +21,7 @@ None.
    through any chain of transactions, restarts and checkpoints.
 10. A repair never changes a key that's locked or was written after the force, and takes effect
     whole or not at all, even in a crash.
-11. Neither tracing nor a repair ever leaves a verdict, a forced outcome or a dismissal without room.
+11. Neither tracing nor a repair ever leaves a verdict, a force or a dismissal without room.
 12. A store that an earlier release wrote still opens and keeps its promises, even with a full log.
 
 ## Other rules that a user would notice
@@ -36,8 +36,8 @@ None.
   longer be checked.
 - A contradicting verdict changes no value. It's reported each time that it's sent. The report
   writes each value as a JSON string.
-- A dismissal ends an outcome's trace, with every exposure to it and entanglement with it. An outcome
-  that's later forced under the same id inherits none of those.
+- A dismissal ends an outcome's trace, with every exposure to it and entanglement with it. An
+  outcome that's later forced under the same id inherits none of those.
 - An exposed transaction's commit or prepare takes a little more of the log, so it can be refused
   where the same writes would otherwise fit. A repair's record takes the same room however much it
   restores.

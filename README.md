@@ -3,7 +3,8 @@
 A key-value store that plays the participant in distributed commit. A coordinator can prepare a
 transaction and vanish: the promise keeps its locks and its reserved log space through restarts and
 checkpoints. An operator can see what it's blocking and force an outcome, and a later verdict that
-contradicts that outcome is reported with the damage.
+contradicts that outcome is reported with the damage and where it has spread. A repair puts back
+what nobody has written since.
 
 ## Running it
 
@@ -58,6 +59,7 @@ read, and a change is on disk before its reply, so a coordinator can drive a run
 | `prepare SESSION ID` | Promises that it can commit. It leaves the session, and goes by ID |
 | `verdict ID commit`, `verdict ID abort` | The coordinator's decision |
 | `force ID commit`, `force ID abort` | The operator's decision, which goes on record |
+| `repair ID` | Restores the keys that a wrong forced outcome left, if nothing has written them since |
 | `dismiss ID` | Takes a forced outcome off the record |
 | `checkpoint` | Saves a snapshot and empties the log of all but the promises. A full log does this itself |
 | `restart` | Forgets all that's in memory and recovers from the file, as after a crash |
@@ -91,6 +93,83 @@ repeat decides the new transaction.
 | 3 | The disk failed, the file is damaged, or a reply couldn't be written |
 | 4 | A verdict contradicted a forced outcome. This outranks 1 |
 
+## Tracing and repair
+
+Here a new price is wrongly forced to abort, and an order copies the old one. The repair restores
+the price, and the operator redoes the order:
+
+    ./prepared init shop
+    ./prepared run shop <<END
+    begin s
+    put s price 10
+    commit s
+    begin t
+    put t price 12
+    prepare t raise
+    force raise abort
+    begin o
+    get o price
+    put o order 10
+    commit o
+    verdict raise commit
+    repair raise
+    begin fix
+    get fix price
+    put fix order 12
+    commit fix
+    show forced
+    dismiss raise
+    END
+
+From the verdict on, that prints:
+
+    verdict raise: DAMAGE: told to commit, but it was forced to abort
+        order: is now "10", tainted by o
+        price: was left "10", should have been "12", is now "10"
+    repair raise: restored 1 key, 1 still suspect
+    fix: begun
+    fix: price = 12
+    fix: wrote order
+    fix: committed
+    forced: 1
+      raise: forced to abort, CONTRADICTED by its verdict
+        price: was left "10", should have been "12", is now "12", repaired
+    dismiss raise: done; it was forced to abort, CONTRADICTED by its verdict
+
+Each forced outcome is traced separately, from its force until its dismissal. Its *suspect* keys are
+at first those that it left other than they should have been. A transaction is *exposed* to it by a
+`get` of a suspect key, present or absent, unless that reads its own write. When a transaction's
+writes take effect, each of those keys becomes suspect if it was exposed, and otherwise stops being
+suspect. The damage report lists the outcome's own keys and its other suspect keys:
+
+| A line's ending | Who last wrote the key after the force |
+|-|-|
+| none | Nobody |
+| `tainted by SESSION`, `tainted by prepared ID` | An exposed transaction |
+| `repaired` | This outcome's repair |
+| `replaced` | Anyone else |
+
+**What tracing can't know.** A tainted value may still be right, since the store sees what a
+transaction read and not what it made of that. And a value that a client reads in one transaction
+and writes in another isn't followed, so a key can be wrong without being listed.
+
+`repair ID` gives the "should have been" value to each suspect key that nothing has written since
+the force, so tainted keys are left for you to redo. It can be repeated, and the outcome stays on
+record. It never waits. It's refused, changing nothing, for the first of these reasons:
+
+1. The id isn't on record as forced.
+2. The outcome was forced by a release from before tracing. Its report ends with `not traced`.
+3. No verdict contradicts it.
+4. Another verdict has confirmed it.
+5. It's entangled with another outcome on record: one of them, when it was forced, held a lock on a
+   key that was suspect for the other. Dismissing either ends that.
+6. Someone has locked a key that it would restore.
+7. The log has no room, or a checkpoint failed. A repair has no reservation.
+
+Work on other keys is as quick with 10,000 outcomes on record. If all of those were forced on one
+busy key and taint each other's keys, their traces add about 25 MB to each checkpoint, and a
+dismissal takes about 2 ms.
+
 ## How it's stored
 
 `DIR/store` has a snapshot and then a log whose space is written in advance (src/log_file.stet). A
@@ -122,13 +201,21 @@ rewrite. Recovery assumes that a power cut doesn't damage bytes that a write lef
 - A forced outcome lists each of the promise's writes once, with the value that it had to replace,
   and stays on record with that list until it's dismissed. A verdict that contradicts it is marked
   on that record and in the run's status, unless the disk fails.
+- A `get` of a suspect key exposes its transaction, unless it reads its own write. A commit leaves
+  the keys that it wrote suspect for just the outcomes that it's exposed to. A prepare passes its
+  exposure to the promise, whose keys become suspect for those outcomes when a verdict or a force
+  commits it. Only a write or the outcome's own dismissal stops a key from being suspect.
+- A repair that isn't refused gives the "should have been" value to just the suspect keys that
+  nothing has written since the force, and none of those is locked. One that's refused changes no
+  value, promise, forced outcome or trace.
 
 **Proved,** of restarts and checkpoints:
 - The snapshot and the records that were handed to the file always lead to the state that's in
   memory, through any number of checkpoints.
 - If the file gives those back, then recovery, at a `restart` or in a new run, accepts them. It
-  restores the same values, promises, locks of promises, forced outcomes, counts of blocked requests
-  and reserved space, and leaves no transaction open.
+  restores the same values, promises, locks of promises, forced outcomes, counts of blocked
+  requests, reserved space, suspect keys, exposures of promises and keys that are unwritten since a
+  force, and leaves no transaction open.
 - Opening the file, in a new run, at a `restart` or after a checkpoint, syncs its folder.
 
 These proofs stop at the file. They don't cover its framing and checksums, or what the disk holds
@@ -150,6 +237,9 @@ after a crash or a failed write. A claim about a call's result doesn't cover a p
   what it should, and the replies, including the damage report. A plain model is compared with the
   engine after each statement of random scripts, in roomy and cramped logs and on a disk that's
   sometimes full.
+- That a session keeps its exposure while it waits and while others work, who a report names as a
+  key's last writer, entanglement, and a repair's other refusals. The model covers these too,
+  through restarts and checkpoints.
 - That a transaction whose prepare was canceled is never promised or written later, and that the
   other transactions and their places in line are left alone. Aborts are sent at random times to
   clients that don't wait for their replies.
