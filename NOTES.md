@@ -23,10 +23,19 @@ None.
     whole or not at all, even in a crash.
 11. Neither tracing nor a repair ever leaves a verdict, a force or a dismissal without room.
 12. A store that an earlier release wrote still opens and keeps its promises, even with a full log.
+13. A resize never takes away the room that a promise or a forced outcome needs to finish.
+14. Once a resize is answered as done, the log has that size until the next resize, through
+    checkpoints, restarts and crashes.
+15. A crash or a disk failure during a resize leaves the old size or the new one, and loses nothing
+    that was acknowledged.
 
 ## Other rules that a user would notice
 - A commit or a prepare that's refused rolls its transaction back. A transaction that's larger than
-  the log can never commit, and the log's size can't be changed after `init`.
+  the log can't commit unless the log is resized first.
+- A resize is refused if the new size is less than what `show space` gives as carried and reserved.
+  The reply gives the least size that would do, and no checkpoint is made. Open transactions don't
+  count toward that size.
+- A resize that's refused because the file couldn't be saved may have taken effect all the same.
 - An id can't be prepared while it's undecided or on record as forced.
 - An abort that cancels several stalled prepares reports them by session name, and each session's in
   the order sent. All are dropped before any session resumes, and the sessions that were rolled back
