@@ -1,4 +1,4 @@
-// The store's one file: a snapshot, and then a log of a fixed size.
+// The store's one file: a snapshot, and then a log whose size only a rewrite can change.
 //
 //     magic | frame: mark | frame: log capacity, snapshot | frame: record | … | seal | zeros
 //
@@ -69,7 +69,7 @@ fn image(capacity: Capacity, contents: Contents) -> List<u8> {
   end = file.size + capacity
   for record in contents.records { file.append(frames.encode(file.size, record)) }
   if file.size > end {
-    panic("the records that are carried over came from a log of this size")
+    panic("the records that are carried over fit in the new log")
   }
 
   file.append(frames.encode(file.size, []))

@@ -10,6 +10,7 @@ import ./traces { LastWriter }
 pub fn refusal_text(refusal: Refusal) -> Text {
   match refusal {
     :no_room(needed, available) => "it needs {needed} bytes of log, and {available} are available"
+    :too_small(least) => "the log needs at least {least} bytes, for what's carried and reserved"
     :checkpoint_failed(reason) => "the checkpoint failed ({reason})"
   }
 }

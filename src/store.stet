@@ -4,8 +4,9 @@
 // Each promise takes log space in two ways: for its record, which every checkpoint carries into the
 // new log, and for a reservation, which only the steps that finish it may use.
 //
-// A call that fails with a Refusal has changed nothing. After any other failure, it isn't known
-// what the file holds, and the Store has to be dropped.
+// A call that fails with a Refusal has changed nothing, except that a resize whose checkpoint
+// failed may leave either size. After any other failure, it isn't known what the file holds, and
+// the Store has to be dropped.
 import bytes
 import io
 import ./history
@@ -13,7 +14,10 @@ import ./ledger { Ledger, Record, Snapshot, Step, Work }
 import ./log_file { Capacity, Contents, Damaged, LogFile, Payload }
 import ./recovery { Past, is_saved, reads_as, replay, still_saved }
 
-pub type Refusal = no_room(needed: Int, available: Int) | checkpoint_failed(reason: Text)
+pub type Refusal =
+  | no_room(needed: Int, available: Int)
+  | too_small(least: Int)
+  | checkpoint_failed(reason: Text)
 
 pub type Store {
   pub readonly folder: Path,
@@ -170,17 +174,36 @@ pub fn Store.checkpoint(edit self) {
   claim @log.capacity == old @log.capacity
   claim if succeeds { @log.used == @carried }
 
+  @rewrite(@log.capacity)
+}
+
+// Checkpoints into a log of the given size, if the promises can still be kept in it.
+pub fn Store.resize(edit self, capacity: Capacity) {
+  least = @carried + @ledger.reserved
+  if capacity < least { fail Refusal.too_small(least) }
+  @rewrite(capacity)
+}
+
+fn Store.rewrite(edit self, capacity: Capacity) {
+  claim identical(@ledger, old @ledger)
+  claim @log.capacity == capacity or (fails and @log.capacity == old @log.capacity)
+  claim if succeeds { @log.used == @carried }
+
   contents = Contents {
     snapshot: encode_snapshot(@ledger.snapshot()),
     records: promise_records(@ledger),
   }
 
   var problem: Text? = none
-  log_file.rewrite(@folder, @log.capacity, contents) catch e { problem = "{e.reason}" }
+  log_file.rewrite(@folder, capacity, contents) catch e { problem = "{e.reason}" }
 
   // A rewrite can fail after its rename. Both files hold the same ledger, so either will do.
   (log, found) = log_file.open(@folder)
-  if log.capacity != @log.capacity { fail Damaged { problem: "its log has changed size" } }
+  may_be_old_file = problem is not none and log.capacity == @log.capacity
+  if log.capacity != capacity and not may_be_old_file {
+    fail Damaged { problem: "its log has changed size" }
+  }
+
   check_room(log, @ledger)
   if found == contents {
     spec records = history.promises_as_records(@ledger.promises.entry_list())

@@ -137,6 +137,7 @@ fn expect_promise_to_survive(take store: Store) {
   Disk.restart(each(0..10))
   reopened = Store.open("db")
   expect reopened.ledger.promises.has("g") and reopened.ledger == store.ledger
+  expect reopened.capacity() == store.capacity()
 }
 
 test "a promise survives a power cut after a checkpoint whose rename couldn't be synced" {
@@ -188,4 +189,107 @@ test "whichever step of a checkpoint fails, the same run's promise survives a po
 
   Fs.failing_changes = []
   expect_promise_to_survive(store)
+}
+
+test "a resize keeps the ledger and empties the log, and the file changes by as much" {
+  var store = new_store(1000)
+  store.add(promise_of("g"))
+  store.checkpoint()
+  file_size = Fs.files["db/store"].size
+  for value in [Value.present("1"), Value.absent] { store.add(commit_of("a", value)) }
+
+  capacity = each(400, 1000, 5000)
+  store.resize(capacity)
+  expect store.capacity() == capacity and store.free() == store.available()
+  expect Fs.files["db/store"].size == file_size - 1000 + capacity
+
+  if each(false, true) { store.checkpoint() }
+  Disk.restart(each(0..10))
+  reopened = Store.open("db")
+  expect reopened.capacity() == capacity and reopened.ledger == store.ledger
+  expect reopened.ledger.promises.has("g")
+}
+
+test "a log can shrink to just what its promises and forced outcomes need, and no further" {
+  var store = new_store(1000)
+  store.add(promise_of("f"))
+  store.settle("f", :traced_force(:abort))
+  store.add(promise_of("g"))
+  carried = log_file.space_for(encode(promise_of("g")))
+  least = carried + ledger.reservation("g") + 3 * ledger.step_space("f")
+
+  file = io.read("db/store")
+  expect store.resize(each(1, carried, least - 1)) fails Refusal.too_small(found) and found == least
+  expect store.capacity() == 1000 and io.read("db/store") == file
+
+  store.resize(least)
+  Fs.free_bytes = 0
+  store = Store.open("db")
+  store.settle("g", :traced_force(:commit))
+  for id in ["f", "g"] {
+    for step in [Step.verdict(:commit), :verdict(:abort), :dismiss] { store.settle(id, step) }
+  }
+
+  expect Store.open("db").ledger.values.keys() == ["g"]
+}
+
+test "a resize that the disk has no room for leaves the old log in use, and no other file" {
+  var store = new_store(1000)
+  Fs.free_bytes = 50_000
+  expect store.resize(100_000) fails Refusal.checkpoint_failed(_)
+  expect store.capacity() == 1000 and io.list_names("db") == ["store"]
+  expect_promise_to_survive(store)
+}
+
+test "a resize that fails doesn't go on with a log of a third size" {
+  var store = new_store(1000)
+  create("other", 2000)
+  Fs.files["db/store"] = io.read("other/store")
+  Fs.free_bytes = 0
+  expect store.resize(3000) fails Damaged { problem: "its log has changed size" }
+}
+
+test "wherever a run dies in a resize, the log has the old size or the new, and loses nothing" {
+  var store = new_store(1000)
+  store.add(commit_of("a", :present("1")))
+  store.add(promise_of("f"))
+  (capacity, before) = (each(500, 5000), Fs.changes_tried)
+  Disk.snapshot_at = each(0..max_changes)
+  store.resize(capacity)
+  expect Fs.changes_tried - before < max_changes
+
+  with Fs, Disk, FileInfo, FileControl = Disk.at_snapshot() {
+    if each(false, true) { Disk.restart(each(0..4)) }
+    reopened = Store.open("db")
+    expect [1000, capacity].has(reopened.capacity()) and reopened.ledger == store.ledger
+    expect_promise_to_survive(reopened)
+  }
+}
+
+test "whichever step of a resize fails, the size that the store then gives survives a power cut" {
+  capacity = each(500, 5000)
+  var sizes_after_refusal = Set<Int>()
+  for step in 0..max_changes {
+    with Fs, Disk, FileInfo, FileControl = FakeDisk.new() {
+      var store = new_store(1000)
+      store.add(promise_of("f"))
+      Fs.failing_changes = [step]
+      store.resize(capacity) catch e {
+        if e is Refusal(_) {
+          sizes_after_refusal.add(store.capacity())
+        } else {
+          store = Store.open("db")
+        }
+      }
+
+      Fs.failing_changes = []
+      store.add(promise_of("g"))
+      Disk.restart(step % 10)
+      reopened = Store.open("db")
+      expect reopened.capacity() == store.capacity() and reopened.ledger == store.ledger
+    }
+  }
+
+  // It can fail before its rename or after it.
+  expect sizes_after_refusal == Set.of([1000, capacity])
 }
