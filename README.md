@@ -62,6 +62,7 @@ read, and a change is on disk before its reply, so a coordinator can drive a run
 | `repair ID` | Restores the keys that a wrong forced outcome left, if nothing has written them since |
 | `dismiss ID` | Takes a forced outcome off the record |
 | `checkpoint` | Saves a snapshot and empties the log of all but the promises. A full log does this itself |
+| `resize SIZE` | Checkpoints into a log of this size, which is written as for `--log-size` |
 | `restart` | Forgets all that's in memory and recovers from the file, as after a crash |
 | `show undecided` | Ranks the prepared transactions, worst first |
 | `show forced`, `show locks`, `show values`, `show space` | The forced outcomes and their damage, the locks, the committed data, and the log's use |

@@ -7,7 +7,7 @@ import ./backlog { Backlog }
 import ./history
 import ./ledger { Ledger, Outcome, Record, Step, Value, Work, Writes }
 import ./locks { Held, LockTable, Mode, Owner }
-import ./log_file { Damaged }
+import ./log_file { Capacity, Damaged }
 import ./marks { Marks }
 import ./ranking
 import ./replies { Replies }
@@ -317,6 +317,7 @@ fn Engine.answer(edit self, statement: Statement, edit replies: Replies) {
     :settle(id, :dismiss) => @dismiss(id, edit replies)
     :repair(id) => @repair(id, edit replies)
     :checkpoint => @checkpoint(edit replies)
+    :resize(capacity) => @resize(capacity, edit replies)
     :restart => @restart(edit replies)
     :show(:values) => reports.show_values(@store.ledger, edit replies)
     :show(:locks) => reports.show_locks(@locks, edit replies)
@@ -345,6 +346,15 @@ fn Engine.checkpoint(edit self, edit replies: Replies) {
   }
 
   replies.say("checkpoint: done")
+}
+
+fn Engine.resize(edit self, capacity: Capacity, edit replies: Replies) {
+  was = @store.capacity()
+  @store.resize(capacity) catch Refusal(refusal) {
+    return replies.refuse("resize", reports.refusal_text(refusal))
+  }
+
+  replies.say("resize: done, from {was} to {capacity} bytes")
 }
 
 // Forgets all that's in memory and saves nothing first, as a crash would.

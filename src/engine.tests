@@ -238,3 +238,30 @@ test "a forced outcome can't be forced again or prepared over, and a promise can
   expect play(edit engine, "dismiss g")[1]
     == "  a verdict that comes now can't be checked against it"
 }
+
+test "a resize that would leave a promise no room to finish is refused, and changes nothing" {
+  var engine = new_engine()
+  set_up(edit engine, "begin t; put t ann 70; prepare t g; begin u; put u b 1; commit u")
+  space = play(edit engine, "show space")
+  expect play(edit engine, "resize {each(1, 184)}")
+    == ["resize: refused: the log needs at least 185 bytes, for what's carried and reserved"]
+  expect play(edit engine, "show space") == space
+  expect play(edit engine, "resize 185; restart; verdict g commit")
+    == ["resize: done, from 10000 to 185 bytes", "restart: done", "verdict g: committed"]
+}
+
+test "a larger log lets a prepare through that was stalled while the log was too small" {
+  var engine = new_engine(100)
+  set_up(edit engine, "begin t; put t a 1; begin u; put u a 2; prepare u g")
+  expect play(edit engine, "resize 1K") == ["resize: done, from 100 to 1024 bytes"]
+  expect play(edit engine, "abort t")
+    == ["t: aborted", "u: resumed", "u: wrote a", "u: prepared as g"]
+}
+
+test "a resize that can't be saved is refused in a checkpoint's words" {
+  var engine = new_engine()
+  Fs.free_bytes = 0
+  replies = play(edit engine, "resize {each(500, 10_000, 20_000)}; show space")
+  expect replies[..2]
+    == ["resize: refused: the checkpoint failed (the disk is full)", "space: 10000 bytes of log"]
+}

@@ -2,10 +2,9 @@
 // prepared run DIR [SCRIPT]
 import cli
 import io
-import settings
 import system
 import ./engine { Engine }
-import ./log_file { Capacity, Damaged }
+import ./log_file { Damaged }
 import ./replies { Replies }
 import ./script
 import ./store
@@ -46,17 +45,13 @@ fn perform(command: Command) -> u8 {
 }
 
 fn init(folder: Path, log_size: Str) {
-  capacity = parse_capacity(log_size)
+  capacity = script.parse_capacity(log_size)
     else fail Stop { exit_code: bad_request, message: "--log-size must be from 1 to 1G" }
 
   store.create(folder, capacity) catch e {
     exit_code = if e.reason is :exists | :not_folder | :invalid { bad_request } else { broken }
     fail Stop { exit_code, message: "{e}" }
   }
-}
-
-fn parse_capacity(text: Str) -> Capacity? {
-  Capacity.of(try settings.SizeBase.binary.parse_size(text))
 }
 
 // Each line is answered before the next is read, so another program can drive this through pipes.

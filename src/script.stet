@@ -1,5 +1,7 @@
 // Parses a script, which has one statement on each line.
+import settings
 import ./ledger { Outcome }
+import ./log_file { Capacity }
 
 // What a session asks of its transaction.
 pub type Action =
@@ -22,6 +24,7 @@ pub type Statement =
   | settle(id: Text, Order)
   | repair(id: Text)
   | checkpoint
+  | resize(Capacity)
   | restart
   | show(Report)
 
@@ -41,6 +44,7 @@ table Verb   | operands: Str {
   repair     | " ID"
   cancel     | " SESSION"
   checkpoint | ""
+  resize     | " SIZE, from 1 byte to 1G"
   restart    | ""
   show       | " values|locks|space|undecided|forced"
 }
@@ -80,10 +84,16 @@ fn statement_of(verb: Verb, operands: Str) -> Statement? {
     (:repair, [id]) => :repair(id)
     (:cancel, [session]) => :cancel(session)
     (:checkpoint, []) => :checkpoint
+    (:resize, [size]) => :resize(try parse_capacity(size))
     (:restart, []) => :restart
     (:show, [report]) => :show(try Report.from_name(report))
     else => none
   }
+}
+
+// Reads a log's size, in bytes or with a unit such as K, M or G.
+pub fn parse_capacity(text: Str) -> Capacity? {
+  Capacity.of(try settings.SizeBase.binary.parse_size(text))
 }
 
 const blank = ascii_set(" \t")

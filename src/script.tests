@@ -11,6 +11,7 @@ test "each statement parses" {
   expect parse("repair g") == :repair("g")
   expect parse("cancel t") == :cancel("t")
   expect parse("checkpoint") == :checkpoint
+  expect parse("resize 64M") == :resize(64 << 20)
   expect parse("restart") == :restart
   expect parse("show locks") == :show(:locks)
 }
@@ -32,6 +33,17 @@ test "a mistake says what was expected" {
   expect parse("start t") fails SyntaxError { problem: "there's no statement \"start\"" }
   expect parse("put t k a\rb") fails SyntaxError { problem: "the line has a control character" }
   expect parse([0xff]) fails SyntaxError { problem: "the line isn't UTF-8" }
+}
+
+test "a resize takes one word, which is a size from 1 byte to 1G" {
+  expect parse("resize 1") == :resize(1)
+  expect parse("resize 1.5k") == :resize(1536)
+  expect parse("resize {each("1G", "1GiB", "1024M", "1073741824")}") == :resize(1 << 30)
+
+  size = each("", "0", "-1", "0.5", "1073741825", "2G", "9".repeat(30), "lots", "1 K", "1K now")
+  expect parse("resize {size}") fails SyntaxError {
+    problem: "expected resize SIZE, from 1 byte to 1G",
+  }
 }
 
 test "a control character between two lines gets them refused, whatever they are" {
