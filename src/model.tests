@@ -19,7 +19,7 @@ const sessions: List<Text> = ["s", "t", "u", "v"]
 const ids: List<Text> = ["f", "gg", "hhh"]
 const outcomes: List<Text> = ["commit", "abort"]
 
-// `arg` is a key, an id or an outcome.
+// `arg` is a key, an id, an outcome or a size.
 data Line { verb: Text, name: Text = "", arg: Text = "", value: Text = "" }
 
 // An empty value stands for none. A promise's owner is "prepared ID".
@@ -114,6 +114,16 @@ fn Model.checkpoint(edit self) -> Text? {
   if @is_disk_full { return "the checkpoint failed (the disk is full)" }
   @logged = @carried()
   none
+}
+
+fn Model.resize(edit self, size: Int) -> Text {
+  least = @carried() + @reserved()
+  if size < least {
+    return "refused: the log needs at least {least} bytes, for what's carried and reserved"
+  }
+
+  if @checkpoint() is some(reason) { return "refused: {reason}" }
+  "done, from {replace(edit @log_size, size)} to {size} bytes"
 }
 
 fn Model.log(edit self, size: Int, reservation: Int = 0) -> Text? {
@@ -392,6 +402,10 @@ fn Model.execute(edit self, line: Line) -> List<Text> {
     "checkpoint" => {
       reply = if @checkpoint() is some(reason) { "refused: {reason}" } else { "done" }
       @say("checkpoint", reply)
+    }
+    "resize" => {
+      reply = @resize(line.arg.to_int() else panic("a size is given in bytes"))
+      @say("resize", reply)
     }
     "restart" => {
       for session in sessions {
@@ -698,6 +712,43 @@ test "they agree on where forced outcomes spread and on their repairs, in a full
 
   for words in ["restored 1", "restored 0", "disagree", "entangled", "is held by"] {
     expect all.count(reply => reply.starts_with("repair") and reply.contains(words)) >= 5
+  }
+}
+
+// Half of these are within a byte of the least that the log can be.
+fn resize_line(edit rng: random.Rng, model: Model) -> Line {
+  least = model.carried() + model.reserved()
+  size = if rng.below(2) == 0 { least - 1 + rng.below(3) } else { rng.below(1500) }
+  Line { verb: "resize", arg: "{max(size, 1)}" }
+}
+
+test "they agree while the log is resized, on a disk that's sometimes full" {
+  set_time_limit(120s)
+  var all = List<Text>(), busy_resizes = 0
+  for seed in 0..45 {
+    Fs.files.clear()
+    Fs.free_bytes = 1_000_000
+    var engine = new_engine(600), model = Model { log_size: 600 }, rng = random.new(u64(seed))
+    for _ in 0..300 {
+      if seed % 2 == 1 and rng.below(40) == 0 { toggle_full_disk(edit model) }
+      line = match seed % 3 {
+        _ if rng.below(8) == 0 => resize_line(edit rng, model)
+        0 => eager_line(edit rng, model)
+        1 => hasty_line(edit rng, model)
+        else => forceful_line(edit rng, model)
+      }
+
+      replies = compare_after(line, edit engine, edit model)
+      is_busy = not model.stalled.is_empty() and not model.forced.is_empty()
+      if is_busy and replies[0].starts_with("resize: done") { busy_resizes += 1 }
+      all.extend(replies)
+    }
+  }
+
+  // The scripts have to reach the cases that are hardest to get right.
+  expect busy_resizes >= 10
+  for words in ["needs at least", "resize: refused: the checkpoint", "are available; rolled back"] {
+    expect all.count(reply => reply.contains(words)) >= 50
   }
 }
 
