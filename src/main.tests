@@ -192,12 +192,13 @@ table Concurrent | script: Str {
   commit_one     | "begin t\nput t a 1\ncommit t\n"
   commit_two     | "begin t\nget t a\nput t a 2\ncommit t\n"
   checkpoint     | "checkpoint\n"
+  resize         | "resize 2K\n"
 }
 
 test "two runs at once act as if one ran after the other" (first: Concurrent, second: Concurrent)
     with scenarios {
   with_store(() => {
-    write_file("look", "show values\n")
+    write_file("look", "show values\nshow space\n")
     check_concurrent(
       "run db",
       "run db",
@@ -564,5 +565,59 @@ test "a refused resize shows in the exit code, and the run goes on" with scenari
       "resize: done, from 1000 to 1 bytes",
     ])
     expect run_script("show values") == replied(0, ["values: 1", "  ann = 70"])
+  })
+}
+
+test "a store that an earlier build wrote can be resized, and holds all that it held"
+    with scenarios {
+  sample = each(samples.map(file => copy file.1) + [copy full_log, copy traced])
+  with_store(() => {
+    write_file("db/store", sample)
+    held = run_script(show_all)
+    expect held.exit_code == 0 and run_script("resize 5000").exit_code == 0
+    expect run_script(show_all) == held
+    expect run_script("show space").stdout.starts_with("space: 5000 bytes of log\n")
+  })
+}
+
+test "an earlier release's full log shrinks only as far as leaves room for every step"
+    with scenarios {
+  with_store(() => {
+    write_file("db/store", full_log)
+    expect run_script("resize 372").exit_code == 1
+    expect read_file_bytes("db/store") == full_log
+    expect run_script("resize {each(373, 440)}").exit_code == 0
+
+    expect run_script("force g commit; verdict g commit; verdict f commit").exit_code == 0
+    expect run_script("verdict g abort; verdict f abort; verdict e abort").exit_code == 4
+    expect run_script("dismiss e; dismiss f; dismiss g").exit_code == 0
+  })
+}
+
+test "whatever fails, a resize leaves the old size or the new, and loses nothing" with scenarios {
+  set_time_limit(120s)
+  size = each(500, 9000)
+  with_store(log_size: 5000, scene: () => {
+    expect run_script("begin t; put t c 1; prepare t f; force f abort").exit_code == 0
+    expect run_script("begin t; put t a 1; commit t; begin t; get t c; prepare t g").exit_code == 0
+    held = run_script(show_all)
+
+    var result = CommandResult {}
+    simulate(() => {
+      result = run_script("resize {size}; show space; begin t; put t z 1; commit t")
+    })
+
+    power_loss()
+
+    // The last size that the run gave is the one that lasts.
+    found = run_script("show space").stdout.lines()[0]
+    expect ["space: 5000 bytes of log", "space: {size} bytes of log"].has(found)
+    if result.stdout.contains("resize: done") { expect found == "space: {size} bytes of log" }
+    if result.stdout.contains("space:") { expect result.stdout.contains(found) }
+
+    is_written = run_script("show values").stdout.contains("z = 1")
+    if result.stdout.contains("t: committed") { expect is_written }
+    expect run_script("begin t; delete t z; commit t").exit_code == 0
+    expect run_script(show_all) == held
   })
 }
