@@ -93,6 +93,13 @@ spec fn is_repaired(before: Engine, id: Str, after: Ledger) -> Bool {
   }
 }
 
+// Only a resize changes the log's size. What a restart finds is left to `is_restored`.
+spec fn may_have_size(before: Store, statement: Statement, after: Store) -> Bool {
+  after.capacity() == before.capacity()
+    or (statement is :resize(capacity) and after.capacity() == capacity)
+    or statement is :restart
+}
+
 // No stalled statement has changed, but for dropping those that were to be prepared as `id`.
 spec fn drops_only(before: Backlog, id: Str, after: Backlog) -> Bool {
   every session: Text, number: Int {
@@ -101,10 +108,11 @@ spec fn drops_only(before: Backlog, id: Str, after: Backlog) -> Bool {
   }
 }
 
-// The same ledger and the same locks for each promise, with no session left.
+// The same ledger, the same size of log and the same locks for each promise, with no session left.
 spec fn is_restored(before: Engine, after: Engine) -> Bool {
   opaque
   history.are_alike(before.store.ledger, after.store.ledger)
+    and after.store.capacity() == before.store.capacity()
     and after.transactions.is_empty()
     and every id: Text, key: Text {
       after.locks.mode(:promise(id), key) == before.locks.mode(:promise(id), key)
@@ -237,6 +245,8 @@ pub fn Engine.execute(edit self, statement: Statement, edit replies: Replies) {
       and kept.is_contradicted
   }
 
+  claim may_have_size(old @store, statement, @store)
+
   @answer(statement, edit replies)
   if statement is :restart { return }  // It leaves nobody waiting.
   @resume_waiters(edit replies)
@@ -300,6 +310,17 @@ fn Engine.answer(edit self, statement: Statement, edit replies: Replies) {
     } else {
       identical(@store.ledger, old @store.ledger)
     }
+  }
+
+  claim may_have_size(old @store, statement, @store)
+
+  // A resize that isn't refused gives the log its size. None touches the ledger or a session.
+  claim if statement is :resize(capacity) {
+    identical(self, Engine { ..old self, store: @store })
+      and identical(@store.ledger, old @store.ledger)
+      and if succeeds and not Replies.refuse called {
+        @store.capacity() == capacity and @store.free() == @store.available()
+      }
   }
 
   // Only a session's work, a decision or a repair changes a value. So a late verdict changes none.
@@ -380,6 +401,7 @@ fn Engine.submit(edit self, session: Str, action: Action, edit replies: Replies)
 
 fn Engine.resume_waiters(edit self, edit replies: Replies) {
   claim only_adds_promises(old @store.ledger, @store.ledger)
+  claim @store.capacity() == old @store.capacity()
   claim if old replies.status == :contradicted { replies.status == :contradicted }
 
   while @waits.next_ready(@locks) is some(session) {
@@ -403,6 +425,7 @@ fn Engine.cancel(edit self, session: Str, edit replies: Replies) {
 // Performs an action or refuses it. Returns false if the session has to wait instead.
 fn Engine.attempt(edit self, session: Str, action: Action, edit replies: Replies) -> Bool {
   claim only_adds_promises(old @store.ledger, @store.ledger)
+  claim @store.capacity() == old @store.capacity()
   claim if old replies.status == :contradicted { replies.status == :contradicted }
   claim if succeeds and action is :prepare(id) and not Replies.refuse called {
     is_promised(old @transactions, session, @store.ledger, id)
@@ -430,6 +453,7 @@ fn Engine.attempt(edit self, session: Str, action: Action, edit replies: Replies
 
 fn Engine.wait(edit self, session: Str, key: Str, mode: Mode, edit replies: Replies) {
   claim only_adds_promises(old @store.ledger, @store.ledger)
+  claim @store.capacity() == old @store.capacity()
 
   blockers = @locks.blockers(:session(session), key, mode)
   @waits.add(session, key, mode)
@@ -449,6 +473,7 @@ fn Engine.count_waits(edit self, record: Record, edit replies: Replies) {
   claim identical(@store.ledger.forced, old @store.ledger.forced)
   claim keeps_values(old @store.ledger, @store.ledger)
   claim replies.status == old replies.status
+  claim @store.capacity() == old @store.capacity()
   claim every id: Text, serial: Serial {
     @store.ledger.traces.exposed.has(id, serial)
       == (old @store.ledger).traces.exposed.has(id, serial)
@@ -472,6 +497,7 @@ fn Engine.perform(edit self, session: Str, action: Action, edit replies: Replies
   require @transactions.has(session) == (action is not :begin)
   proved require may_perform(@locks, session, action)
   claim only_adds_promises(old @store.ledger, @store.ledger)
+  claim @store.capacity() == old @store.capacity()
   claim if old replies.status == :contradicted { replies.status == :contradicted }
 
   // A transaction's writes are just those that its session has asked for.
@@ -616,6 +642,7 @@ fn Engine.commit(edit self, session: Str, edit replies: Replies) {
 // A refusal is a vote against committing, so it rolls the transaction back.
 fn Engine.prepare(edit self, session: Str, id: Str, edit replies: Replies) {
   claim only_adds_promises(old @store.ledger, @store.ledger)
+  claim @store.capacity() == old @store.capacity()
   claim if old replies.status == :contradicted { replies.status == :contradicted }
   claim every other: Text, key: Text {
     pending_write(@transactions, other, key)
@@ -677,6 +704,7 @@ fn Engine.prepare(edit self, session: Str, id: Str, edit replies: Replies) {
 fn Engine.hear_verdict(edit self, id: Str, verdict: Outcome, edit replies: Replies) {
   claim never uses files except [Store.settle]
   claim if fails { Store.settle failed }
+  claim @store.capacity() == old @store.capacity()
   claim every other: Text { keeps_forced(old @store.ledger, @store.ledger, other) }
 
   subject = "verdict {id}"
@@ -750,6 +778,7 @@ fn Engine.cancel_prepares(edit self, id: Str, edit replies: Replies) {
 fn Engine.force(edit self, id: Str, outcome: Outcome, edit replies: Replies) {
   claim never uses files except [Store.settle]
   claim if fails { Store.settle failed }
+  claim @store.capacity() == old @store.capacity()
   claim every other: Text { keeps_forced(old @store.ledger, @store.ledger, other) }
 
   if not @store.ledger.promises.has(id) {
@@ -763,6 +792,7 @@ fn Engine.force(edit self, id: Str, outcome: Outcome, edit replies: Replies) {
 fn Engine.dismiss(edit self, id: Str, edit replies: Replies) {
   claim never uses files except [Store.settle]
   claim if fails { Store.settle failed }
+  claim @store.capacity() == old @store.capacity()
   claim every other: Text {
     other == id or keeps_forced(old @store.ledger, @store.ledger, other)
   }
@@ -780,6 +810,7 @@ fn Engine.dismiss(edit self, id: Str, edit replies: Replies) {
 
 fn Engine.repair(edit self, id: Str, edit replies: Replies) {
   claim only_adds_promises(old @store.ledger, @store.ledger)
+  claim @store.capacity() == old @store.capacity()
   claim if succeeds and not Replies.refuse called {
     is_repaired(old self, id, @store.ledger)
   } else {

@@ -61,9 +61,13 @@ pub fn create(folder: Path, capacity: Capacity) {
 
 // The caller has to keep other runs out of the folder.
 pub fn Store.open(folder: Path) -> Store {
-  // If the file reads as a Store left it, it's accepted, and gives that Store's ledger.
+  // If the file reads as a Store left it, it's accepted, and gives that Store's ledger and size.
   claim every before: Store {
-    if was_read_back(before) { succeeds and history.are_alike(before.ledger, result.ledger) }
+    if was_read_back(before) {
+      succeeds
+        and history.are_alike(before.ledger, result.ledger)
+        and result.log.capacity == before.log.capacity
+    }
   }
 
   (log, contents) = log_file.open(folder)
@@ -113,6 +117,7 @@ pub fn Store.add(edit self, record: Record) {
   claim if succeeds { ledger.values_follow(old @ledger, record, @ledger) }
   claim if succeeds { ledger.traces_follow(old @ledger, record, @ledger) }
   claim identical(@ledger.forced, old @ledger.forced)
+  claim @log.capacity == old @log.capacity
 
   // It's refused for lack of room just when there's none. Otherwise only the disk can stop it.
   claim (fails Refusal.no_room(_, _)) == not has_room(old @log.capacity, old @ledger, record)
@@ -143,6 +148,7 @@ pub fn Store.add(edit self, record: Record) {
 // Saves a step in the space that was reserved for it.
 pub fn Store.settle(edit self, id: Str, step: Step) {
   proved require @ledger.accepts(:settled(id, step))
+  claim @log.capacity == old @log.capacity
 
   // Only a write to the log can make it fail. It needs no checkpoint, and so no new disk space.
   claim if fails { LogFile.append failed }
@@ -179,6 +185,18 @@ pub fn Store.checkpoint(edit self) {
 
 // Checkpoints into a log of the given size, if the promises can still be kept in it.
 pub fn Store.resize(edit self, capacity: Capacity) {
+  claim identical(@ledger, old @ledger)
+  claim if succeeds { @log.capacity == capacity and @log.used == @carried }
+  claim @log.capacity == capacity or @log.capacity == old @log.capacity
+
+  // It's refused as too small just when it is. Otherwise only saving the file can stop it.
+  spec least_size = carried_for(old @ledger) + old @ledger.reserved
+  claim (fails Refusal.too_small(_)) == (capacity < least_size)
+  claim if fails { capacity < least_size or Store.rewrite failed }
+
+  // The file is never replaced by one in which a promise couldn't be kept.
+  claim before log_file.rewrite(_, size, _) { size >= least_size }
+
   least = @carried + @ledger.reserved
   if capacity < least { fail Refusal.too_small(least) }
   @rewrite(capacity)
