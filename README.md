@@ -94,6 +94,25 @@ repeat decides the new transaction.
 | 3 | The disk failed, the file is damaged, or a reply couldn't be written |
 | 4 | A verdict contradicted a forced outcome. This outranks 1 |
 
+## Resizing the log
+
+`resize SIZE` makes the log larger or smaller, from 1 byte to 1G, and the file with it:
+
+    resize 64M
+    resize: done, from 4194304 to 67108864 bytes
+
+It does all that a checkpoint does, and never waits. Open transactions and waiting sessions go on,
+and the new size applies to their commits and prepares. It's refused in two cases:
+
+- The size is less than what `show space` gives as carried and reserved, so that a promise or a
+  forced outcome couldn't be finished. The reply gives the least size that would do. A log of just
+  that size has no room for new work until something finishes.
+- The file can't be saved. The log may then have either size, and `show space` tells which.
+
+As for a checkpoint, the disk needs room for the new file beside the old one, even to shrink it, and
+each is held in memory in turn. A crash may leave the unfinished file in the folder, under a hidden
+name, until the next checkpoint or resize.
+
 ## Tracing and repair
 
 Here a new price is wrongly forced to abort, and an order copies the old one. The repair restores
@@ -209,14 +228,19 @@ rewrite. Recovery assumes that a power cut doesn't damage bytes that a write lef
 - A repair that isn't refused gives the "should have been" value to just the suspect keys that
   nothing has written since the force, and none of those is locked. One that's refused changes no
   value, promise, forced outcome or trace.
+- Only a resize changes the log's size. One that isn't refused gives it the size that was asked for,
+  with nothing left to be freed, and any other leaves the old size or the new one. Neither changes a
+  value, promise, forced outcome, trace, lock, open transaction or stalled statement.
+- The store refuses a size as too small just when it's less than the undecided transactions' records
+  and all that's reserved, and a resize never writes a file with so small a log.
 
 **Proved,** of restarts and checkpoints:
 - The snapshot and the records that were handed to the file always lead to the state that's in
-  memory, through any number of checkpoints.
+  memory, through any number of checkpoints and resizes.
 - If the file gives those back, then recovery, at a `restart` or in a new run, accepts them. It
   restores the same values, promises, locks of promises, forced outcomes, counts of blocked
   requests, reserved space, suspect keys, exposures of promises and keys that are unwritten since a
-  force, and leaves no transaction open.
+  force, and leaves no transaction open. If the file gives back the log's size, that's kept too.
 - Opening the file, in a new run, at a `restart` or after a checkpoint, syncs its folder.
 
 These proofs stop at the file. They don't cover its framing and checksums, or what the disk holds
@@ -225,19 +249,22 @@ after a crash or a failed write. A claim about a call's result doesn't cover a p
 **Checked at run time:**
 - That a step's record fits in the space reserved for it.
 - That a file's checksums, records, locks and reservations are consistent when it's opened.
-- That a checkpoint reads back as it was written, or, if it failed, that the file still holds the
-  same state, and that its log has the reserved room. The proofs above rely on this check.
+- That a checkpoint or a resize reads back as it was written, or, if it failed, that the file still
+  holds the same state, and that its log has the right size and the reserved room. The proofs above
+  rely on this check.
 
 **Only tested:**
 - That the file gives back what was saved, and that a change that a crash interrupts is made whole
   or not at all. Simulations kill the program, cut the power and fail the disk.
 - That a promise survives a power cut after a checkpoint that died or failed at any of its steps.
+- That a crash or a failing disk in a resize leaves the old size or the new one and loses nothing,
+  and that a size that was reported survives a power cut.
 - That a damaged file is refused, and that the files of earlier builds still open.
 - What a read returns, that a session keeps its shared locks to its end, waiting, that a session's
   statements are each run once and in order, deadlocks, the ranking, that the engine refuses only
   what it should, and the replies, including the damage report. A plain model is compared with the
-  engine after each statement of random scripts, in roomy and cramped logs and on a disk that's
-  sometimes full.
+  engine after each statement of random scripts, in roomy, cramped and resized logs and on a disk
+  that's sometimes full.
 - That a session keeps its exposure while it waits and while others work, who a report names as a
   key's last writer, entanglement, and a repair's other refusals. The model covers these too,
   through restarts and checkpoints.
