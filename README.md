@@ -201,7 +201,8 @@ rewrite. Recovery assumes that a power cut doesn't damage bytes that a write lef
 
 ## What's proved, and what isn't
 
-**Proved,** of the engine between restarts:
+**Proved,** of the engine between restarts. Each rule is about what a statement itself does. Waiting
+sessions that it lets go on may then change more.
 - No statement ends or changes a prepared transaction, other than its own verdict or forced outcome.
 - A prepare that isn't refused promises exactly its session's writes. It takes over exactly the locks
   that the session held, and keeps exactly those until it's decided.
@@ -209,9 +210,9 @@ rewrite. Recovery assumes that a power cut doesn't damage bytes that a write lef
   A commit that isn't refused makes all of its session's writes. A verdict that comes after a forced
   outcome makes none.
 - An abort of an id that's neither undecided nor on record is refused just when no prepare of it is
-  stalled. Until a session resumes, it changes no value, promise or count. It leaves no such prepare
-  stalled, drops no stalled statement of another transaction, and rolls back each open transaction
-  that such a prepare would have ended.
+  stalled. Otherwise it drops every such prepare, and rolls back each open transaction that one of
+  them would have ended. It changes no value, promise or count, and drops no stalled statement of
+  another transaction.
 - A session holds a key when it reads it, and holds it exclusively for as long as it has an
   unfinished write to it. Nobody else holds a key that's held exclusively.
 - The log always has the reserved room for every step that's still to come. Saving a verdict, a
@@ -220,7 +221,7 @@ rewrite. Recovery assumes that a power cut doesn't damage bytes that a write lef
   reservation, beside the undecided transactions' records and all that's reserved.
 - A forced outcome lists each of the promise's writes once, with the value that it had to replace,
   and stays on record with that list until it's dismissed. A verdict that contradicts it is marked
-  on that record and in the run's status, unless the disk fails.
+  on that record, unless the disk fails. The DAMAGE reply and exit code 4 are only tested.
 - A `get` of a suspect key exposes its transaction, unless it reads its own write. A commit leaves
   the keys that it wrote suspect for just the outcomes that it's exposed to. A prepare passes its
   exposure to the promise, whose keys become suspect for those outcomes when a verdict or a force
@@ -228,30 +229,34 @@ rewrite. Recovery assumes that a power cut doesn't damage bytes that a write lef
 - A repair that isn't refused gives the "should have been" value to just the suspect keys that
   nothing has written since the force, and none of those is locked. One that's refused changes no
   value, promise, forced outcome or trace.
-- Only a resize changes the log's size. One that isn't refused gives it the size that was asked for,
-  with nothing left to be freed, and any other leaves the old size or the new one. Neither changes a
-  value, promise, forced outcome, trace, lock, open transaction or stalled statement.
+- Only a resize changes the log's size. A resize changes no value, promise, forced outcome, trace,
+  lock, open transaction or stalled statement. One that's done leaves nothing to be freed. The size
+  that it leaves is checked at run time, as below.
 - The store refuses a size as too small just when it's less than the undecided transactions' records
   and all that's reserved, and a resize never writes a file with so small a log.
 
 **Proved,** of restarts and checkpoints:
 - The snapshot and the records that were handed to the file always lead to the state that's in
   memory, through any number of checkpoints and resizes.
-- If the file gives those back, then recovery, at a `restart` or in a new run, accepts them. It
-  restores the same values, promises, locks of promises, forced outcomes, counts of blocked
-  requests, reserved space, suspect keys, exposures of promises and keys that are unwritten since a
-  force, and leaves no transaction open. If the file gives back the log's size, that's kept too.
+- If the file gives back what was saved, a `restart` or a new run accepts it, and has no transaction
+  open. It has the same values, promises with their locks, forced outcomes, counts of blocked
+  requests, log size and reserved space. Each trace has the same suspect keys, the same exposed
+  promises and the same keys that nothing has written since the force.
 - Opening the file, in a new run, at a `restart` or after a checkpoint, syncs its folder.
 
 These proofs stop at the file. They don't cover its framing and checksums, or what the disk holds
-after a crash or a failed write. A claim about a call's result doesn't cover a panic.
+after a crash or a failed write. Nor do they cover a statement that panics or runs out of memory.
+
+**Don't move or replace a store while a run has it.** Nothing proves or checks that `DIR/store` is
+still the run's own file when it checkpoints, resizes or restarts. If another store has taken that
+path, the run can overwrite it without warning (REVIEWS.md, bug 1).
 
 **Checked at run time:**
 - That a step's record fits in the space reserved for it.
 - That a file's checksums, records, locks and reservations are consistent when it's opened.
-- That a checkpoint or a resize reads back as it was written, or, if it failed, that the file still
-  holds the same state, and that its log has the right size and the reserved room. The proofs above
-  rely on this check.
+- That after each checkpoint or resize, the file reads back as it was written, with the size that
+  was asked for and the reserved room. If saving it failed, the file has to hold the same state, in
+  a log of the old size or the new. Otherwise the run stops. The proofs above rely on this check.
 
 **Only tested:**
 - That the file gives back what was saved, and that a change that a crash interrupts is made whole
@@ -265,9 +270,10 @@ after a crash or a failed write. A claim about a call's result doesn't cover a p
   what it should, and the replies, including the damage report. A plain model is compared with the
   engine after each statement of random scripts, in roomy, cramped and resized logs and on a disk
   that's sometimes full.
-- That a session keeps its exposure while it waits and while others work, who a report names as a
-  key's last writer, entanglement, and a repair's other refusals. The model covers these too,
-  through restarts and checkpoints.
+- That each force starts a trace, that a session keeps its exposure while it waits and while others
+  work, and who a report names as a key's last writer. That a repair is refused for an outcome that's
+  uncontradicted, confirmed or entangled. The model covers these too, through restarts and
+  checkpoints.
 - That a transaction whose prepare was canceled is never promised or written later, and that the
   other transactions and their places in line are left alone. Aborts are sent at random times to
   clients that don't wait for their replies.
