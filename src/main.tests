@@ -1,8 +1,8 @@
 // These tests run the real main on a simulated machine.
 import sim
 import server/scenarios {
-  CommandResult, check_all_or_nothing, check_concurrent, power_loss, read_file_bytes, run_command,
-  start_command, wait_for, write_file,
+  CommandResult, HostProcess, check_all_or_nothing, check_concurrent, main_host, power_loss,
+  read_file_bytes, run_command, start_command, wait_for, write_file,
 }
 
 // Runs a test's commands on a machine that has an empty store in db.
@@ -619,5 +619,40 @@ test "whatever fails, a resize leaves the old size or the new, and loses nothing
     if result.stdout.contains("t: committed") { expect is_written }
     expect run_script("begin t; delete t z; commit t").exit_code == 0
     expect run_script(show_all) == held
+  })
+}
+
+fn move(from: Path, to: Path) {
+  main_host().edit_disk(disk => {
+    with Fs, Disk, FileInfo, FileControl = edit disk {
+      expect Fs.rename(:path(from), :path(to)) is :done
+    }
+  })
+}
+
+// Starts a run that stays open, and returns once it has answered the statements.
+fn start_run(store: Str, statements: Str) -> HostProcess {
+  process = start_command("run {store}")
+  process.type_text(statements.replace("; ", "\n") + "\nshow locks\n")
+  wait_for(1m, () => process.stdout().contains("locks: "))
+  process
+}
+
+// Sends a run its last statements, and returns its exit code.
+fn finish_run(process: HostProcess, statements: Str) -> Int? {
+  process.type_text(statements.replace("; ", "\n") + "\n")
+  process.close_input()
+  process.wait_for_exit(10m)
+}
+
+test "a resize goes to the run's own store, though another has taken its path" with scenarios {
+  with_store(() => {
+    first = start_run("db", "")
+    move("db", "old")
+    expect run_command("init db --log-size 1000").exit_code == 0
+    expect run_script("begin t; put t b 2; prepare t g").exit_code == 0
+    expect finish_run(first, "resize 8K") == 0
+    expect run_script("verdict g commit") == replied(0, ["verdict g: committed"])
+    expect run_script("show space", store: "old").stdout.starts_with("space: 8192 bytes")
   })
 }
