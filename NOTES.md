@@ -28,6 +28,7 @@ None.
     checkpoints, restarts and crashes.
 15. A crash or a disk failure during a resize leaves the old size or the new one, and loses nothing
     that was acknowledged.
+16. A run never changes any store but the one that it opened. README.md gives the limits of this.
 
 ## Other rules that a user would notice
 - A commit or a prepare that's refused rolls its transaction back. A transaction that's larger than

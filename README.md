@@ -91,7 +91,7 @@ repeat decides the new transaction.
 | 0 | Everything was done |
 | 1 | A statement was refused, or the script left a transaction open |
 | 2 | The command or a line of the script is wrong, or the store is missing or in use |
-| 3 | The disk failed, the file is damaged, or a reply couldn't be written |
+| 3 | The disk failed, the file is damaged, moved or replaced, or a reply couldn't be written |
 | 4 | A verdict contradicted a forced outcome. This outranks 1 |
 
 ## Resizing the log
@@ -199,6 +199,17 @@ that copies on write, such as Btrfs or ZFS. All the data is also held in memory,
 rewrites all of it. So if promises take nearly all of the log, nearly every commit or wait costs a
 rewrite. Recovery assumes that a power cut doesn't damage bytes that a write left as they were.
 
+## Moving and linking a store
+
+A run keeps to the store that it opened. If its folder is moved, or a link to the folder or the file
+is pointed elsewhere, it goes on with its own store. If the file itself is moved, removed or
+replaced, the run stops at its next change or restart, with exit code 3 and "the store was moved or
+replaced". Its own file has all that it acknowledged, and the other is untouched.
+
+**One swap can't be ruled out.** A checkpoint or a resize checks the file and then renames a new one
+over it. A file that's moved in between those two steps is lost. So end a run before you put another
+file in its folder.
+
 ## What's proved, and what isn't
 
 **Proved,** of the engine between restarts. Each rule is about what a statement itself does. Waiting
@@ -247,12 +258,9 @@ sessions that it lets go on may then change more.
 These proofs stop at the file. They don't cover its framing and checksums, or what the disk holds
 after a crash or a failed write. Nor do they cover a statement that panics or runs out of memory.
 
-**Don't move or replace a store while a run has it.** Nothing proves or checks that `DIR/store` is
-still the run's own file when it checkpoints, resizes or restarts. If another store has taken that
-path, the run can overwrite it without warning (REVIEWS.md, bug 1).
-
 **Checked at run time:**
 - That a step's record fits in the space reserved for it.
+- That the file is still the run's own, before each record, checkpoint, resize and restart.
 - That a file's checksums, records, locks and reservations are consistent when it's opened.
 - That after each checkpoint or resize, the file reads back as it was written, with the size that
   was asked for and the reserved room. If saving it failed, the file has to hold the same state, in
@@ -277,4 +285,5 @@ path, the run can overwrite it without warning (REVIEWS.md, bug 1).
 - That a transaction whose prepare was canceled is never promised or written later, and that the
   other transactions and their places in line are left alone. Aborts are sent at random times to
   clients that don't wait for their replies.
+- That a run spares a store that takes its place, at any step of a resize but the last.
 - Parsing, the exit codes, and that only one run has the store at a time.

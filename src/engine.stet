@@ -1,14 +1,15 @@
 // Runs statements under strict two-phase locking. A transaction's writes stay in memory until it
 // commits or is prepared, so rolling one back only takes forgetting it.
 //
-// A statement that's refused gets a reply. If a call fails, it's the disk that has failed, and the
-// Engine has to be dropped.
+// A statement that's refused gets a reply. If a call fails, the disk has failed or the store
+// has been moved, and the Engine has to be dropped.
 import ./backlog { Backlog }
 import ./history
 import ./ledger { Ledger, Outcome, Record, Step, Value, Work, Writes }
 import ./locks { Held, LockTable, Mode, Owner }
 import ./log_file { Capacity, Damaged }
 import ./marks { Marks }
+import ./own_file { OwnFile }
 import ./ranking
 import ./replies { Replies }
 import ./reports
@@ -154,7 +155,7 @@ proof fn records_same_locks(before: Engine, state: Ledger) {
   }
 }
 
-pub fn Engine.open(folder: Path) -> Engine {
+pub fn Engine.open(take file: OwnFile) -> Engine {
   // Whenever an engine is stopped between statements, the next one takes up where it left off.
   claim every before: Engine {
     if store.was_read_back(before.store) { succeeds and is_restored(before, result) }
@@ -162,7 +163,7 @@ pub fn Engine.open(folder: Path) -> Engine {
 
   claim if succeeds { log_file.open returned _ }
 
-  store = Store.open(folder)
+  store = Store.open(file)
   prove every before: Engine {
     if history.are_alike(before.store.ledger, store.ledger) {
       are_compatible(store.ledger.promises) and every id: Text, key: Text {
@@ -384,7 +385,7 @@ fn Engine.restart(edit self, edit replies: Replies) {
   claim if succeeds { log_file.open returned _ }
 
   lost = @transactions.keys().sorted()
-  self = Engine.open(@store.folder)
+  self = Engine.open(@store.take_file())
   for session in lost { replies.say("{session}: rolled back by the restart") }
   replies.say("restart: done")
 }

@@ -1,13 +1,16 @@
 import ./engine { Engine }
 import ./log_file { Capacity }
+import ./own_file { OwnFile }
 import ./replies { Replies }
 import ./script
 import ./store
 
 pub fn new_engine(log_size: Capacity = 10_000) -> Engine {
   store.create("db", log_size)
-  Engine.open("db")
+  open_engine()
 }
+
+pub fn open_engine() -> Engine { Engine.open(OwnFile.open("db")) }
 
 // Runs statements that have "; " between them, and returns the lines of their replies.
 pub fn play(edit engine: Engine, statements: Str) -> List<Text> {

@@ -14,6 +14,7 @@
 // crossing the snapshot. A crash may leave the mark behind the log, or torn, but never ahead.
 import io
 import ./frames
+import ./own_file { OwnFile }
 
 const magic = "prepared store 2\n"
 const unmarked_magic = "prepared store 1\n"  // Such a file has no mark until its next checkpoint.
@@ -31,8 +32,8 @@ pub data Damaged { problem: Text }
 
 pub data Contents { snapshot: List<u8>, records: List<Payload> }
 
+// What an OwnFile holds, and where its next record goes.
 pub type LogFile {
-  file: io.File,
   has_mark: Bool,
   start: Size,  // the log's offset in the file
   pub readonly capacity: Capacity,
@@ -50,17 +51,15 @@ pub spec fn are_alike(a: LogFile, b: LogFile) -> Bool {
 // Returns how much of the log a record takes.
 pub fn space_for(record: [u8]) -> Int { frames.header_size + record.size }
 
-fn path_in(folder: Path) -> Path { "{folder}/store" }
-
 // Makes the file, and fails if there already is one.
 pub fn create(folder: Path, capacity: Capacity, contents: Contents) {
-  io.save_new(path_in(folder), image(capacity, contents))
+  own_file.create(folder, image(capacity, contents))
 }
 
 // Replaces the file. Whether or not this succeeds, either file may have the name afterward, so an
 // open LogFile has to be opened again.
-pub fn rewrite(folder: Path, capacity: Capacity, contents: Contents) {
-  io.save(path_in(folder), image(capacity, contents))
+pub fn rewrite(edit file: OwnFile, capacity: Capacity, contents: Contents) {
+  file.replace(image(capacity, contents))
 }
 
 fn image(capacity: Capacity, contents: Contents) -> List<u8> {
@@ -84,16 +83,17 @@ fn mark_in(bytes: [u8]) -> Size? {
 }
 
 // Reads the file, and cleans up after a crash. All that it returns is durable.
-pub fn open(folder: Path) -> (LogFile, Contents) {
+pub fn open(own: OwnFile) -> (LogFile, Contents) {
   claim if succeeds {
     result.0.snapshot == result.1.snapshot and result.0.records == result.1.records
   }
 
   // Records that are added to a file whose name isn't on the disk would be lost with that name.
-  claim if succeeds { io.sync(folder) returned _ }
+  claim if succeeds { io.Folder.sync returned _ }
 
-  file = io.open_to_write(path_in(folder), create: false)
-  io.sync(folder)  // A checkpoint may have been interrupted just after its rename.
+  own.check_name()
+  own.sync_name()  // A checkpoint may have been interrupted just after its rename.
+  file = own.handle
   bytes = file.read_all()
   has_mark = bytes.starts_with(magic.bytes)
   if not has_mark and not bytes.starts_with(unmarked_magic.bytes) {
@@ -121,7 +121,6 @@ pub fn open(folder: Path) -> (LogFile, Contents) {
 
   contents = Contents { snapshot: copy head[capacity_size..], records }
   log = LogFile {
-    file,
     has_mark,
     start,
     capacity,
@@ -158,19 +157,21 @@ fn repair_end(file: io.File, bytes: [u8], last: Size, end: Size) {
 
 // Adds a record durably. If this fails, the record may or may not be there when the file is next
 // opened, and nothing more may be added until then.
-pub fn LogFile.append(edit self, record: Payload) {
+pub fn LogFile.append(edit self, own: OwnFile, record: Payload) {
   proved require @used + space_for(record) <= @capacity
   claim if succeeds { io.File.sync returned _ }
   claim @capacity == old @capacity and @snapshot == old @snapshot
   claim @records == if succeeds { old @records + [record] } else { old @records }
   claim @used == if succeeds { old @used + space_for(record) } else { old @used }
 
+  own.check_name()
+  file = own.handle
   at = @start + @used
   end = at + space_for(record)
-  @file.write_at(at, frames.encode(at, record))
-  @file.sync()
-  @file.write_at(end, frames.encode(end, []))
-  if @has_mark { @file.write_at(magic.size, mark(end - @start)) }
+  file.write_at(at, frames.encode(at, record))
+  file.sync()
+  file.write_at(end, frames.encode(end, []))
+  if @has_mark { file.write_at(magic.size, mark(end - @start)) }
   @used += space_for(record)
   @records = proof_only(@records + [record])
 }

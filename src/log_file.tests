@@ -5,34 +5,41 @@ with Fs, Disk, FileInfo, FileControl = FakeDisk.new()
 
 fn payload(text: Str) -> Payload { copy text.bytes }
 
+fn db() -> OwnFile { OwnFile.open("db") }
+
 fn new_log(capacity: Capacity, records: [Text]) -> LogFile {
   io.make_folders("db")
   create("db", capacity, Contents { snapshot: copy "snapshot".bytes, records: [] })
-  var log = open("db").0
-  for record in records { log.append(payload(record)) }
+  var log = open(db()).0
+  for record in records { log.append(db(), payload(record)) }
   log
 }
 
-fn saved_records() -> List<Text> { open("db").1.records.map(record => record.utf8_lossy()) }
+fn rewrite_db(capacity: Capacity, contents: Contents) {
+  var file = db()
+  rewrite(edit file, capacity, contents)
+}
+
+fn saved_records() -> List<Text> { open(db()).1.records.map(record => record.utf8_lossy()) }
 
 test "records read back in order, up to the log's last byte" {
   expect new_log(38, ["one", "two"]).used == 38
   expect saved_records() == ["one", "two"]
-  expect open("db").1.snapshot == "snapshot".bytes
+  expect open(db()).1.snapshot == "snapshot".bytes
 }
 
 test "a rewrite replaces the snapshot and the records" {
   _ = new_log(100, ["one", "two"])
-  rewrite("db", 100, Contents { snapshot: [], records: [payload("two")] })
-  (log, contents) = open("db")
+  rewrite_db(100, Contents { snapshot: [], records: [payload("two")] })
+  (log, contents) = open(db())
   expect log.used == 19 and contents == Contents { snapshot: [], records: [payload("two")] }
 }
 
 test "a record can be added on a full disk" {
   _ = new_log(10_000, [])
   Fs.free_bytes = 0
-  var log = open("db").0
-  log.append(payload("x".repeat(9000)))
+  var log = open(db()).0
+  log.append(db(), payload("x".repeat(9000)))
   expect saved_records().size == 1
 }
 
@@ -41,19 +48,18 @@ test "a power cut loses at most the record that was being added" {
   var log = new_log(20_000, ["one"])
   Disk.power_loss_after = each(0..4)
   is_acknowledged = {
-    log.append(payload(long))
+    log.append(db(), payload(long))
     true
   } catch _ {
     false
   }
 
-  _ = take log
   Disk.restart(each(0..10))
 
   found = saved_records()
   expect found == ["one", long] or (found == ["one"] and not is_acknowledged)
-  log = open("db").0
-  log.append(payload("next"))
+  log = open(db()).0
+  log.append(db(), payload("next"))
   expect saved_records() == found + ["next"]
 }
 
@@ -61,8 +67,7 @@ test "a record whose sync failed is durable once it has been read" {
   long = "x".repeat(9000)
   var log = new_log(20_000, [])
   Fs.failing_syncs = 1
-  expect log.append(payload(long)) fails io.Error { .. }
-  _ = take log
+  expect log.append(db(), payload(long)) fails io.Error { .. }
 
   expect saved_records() == [long]
   Disk.restart(each(0..10))
@@ -92,8 +97,11 @@ fn is_whole_or_refused(bytes: [u8], records: [Text]) -> Bool {
 test "no stretch of damage costs a record without being reported" {
   var log = new_log(44, ["one"])
   earlier = io.read("db/store")
-  log.append(payload("two"))
-  if each(false, true) { rewrite("db", 44, open("db").1) }
+  log.append(db(), payload("two"))
+  if each(false, true) {
+    contents = open(db()).1
+    rewrite_db(44, contents)
+  }
 
   // The stretch reads as zeros, as ones, or in the log as it was before a write that the disk lost.
   whole = io.read("db/store")
@@ -110,7 +118,7 @@ test "no stretch of damage costs a record without being reported" {
 test "a mark that a crash left behind or tore is brought up to date" {
   var log = new_log(60, ["one"])
   earlier = io.read("db/store")
-  log.append(payload("two"))
+  log.append(db(), payload("two"))
   whole = io.read("db/store")
   torn_at = each(magic.size..magic.size + mark_size)
   io.save("db/store", concat([whole[..torn_at], earlier[torn_at..log.start], whole[log.start..]]))

@@ -5,6 +5,7 @@ import io
 import system
 import ./engine { Engine }
 import ./log_file { Damaged }
+import ./own_file { Moved, OwnFile }
 import ./replies { Replies }
 import ./script
 import ./store
@@ -58,10 +59,11 @@ fn init(folder: Path, log_size: Str) {
 fn run(folder: Path, file: Path?) -> u8 {
   var input = io.reader_or_stdin(file) catch e { fail unreadable(e) }
   _lock = io.lock("{folder}/", 0s) catch e { fail cannot_open(folder, e) }
-  var engine = Engine.open(folder) catch e {
+  var engine = Engine.open(OwnFile.open(folder)) catch e {
     fail match e {
       io.Error(error) => cannot_open(folder, error)
       Damaged(damage) => damaged(damage)
+      Moved(_) => moved()
     }
   }
 
@@ -84,6 +86,7 @@ fn run(folder: Path, file: Path?) -> u8 {
       fail match e {
         io.Error(error) => interrupted(line_number, error)
         Damaged(damage) => damaged(damage)
+        Moved(_) => moved()
       }
     }
 
@@ -130,6 +133,10 @@ fn cannot_open(folder: Path, error: io.Error) -> Stop {
 
 fn damaged(damage: Damaged) -> Stop {
   Stop { exit_code: broken, message: "the store's file is damaged: {damage.problem}" }
+}
+
+fn moved() -> Stop {
+  Stop { exit_code: broken, message: "the store was moved or replaced" }
 }
 
 fn interrupted(line_number: Int, error: io.Error) -> Stop {

@@ -1,10 +1,11 @@
 // Files whose checksums are right, but which no run could have left.
 import io
 import system { FakeDisk }
-import ./engine { Engine }
+import ./helpers { open_engine }
 import ./ledger { Work }
 import ./locks { Mode }
 import ./log_file { Capacity }
+import ./own_file { OwnFile }
 
 with Fs, Disk, FileInfo, FileControl = FakeDisk.new()
 
@@ -26,9 +27,9 @@ test "a file is refused if two of its promises have conflicting locks" {
   (first, second) = (each(Mode.all), each(Mode.all))
   save([promise("g", first), promise("h", second)])
   if first == :shared and second == :shared {
-    expect Engine.open("db") succeeds
+    expect open_engine() succeeds
   } else {
-    expect Engine.open("db") fails Damaged {
+    expect open_engine() fails Damaged {
       problem: "two prepared transactions have conflicting locks",
     }
   }
@@ -45,7 +46,7 @@ test "a file is refused if a record makes no sense after those before it" {
     Record.repaired("g"),
   )
   save([promise("g", :shared), last])
-  expect Engine.open("db") fails Damaged { problem: "its records contradict each other" }
+  expect open_engine() fails Damaged { problem: "its records contradict each other" }
 }
 
 test "a file is refused if its log has no room to finish a promise" {
@@ -54,17 +55,16 @@ test "a file is refused if its log has no room to finish a promise" {
   spare = each(-1, 0)
   save([record], needed + spare)
   if spare < 0 {
-    expect Engine.open("db") fails Damaged { problem: "its log has no room for what was promised" }
+    expect open_engine() fails Damaged { problem: "its log has no room for what was promised" }
   } else {
-    expect Engine.open("db") succeeds
+    expect open_engine() succeeds
   }
 }
 
 test "a record that can't be decoded gets the file refused, and isn't skipped" {
   save([])
-  var log = log_file.open("db").0
-  log.append([255])
-  expect Engine.open("db") fails Damaged {
-    problem: "it holds something that this version can't read",
-  }
+  file = OwnFile.open("db")
+  var log = log_file.open(file).0
+  log.append(file, [255])
+  expect open_engine() fails Damaged { problem: "it holds something that this version can't read" }
 }

@@ -1,7 +1,7 @@
 // Whole runs that trace and repair forced outcomes, with every reply.
 import io
 import system { FakeDisk }
-import ./engine { Engine }
+import ./helpers { open_engine }
 import ./replies { Replies }
 import ./script
 import ./store
@@ -11,7 +11,7 @@ with Fs, Disk, FileInfo, FileControl = FakeDisk.new()
 // Opens the store and runs statements. Returns the lines of their replies, and then the exit code.
 fn run(statements: [Str]) -> List<Text> {
   if not io.exists("db") { store.create("db", 10_000) }
-  var engine = Engine.open("db"), replies = Replies.new()
+  var engine = open_engine(), replies = Replies.new()
   for line in statements.join("; ").split_text("; ") {
     engine.execute(script.parse(line) else panic("a statement is missing"), edit replies)
   }

@@ -12,6 +12,7 @@ import io
 import ./history
 import ./ledger { Ledger, Record, Snapshot, Step, Work }
 import ./log_file { Capacity, Contents, Damaged, LogFile, Payload }
+import ./own_file { OwnFile }
 import ./recovery { Past, is_saved, reads_as, replay, still_saved }
 
 pub type Refusal =
@@ -20,7 +21,7 @@ pub type Refusal =
   | checkpoint_failed(reason: Text)
 
 pub type Store {
-  pub readonly folder: Path,
+  file: OwnFile?,  // none once a restart has taken it
   log: LogFile,
   pub readonly ledger: Ledger,
   pub readonly carried: Int,  // the log space that the promises' own records take
@@ -60,7 +61,7 @@ pub fn create(folder: Path, capacity: Capacity) {
 }
 
 // The caller has to keep other runs out of the folder.
-pub fn Store.open(folder: Path) -> Store {
+pub fn Store.open(take file: OwnFile) -> Store {
   // If the file reads as a Store left it, it's accepted, and gives that Store's ledger and size.
   claim every before: Store {
     if was_read_back(before) {
@@ -70,12 +71,17 @@ pub fn Store.open(folder: Path) -> Store {
     }
   }
 
-  (log, contents) = log_file.open(folder)
+  (log, contents) = log_file.open(file)
   (ledger, past) = replay(contents)
   check_room(log, ledger)
   carried = promise_records(ledger).sum(payload => log_file.space_for(payload))
-  Store { folder, log, ledger, carried, past }
+  Store { file, log, ledger, carried, past }
 }
+
+// Gives up the file, still open, for a restart. The Store then has to be dropped.
+pub fn Store.take_file(edit self) -> OwnFile { @file.take() else panic("it's only taken once") }
+
+fn own(file: OwnFile?) -> edit OwnFile { file else panic("a Store that's in use has its file") }
 
 fn check_room(log: LogFile, ledger: Ledger) {
   if log.used + ledger.reserved > log.capacity {
@@ -137,7 +143,7 @@ pub fn Store.add(edit self, record: Record) {
   if needed > @free() { @checkpoint() }
 
   spec was = self
-  @log.append(payload)
+  @log.append(own(@file), payload)
   @ledger.apply(record)
   if record is :prepared(_, _) { @carried += space }
   if record is :exposed_prepare(id, work, _) { @carried += carried_space(id, work) }
@@ -166,7 +172,7 @@ pub fn Store.settle(edit self, id: Str, step: Step) {
   if log_file.space_for(payload) > ledger.step_space(id) { panic("a step fits in its space") }
 
   spec was = self
-  @log.append(payload)
+  @log.append(own(@file), payload)
   if @ledger.promises.get(id) is some(work) { @carried -= carried_space(id, work) }
 
   @ledger.apply(record)
@@ -213,10 +219,12 @@ fn Store.rewrite(edit self, capacity: Capacity) {
   }
 
   var problem: Text? = none
-  log_file.rewrite(@folder, capacity, contents) catch e { problem = "{e.reason}" }
+  log_file.rewrite(edit own(edit @file), capacity, contents) catch io.Error(e) {
+    problem = "{e.reason}"
+  }
 
   // A rewrite can fail after its rename. Both files hold the same ledger, so either will do.
-  (log, found) = log_file.open(@folder)
+  (log, found) = log_file.open(own(@file))
   may_be_old_file = problem is not none and log.capacity == @log.capacity
   if log.capacity != capacity and not may_be_old_file {
     fail Damaged { problem: "its log has changed size" }

@@ -3,9 +3,11 @@ import ./ledger { Outcome, Value, Work }
 
 with Fs, Disk, FileInfo, FileControl = FakeDisk.new()
 
+fn open_store() -> Store { Store.open(OwnFile.open("db")) }
+
 fn new_store(capacity: Capacity) -> Store {
   create("db", capacity)
-  Store.open("db")
+  open_store()
 }
 
 fn commit_of(key: Str, value: Value) -> Record { :committed(Map.of_pairs([(copy key, value)])) }
@@ -16,13 +18,13 @@ test "commits survive reopening, with or without a checkpoint" {
   store.add(commit_of("b", :present("2")))
   if each(false, true) { store.checkpoint() }
   store.add(commit_of("a", :absent))
-  expect Store.open("db").ledger.values == Map.of_pairs([("b", "2")])
+  expect open_store().ledger.values == Map.of_pairs([("b", "2")])
 }
 
 test "a full log is emptied by a checkpoint" {
   var store = new_store(100)
   for i in 0..20 { store.add(commit_of("key{i}", :present("value"))) }
-  expect Store.open("db").ledger.values.size == 20
+  expect open_store().ledger.values.size == 20
 }
 
 test "a record that's larger than the log is refused" {
@@ -37,7 +39,7 @@ test "the store goes on after a checkpoint has failed" {
   Fs.free_bytes = 0
   expect store.checkpoint() fails Refusal.checkpoint_failed(_)
   store.add(commit_of("b", :present("2")))
-  expect Store.open("db").ledger.values == Map.of_pairs([("a", "1"), ("b", "2")])
+  expect open_store().ledger.values == Map.of_pairs([("a", "1"), ("b", "2")])
 }
 
 fn promise_of(id: Str) -> Record {
@@ -63,7 +65,7 @@ test "a promise and its reservation are carried through checkpoints" {
   store.checkpoint()
   expect store.free() == available
 
-  reopened = Store.open("db")
+  reopened = open_store()
   expect reopened.ledger.promises == promises and reopened.available() == available
   expect not reopened.ledger.values.has("g")
 }
@@ -73,13 +75,13 @@ test "every promise can be kept when both the log and the disk are full" {
   ids = fill(edit store)
   expect ids.size > 0
   Fs.free_bytes = 0
-  store = Store.open("db")
+  store = open_store()
   longest: List<Step> = [:traced_force(:commit), :verdict(:commit), :verdict(:abort), :dismiss]
   for step in if each(true, false) { longest } else { [:verdict(:commit)] } {
     for id in ids { store.settle(id, step) }
   }
 
-  expect Store.open("db").ledger.values.keys() == ids
+  expect open_store().ledger.values.keys() == ids
   expect store.available() == store.capacity()
 }
 
@@ -108,7 +110,7 @@ test "a forced outcome is carried through checkpoints, with what's left of its r
   store.settle("g", :verdict(:commit))
   if each(false, true) { store.checkpoint() }
 
-  reopened = Store.open("db")
+  reopened = open_store()
   changes = [ledger.Change { key: "g", before: :absent, promised: :present("1") }].list()
   expect reopened.ledger.forced["g"]
     == ledger.Forced { outcome: :abort, changes, is_contradicted: true }
@@ -135,7 +137,7 @@ test "a checkpoint that fails doesn't go on with a log of another size" {
 fn expect_promise_to_survive(take store: Store) {
   store.add(promise_of("g"))
   Disk.restart(each(0..10))
-  reopened = Store.open("db")
+  reopened = open_store()
   expect reopened.ledger.promises.has("g") and reopened.ledger == store.ledger
   expect reopened.capacity() == store.capacity()
 }
@@ -149,7 +151,7 @@ test "a promise survives a power cut after a checkpoint whose rename couldn't be
   expect io.read("db/store") != earlier
 
   Fs.syncs_before_failure = none
-  expect_promise_to_survive(Store.open("db"))
+  expect_promise_to_survive(open_store())
 }
 
 // More than it takes to make a store, or to checkpoint one.
@@ -164,7 +166,7 @@ test "wherever a run dies in a checkpoint, the next run's promise survives a pow
   expect Fs.changes_tried - before < max_changes
 
   with Fs, Disk, FileInfo, FileControl = Disk.at_snapshot() {
-    expect_promise_to_survive(Store.open("db"))
+    expect_promise_to_survive(open_store())
   }
 }
 
@@ -175,7 +177,7 @@ test "wherever the making of a store dies, its first promise survives a power cu
 
   with Fs, Disk, FileInfo, FileControl = Disk.at_snapshot() {
     if not io.exists("db/store") { create("db", 1000) }
-    expect_promise_to_survive(Store.open("db"))
+    expect_promise_to_survive(open_store())
   }
 }
 
@@ -184,7 +186,7 @@ test "whichever step of a checkpoint fails, the same run's promise survives a po
   store.add(commit_of("a", :present("1")))
   Fs.failing_changes = [each(0..max_changes)]
   store.checkpoint() catch e {
-    if e is not Refusal(_) { store = Store.open("db") }  // Only a refusal lets the run go on.
+    if e is not Refusal(_) { store = open_store() }  // Only a refusal lets the run go on.
   }
 
   Fs.failing_changes = []
@@ -205,7 +207,7 @@ test "a resize keeps the ledger and empties the log, and the file changes by as 
 
   if each(false, true) { store.checkpoint() }
   Disk.restart(each(0..10))
-  reopened = Store.open("db")
+  reopened = open_store()
   expect reopened.capacity() == capacity and reopened.ledger == store.ledger
   expect reopened.ledger.promises.has("g")
 }
@@ -224,13 +226,13 @@ test "a log can shrink to just what its promises and forced outcomes need, and n
 
   store.resize(least)
   Fs.free_bytes = 0
-  store = Store.open("db")
+  store = open_store()
   store.settle("g", :traced_force(:commit))
   for id in ["f", "g"] {
     for step in [Step.verdict(:commit), :verdict(:abort), :dismiss] { store.settle(id, step) }
   }
 
-  expect Store.open("db").ledger.values.keys() == ["g"]
+  expect open_store().ledger.values.keys() == ["g"]
 }
 
 test "a resize that the disk has no room for leaves the old log in use, and no other file" {
@@ -260,7 +262,7 @@ test "wherever a run dies in a resize, the log has the old size or the new, and 
 
   with Fs, Disk, FileInfo, FileControl = Disk.at_snapshot() {
     if each(false, true) { Disk.restart(each(0..4)) }
-    reopened = Store.open("db")
+    reopened = open_store()
     expect [1000, capacity].has(reopened.capacity()) and reopened.ledger == store.ledger
     expect_promise_to_survive(reopened)
   }
@@ -278,14 +280,14 @@ test "whichever step of a resize fails, the size that the store then gives survi
         if e is Refusal(_) {
           sizes_after_refusal.add(store.capacity())
         } else {
-          store = Store.open("db")
+          store = open_store()
         }
       }
 
       Fs.failing_changes = []
       store.add(promise_of("g"))
       Disk.restart(step % 10)
-      reopened = Store.open("db")
+      reopened = open_store()
       expect reopened.capacity() == store.capacity() and reopened.ledger == store.ledger
     }
   }

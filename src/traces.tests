@@ -3,6 +3,7 @@ import system { FakeDisk }
 import ./engine { Engine }
 import ./helpers { new_engine, play, set_up }
 import ./store
+import ./own_file
 
 with Fs, Disk, FileInfo, FileControl = FakeDisk.new()
 
@@ -108,7 +109,7 @@ test "nothing is kept of a trace once its outcome is dismissed" {
     edit engine,
     "begin v; get v c; put v d 1; {each("dismiss g; dismiss f", "dismiss f; dismiss g")}; commit v",
   )
-  expect store.Store.open("db").ledger.traces == Traces { last_serial: 2 }
+  expect store.Store.open(own_file.OwnFile.open("db")).ledger.traces == Traces { last_serial: 2 }
 }
 
 // Prepares a promise that takes all the room that's left in the log.

@@ -1,0 +1,83 @@
+// The file that a run has opened as its store.
+//
+// A run can stay open for days, and its path may come to lead to another store. So the path is
+// followed just once. From then on the file is reached through its open folder, wherever that's
+// moved, and nothing is changed unless its name there still leads to it.
+import file_details
+import file_trees
+import io
+import unix { FileControl }
+
+const usual_name = "store"
+
+// The file's name leads to another file, or to none.
+pub data Moved {}
+
+pub type OwnFile {
+  folder: io.Folder,  // where the file really is, if the store's folder only has a link to it
+  name: Text,
+  pub readonly handle: io.File,
+}
+
+// Makes the file, and fails if there already is one.
+pub fn create(folder: Path, bytes: [u8]) { io.save_new("{folder}/store", bytes) }
+
+pub fn OwnFile.open(path: Path) -> OwnFile {
+  handle = io.open_to_write("{path}/store", create: false)
+  folder = io.Folder.open_to_edit(path)
+  if folder.stat(usual_name)?.kind != :link { return OwnFile { folder, name: usual_name, handle } }
+
+  // This program's limits refuse a link that leads out of the folder.
+  target = io.real_path("{path}/store")
+  inside = target.strip_prefix(io.real_path(path)) else fail folder.error(usual_name, :denied)
+  match inside.trim_prefix("/").cut_last('/') {
+    (below, some(name)) => OwnFile { folder: folder.subfolder(below), name, handle }
+    (name, none) => OwnFile { folder, name, handle }
+  }
+}
+
+pub fn OwnFile.check_name(self) {
+  named = @folder.stat(@name) else fail Moved {}
+  if not named.is_same_file(@handle.stat()) { fail Moved {} }
+}
+
+pub fn OwnFile.sync_name(self) {
+  claim if succeeds { io.Folder.sync returned _ }
+
+  // A handle whose sync has failed never syncs again, so this opens another.
+  match FileControl.reopen(@folder.handle) {
+    :ok(handle) => file_details.folder_of(io.File.of(handle, @folder.name)).sync()
+    :failed(reason) => fail @folder.error("", reason)
+  }
+}
+
+// Puts a new file in this one's place. Even if that fails, this is whichever has the name.
+pub fn OwnFile.replace(edit self, bytes: [u8]) {
+  @check_name()
+  draft_name = ".{@name}.draft"
+  @remove_drafts(draft_name)
+
+  draft = @folder.create_new(draft_name, replacing: @name)
+  {
+    draft.write_at(0, bytes)
+    draft.sync()
+    @check_name()  // No rename can test what it replaces, so this comes just before.
+    @folder.rename(draft_name, @name, durable: false)
+  } catch e {
+    draft.close() catch _ {}  // It fails again after a failed write, which `e` reports.
+    @folder.remove(draft_name, durable: false)
+    fail e
+  }
+
+  @handle = io.File.of(draft.into_handle(), @handle.name)
+  @sync_name()
+}
+
+// Removes what a crash has left, under this release's name for it or an earlier one's.
+fn OwnFile.remove_drafts(self, draft_name: Str) {
+  for name in @folder.list_names() {
+    if name == draft_name or (name.starts_with(".{@name}.") and file_trees.is_unfinished(name)) {
+      @folder.remove(name, durable: false)
+    }
+  }
+}
