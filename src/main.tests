@@ -754,6 +754,35 @@ test "a run whose file has been lost acknowledges nothing more" with scenarios {
   })
 }
 
+test "a store that's copied over a run's file is left alone, however alike they are"
+    with scenarios {
+  statements = each(turning_point(), "verdict a commit")
+  ending = "begin t; put t z 1; commit t"
+  (own_history, other_history) = each(
+    ("begin t; put t z 1; commit t", "begin t; put t z 2; commit t"),
+    ("begin t; put t z 1; commit t; checkpoint", "begin t; put t z 2; commit t; checkpoint"),
+    (
+      "begin t; put t y 1; commit t; checkpoint; {ending}",
+      "begin t; put t y 2; commit t; checkpoint; {ending}",
+    ),
+    (ending, "{ending}; {ending}"),
+    (ending, ""),
+    ("", "resize 5K"),
+  )
+  with_store(log_size: 400, scene: () => {
+    expect run_script("begin t; put t k 1; prepare t a").exit_code == 0
+    write_file("other/store", read_file_bytes("db/store") else panic("init made it"))
+    expect run_script(other_history, store: "other").exit_code == 0
+    other = read_file_bytes("other/store") else panic("it was copied there")
+
+    first = start_run("db", own_history)
+    write_file("db/store", other)  // As with cp, it's still the same file.
+    expect finish_run(first, statements) == 3
+    expect first.stderr() == "prepared: the store was moved or replaced\n"
+    expect read_file_bytes("db/store") == other
+  })
+}
+
 // More than a run takes to resize its log.
 const max_operations = 60
 
