@@ -202,13 +202,16 @@ rewrite. Recovery assumes that a power cut doesn't damage bytes that a write lef
 ## Moving and linking a store
 
 A run keeps to the store that it opened. If its folder is moved, or a link to the folder or the file
-is pointed elsewhere, it goes on with its own store. If the file itself is moved, removed or
-replaced, the run stops at its next change or restart, with exit code 3 and "the store was moved or
-replaced". Its own file has all that it acknowledged, and the other is untouched.
+is pointed elsewhere, it goes on with its own store. If the file itself is moved, removed,
+replaced or copied over, the run stops at its next change or restart, with exit code 3 and "the
+store was moved or replaced". The other store is untouched, and all that the run acknowledged is in
+its own file, if you've kept that.
 
-**One swap can't be ruled out.** A checkpoint or a resize checks the file and then renames a new one
-over it. A file that's moved in between those two steps is lost. So end a run before you put another
-file in its folder.
+**End a run before you put another file in its folder,** since three cases can't be ruled out:
+- A checkpoint or a resize checks the file and then renames a new one over it. A file that's put
+  there in the instant between those two steps is lost.
+- A copy over the file, as by `cp`, can be damaged by a record that's being written just then.
+- Such a copy isn't noticed if it has the same snapshot, and the same last record in the same place.
 
 ## What's proved, and what isn't
 

@@ -14,7 +14,7 @@
 // crossing the snapshot. A crash may leave the mark behind the log, or torn, but never ahead.
 import io
 import ./frames
-import ./own_file { OwnFile }
+import ./own_file { Landmark, OwnFile }
 
 const magic = "prepared store 2\n"
 const unmarked_magic = "prepared store 1\n"  // Such a file has no mark until its next checkpoint.
@@ -35,7 +35,9 @@ pub data Contents { snapshot: List<u8>, records: List<Payload> }
 // What an OwnFile holds, and where its next record goes.
 pub type LogFile {
   has_mark: Bool,
-  start: Size,  // the log's offset in the file
+  start: Size,     // the log's offset in the file
+  head: Landmark,  // the header of the snapshot's frame
+  last: Landmark,  // the header of the last record's frame, or else the same as `head`
   pub readonly capacity: Capacity,
   pub readonly used: Size,
   // What was read when the file was opened, and has been added since.
@@ -56,10 +58,20 @@ pub fn create(folder: Path, capacity: Capacity, contents: Contents) {
   own_file.create(folder, image(capacity, contents))
 }
 
-// Replaces the file. Whether or not this succeeds, either file may have the name afterward, so an
-// open LogFile has to be opened again.
-pub fn rewrite(edit file: OwnFile, capacity: Capacity, contents: Contents) {
-  file.replace(image(capacity, contents))
+// Frames' headers have checksums, so these tell this store from nearly any other.
+pub fn LogFile.landmarks(self) -> List<Landmark> {
+  end = @start + @used
+  [@head, @last, Landmark { at: end, bytes: frames.encode(end, []) }]
+}
+
+fn header_of(frame: [u8], at: Size) -> Landmark {
+  Landmark { at, bytes: copy frame[..frames.header_size] }
+}
+
+// Replaces the file. Whether or not this succeeds, either file may have the name afterward, so the
+// LogFile has to be opened again.
+pub fn LogFile.rewrite(self, edit own: OwnFile, capacity: Capacity, contents: Contents) {
+  own.replace(@landmarks(), image(capacity, contents))
 }
 
 fn image(capacity: Capacity, contents: Contents) -> List<u8> {
@@ -123,6 +135,12 @@ pub fn open(own: OwnFile) -> (LogFile, Contents) {
   log = LogFile {
     has_mark,
     start,
+    head: header_of(bytes[head_at..], head_at),
+    last: if used > 0 {
+      header_of(bytes[last..], last)
+    } else {
+      header_of(bytes[head_at..], head_at)
+    },
     capacity,
     used,
     snapshot: proof_only(contents.snapshot),
@@ -164,14 +182,16 @@ pub fn LogFile.append(edit self, own: OwnFile, record: Payload) {
   claim @records == if succeeds { old @records + [record] } else { old @records }
   claim @used == if succeeds { old @used + space_for(record) } else { old @used }
 
-  own.check_name()
+  own.check(@landmarks())
   file = own.handle
   at = @start + @used
   end = at + space_for(record)
-  file.write_at(at, frames.encode(at, record))
+  frame = frames.encode(at, record)
+  file.write_at(at, frame)
   file.sync()
   file.write_at(end, frames.encode(end, []))
   if @has_mark { file.write_at(magic.size, mark(end - @start)) }
+  @last = header_of(frame, at)
   @used += space_for(record)
   @records = proof_only(@records + [record])
 }

@@ -17,7 +17,7 @@ fn new_log(capacity: Capacity, records: [Text]) -> LogFile {
 
 fn rewrite_db(capacity: Capacity, contents: Contents) {
   var file = db()
-  rewrite(edit file, capacity, contents)
+  open(file).0.rewrite(edit file, capacity, contents)
 }
 
 fn saved_records() -> List<Text> { open(db()).1.records.map(record => record.utf8_lossy()) }

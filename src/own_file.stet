@@ -10,8 +10,11 @@ import unix { FileControl }
 
 const usual_name = "store"
 
-// The file's name leads to another file, or to none.
+// The file's name leads to another file or to none, or the file has been overwritten.
 pub data Moved {}
+
+// Some bytes that the run has left in its file. They show whether another was copied over it.
+pub data Landmark { at: Size, bytes: List<u8> }
 
 pub type OwnFile {
   folder: io.Folder,  // where the file really is, if the store's folder only has a link to it
@@ -41,6 +44,14 @@ pub fn OwnFile.check_name(self) {
   if not named.is_same_file(@handle.stat()) { fail Moved {} }
 }
 
+pub fn OwnFile.check(self, landmarks: [Landmark]) {
+  for landmark in landmarks {
+    if @handle.read_exact(landmark.at, landmark.bytes.size) != landmark.bytes { fail Moved {} }
+  }
+
+  @check_name()
+}
+
 pub fn OwnFile.sync_name(self) {
   claim if succeeds { io.Folder.sync returned _ }
 
@@ -52,7 +63,7 @@ pub fn OwnFile.sync_name(self) {
 }
 
 // Puts a new file in this one's place. Even if that fails, this is whichever has the name.
-pub fn OwnFile.replace(edit self, bytes: [u8]) {
+pub fn OwnFile.replace(edit self, landmarks: [Landmark], bytes: [u8]) {
   @check_name()
   draft_name = ".{@name}.draft"
   @remove_drafts(draft_name)
@@ -61,7 +72,7 @@ pub fn OwnFile.replace(edit self, bytes: [u8]) {
   {
     draft.write_at(0, bytes)
     draft.sync()
-    @check_name()  // No rename can test what it replaces, so this comes just before.
+    @check(landmarks)  // No rename can test what it replaces, so this comes just before.
     @folder.rename(draft_name, @name, durable: false)
   } catch e {
     draft.close() catch _ {}  // It fails again after a failed write, which `e` reports.

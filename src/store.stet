@@ -79,7 +79,10 @@ pub fn Store.open(take file: OwnFile) -> Store {
 }
 
 // Gives up the file, still open, for a restart. The Store then has to be dropped.
-pub fn Store.take_file(edit self) -> OwnFile { @file.take() else panic("it's only taken once") }
+pub fn Store.take_file(edit self) -> OwnFile {
+  own(@file).check(@log.landmarks())
+  @file.take() else panic("it was just checked")
+}
 
 fn own(file: OwnFile?) -> edit OwnFile { file else panic("a Store that's in use has its file") }
 
@@ -201,7 +204,7 @@ pub fn Store.resize(edit self, capacity: Capacity) {
   claim if fails { capacity < least_size or Store.rewrite failed }
 
   // The file is never replaced by one in which a promise couldn't be kept.
-  claim before log_file.rewrite(_, size, _) { size >= least_size }
+  claim before LogFile.rewrite(_, _, size, _) { size >= least_size }
 
   least = @carried + @ledger.reserved
   if capacity < least { fail Refusal.too_small(least) }
@@ -219,7 +222,7 @@ fn Store.rewrite(edit self, capacity: Capacity) {
   }
 
   var problem: Text? = none
-  log_file.rewrite(edit own(edit @file), capacity, contents) catch io.Error(e) {
+  @log.rewrite(edit own(edit @file), capacity, contents) catch io.Error(e) {
     problem = "{e.reason}"
   }
 
