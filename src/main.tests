@@ -821,3 +821,21 @@ fn has_written_draft() -> Bool {
     disk.files.any((name, bytes) => name.contains("/.store") and bytes.size > 2048)
   })
 }
+
+fn hard_link(from: Path, at: Path) {
+  main_host().edit_disk(disk => {
+    with Fs, Disk, FileInfo, FileControl = edit disk { file_details.make_hard_link(from, at) }
+  })
+}
+
+test "a second run is refused through a hard link, until the first has ended" with scenarios {
+  with_store(() => {
+    write_file("twin/note", "")
+    hard_link("db/store", at: "twin/store")
+    first = start_run("db", "begin t; put t k 1")
+    expect run_script("begin t; put t k 2; prepare t gb", store: "twin")
+      == stopped(2, "the store is in use by another run")
+    expect finish_run(first, "prepare t ga") == 0
+    expect run_script("verdict ga commit", store: "twin") == replied(0, ["verdict ga: committed"])
+  })
+}
