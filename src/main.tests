@@ -839,3 +839,69 @@ test "a second run is refused through a hard link, until the first has ended" wi
     expect run_script("verdict ga commit", store: "twin") == replied(0, ["verdict ga: committed"])
   })
 }
+
+// Other ways to reach the file top/a/store.
+table Alias      | path: Str {
+  same_path      | "top/a"
+  link_to_folder | "current"
+  link_to_file   | "top"
+  link_to_link   | "."
+  hard_link      | "twin"
+}
+
+fn make_aliases() {
+  link("top/store", at: "store")
+  write_file("twin/note", "")
+  hard_link("top/a/store", at: "twin/store")
+}
+
+test "one run has a store at a time, by any two names and whatever it has done" with scenarios {
+  set_time_limit(120s)
+  (mine, theirs) = (each(Alias.all), each(Alias.all))
+  statements = each("", turning_point(), "checkpoint; restart")
+  with_store(() => {
+    make_two_stores()
+    make_aliases()
+    first = start_run(mine.path, statements)
+
+    // A checkpoint parts a hard link from the other names, so it's made again.
+    if mine != theirs and (mine == :hard_link or theirs == :hard_link) {
+      (kept, parted): (Path, Path) = if mine == :hard_link {
+        ("twin/store", "top/a/store")
+      } else {
+        ("top/a/store", "twin/store")
+      }
+
+      move(parted, "parted")
+      hard_link(kept, at: parted)
+    }
+
+    expect run_script("verdict a abort", store: theirs.path)
+      == stopped(2, "the store is in use by another run")
+    expect finish_run(first, "") == 0
+    expect run_script("verdict a commit", store: theirs.path).exit_code == 0
+  })
+}
+
+test "two runs at once by different names act as if one ran after the other" with scenarios {
+  set_time_limit(120s)
+  (mine, theirs) = each(("top", "top/a"), ("top/a", "top"), ("top/a", "twin"))
+  (first, second) = each(
+    ("begin t\nput t x 1\ncommit t\n", "checkpoint\n"),
+    ("checkpoint\nbegin t\nput t x 1\ncommit t\n", "verdict a commit\n"),
+    ("restart\nbegin t\nput t x 1\ncommit t\n", "verdict a commit\n"),
+  )
+  with_store(() => {
+    make_two_stores()
+    make_aliases()
+    write_file("look", show_all)
+    check_concurrent(
+      "run {mine}",
+      "run {theirs}",
+      reads: ["run top/a look", "run twin look"],
+      busy: ["in use by another run"],
+      first_input: first,
+      second_input: second,
+    )
+  })
+}
