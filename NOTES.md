@@ -29,6 +29,7 @@ None.
 15. A crash or a disk failure during a resize leaves the old size or the new one, and loses nothing
     that was acknowledged.
 16. A run never changes any store but the one that it opened. README.md gives the limits of this.
+17. One run has a store at a time, by whatever name it's reached.
 
 ## Other rules that a user would notice
 - A commit or a prepare that's refused rolls its transaction back. A transaction that's larger than
@@ -68,7 +69,7 @@ None.
 - So does a pipe or a terminal that ends partway through a line, which isn't run. Only a file's last
   line may go without a line break.
 - A run that stops early exits with 2 or 3, even if it has reported a contradiction.
-- One run has the store at a time, and another is refused at once. Only `init` makes a store.
+- Only `init` makes a store.
 - If a checkpoint can't be saved, the statement that needed it is refused and the run goes on. If a
   write to the log fails, the run stops, and the next one shows whether that change was saved.
 - A checkpoint reads the file again, and the run stops as for any other damage if that doesn't hold

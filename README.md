@@ -201,6 +201,11 @@ rewrite. Recovery assumes that a power cut doesn't damage bytes that a write lef
 
 ## Moving and linking a store
 
+One run has a store at a time. Another is refused at once with exit code 2, even if it comes through
+a hard link or a symbolic link. A checkpoint or a resize makes a new file, which symbolic links then
+lead to. A hard link keeps the old file, and from then on is a separate store with its own copy of
+the promises. A symbolic link named `store` may not lead out of its folder.
+
 A run keeps to the store that it opened. If its folder is moved, or a link to the folder or the file
 is pointed elsewhere, it goes on with its own store. If the file itself is moved, removed,
 replaced or copied over, the run stops at its next change or restart, with exit code 3 and "the
@@ -289,4 +294,4 @@ after a crash or a failed write. Nor do they cover a statement that panics or ru
   other transactions and their places in line are left alone. Aborts are sent at random times to
   clients that don't wait for their replies.
 - That a run spares a store that takes its place, at any step of a resize but the last.
-- Parsing, the exit codes, and that only one run has the store at a time.
+- Parsing, the exit codes, and that only one run has the store at a time, by any of its names.

@@ -58,6 +58,8 @@ fn init(folder: Path, log_size: Str) {
 // Each line is answered before the next is read, so another program can drive this through pipes.
 fn run(folder: Path, file: Path?) -> u8 {
   var input = io.reader_or_stdin(file) catch e { fail unreadable(e) }
+
+  // An OwnFile has a lock of its own, but earlier releases only know of this one.
   _lock = io.lock("{folder}/", 0s) catch e { fail cannot_open(folder, e) }
   var engine = Engine.open(OwnFile.open(folder)) catch e {
     fail match e {

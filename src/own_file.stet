@@ -3,6 +3,8 @@
 // A run can stay open for days, and its path may come to lead to another store. So the path is
 // followed just once. From then on the file is reached through its open folder, wherever that's
 // moved, and nothing is changed unless its name there still leads to it.
+//
+// The file itself is locked, since it may have other names. A new one is locked before it's named.
 import file_details
 import file_trees
 import io
@@ -25,17 +27,28 @@ pub type OwnFile {
 // Makes the file, and fails if there already is one.
 pub fn create(folder: Path, bytes: [u8]) { io.save_new("{folder}/store", bytes) }
 
+// Fails with :busy if another run has the file.
 pub fn OwnFile.open(path: Path) -> OwnFile {
   handle = io.open_to_write("{path}/store", create: false)
+  handle.lock(0s)
+  (folder, name) = locate(path)
+  own = OwnFile { folder, name, handle }
+
+  // Another run may have checkpointed before the lock was taken, and so have left this file behind.
+  own.check_name() catch Moved(_) { fail own.handle.error(:busy) }
+  own
+}
+
+fn locate(path: Path) -> (io.Folder, Text) {
   folder = io.Folder.open_to_edit(path)
-  if folder.stat(usual_name)?.kind != :link { return OwnFile { folder, name: usual_name, handle } }
+  if folder.stat(usual_name)?.kind != :link { return (folder, usual_name) }
 
   // This program's limits refuse a link that leads out of the folder.
   target = io.real_path("{path}/store")
   inside = target.strip_prefix(io.real_path(path)) else fail folder.error(usual_name, :denied)
   match inside.trim_prefix("/").cut_last('/') {
-    (below, some(name)) => OwnFile { folder: folder.subfolder(below), name, handle }
-    (name, none) => OwnFile { folder, name, handle }
+    (below, some(name)) => (folder.subfolder(below), name)
+    (name, none) => (folder, name)
   }
 }
 
@@ -70,6 +83,7 @@ pub fn OwnFile.replace(edit self, landmarks: [Landmark], bytes: [u8]) {
 
   draft = @folder.create_new(draft_name, replacing: @name)
   {
+    draft.lock(0s)
     draft.write_at(0, bytes)
     draft.sync()
     @check(landmarks)  // No rename can test what it replaces, so this comes just before.

@@ -66,5 +66,6 @@ test "a record that can't be decoded gets the file refused, and isn't skipped" {
   file = OwnFile.open("db")
   var log = log_file.open(file).0
   log.append(file, [255])
+  _ = take file
   expect open_engine() fails Damaged { problem: "it holds something that this version can't read" }
 }

@@ -60,7 +60,6 @@ pub fn create(folder: Path, capacity: Capacity) {
   log_file.create(folder, capacity, Contents { snapshot: bytes.encode(Snapshot {}), records: [] })
 }
 
-// The caller has to keep other runs out of the folder.
 pub fn Store.open(take file: OwnFile) -> Store {
   // If the file reads as a Store left it, it's accepted, and gives that Store's ledger and size.
   claim every before: Store {

@@ -109,6 +109,7 @@ test "nothing is kept of a trace once its outcome is dismissed" {
     edit engine,
     "begin v; get v c; put v d 1; {each("dismiss g; dismiss f", "dismiss f; dismiss g")}; commit v",
   )
+  _ = take engine
   expect store.Store.open(own_file.OwnFile.open("db")).ledger.traces == Traces { last_serial: 2 }
 }
 
