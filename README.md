@@ -208,9 +208,9 @@ the promises. A symbolic link named `store` may not lead out of its folder.
 
 A run keeps to the store that it opened. If its folder is moved, or a link to the folder or the file
 is pointed elsewhere, it goes on with its own store. If the file itself is moved, removed,
-replaced or copied over, the run stops at its next change or restart, with exit code 3 and "the
-store was moved or replaced". The other store is untouched, and all that the run acknowledged is in
-its own file, if you've kept that.
+replaced or copied over, the run stops with exit code 3 and "the store was moved or replaced". That
+happens at its next checkpoint, resize or restart, or at its next change if its file is gone. The
+other store is untouched, and all that the run acknowledged is in its own file, if you've kept that.
 
 **End a run before you put another file in its folder,** since three cases can't be ruled out:
 - A checkpoint or a resize checks the file and then renames a new one over it. A file that's put
@@ -268,7 +268,8 @@ after a crash or a failed write. Nor do they cover a statement that panics or ru
 
 **Checked at run time:**
 - That a step's record fits in the space reserved for it.
-- That the file is still the run's own, before each record, checkpoint, resize and restart.
+- That the file is still the run's own, at each checkpoint, resize and restart. At each record, that
+  it hasn't been removed or copied over.
 - That a file's checksums, records, locks and reservations are consistent when it's opened.
 - That after each checkpoint or resize, the file reads back as it was written, with the size that
   was asked for and the reserved room. If saving it failed, the file has to hold the same state, in

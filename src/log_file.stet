@@ -182,13 +182,13 @@ pub fn LogFile.append(edit self, own: OwnFile, record: Payload) {
   claim @records == if succeeds { old @records + [record] } else { old @records }
   claim @used == if succeeds { old @used + space_for(record) } else { old @used }
 
-  own.check(@landmarks())
+  own.check_contents(@landmarks())
   file = own.handle
   at = @start + @used
   end = at + space_for(record)
   frame = frames.encode(at, record)
   file.write_at(at, frame)
-  file.sync()
+  own.sync()
   file.write_at(end, frames.encode(end, []))
   if @has_mark { file.write_at(magic.size, mark(end - @start)) }
   @last = header_of(frame, at)

@@ -2,7 +2,7 @@
 //
 // A run can stay open for days, and its path may come to lead to another store. So the path is
 // followed just once. From then on the file is reached through its open folder, wherever that's
-// moved, and nothing is changed unless its name there still leads to it.
+// moved, and it's only replaced if its name there still leads to it.
 //
 // The file itself is locked, since it may have other names. A new one is locked before it's named.
 import file_details
@@ -57,12 +57,20 @@ pub fn OwnFile.check_name(self) {
   if not named.is_same_file(@handle.stat()) { fail Moved {} }
 }
 
-pub fn OwnFile.check(self, landmarks: [Landmark]) {
+pub fn OwnFile.check_contents(self, landmarks: [Landmark]) {
   for landmark in landmarks {
     if @handle.read_exact(landmark.at, landmark.bytes.size) != landmark.bytes { fail Moved {} }
   }
+}
 
-  @check_name()
+// This fails if the file has no name left. Asking that before each write would slow the sync.
+pub fn OwnFile.sync(self) {
+  claim if succeeds { io.File.sync returned _ }
+
+  @handle.sync() catch e {
+    @check_name()
+    fail e
+  }
 }
 
 pub fn OwnFile.sync_name(self) {
@@ -86,7 +94,8 @@ pub fn OwnFile.replace(edit self, landmarks: [Landmark], bytes: [u8]) {
     draft.lock(0s)
     draft.write_at(0, bytes)
     draft.sync()
-    @check(landmarks)  // No rename can test what it replaces, so this comes just before.
+    @check_contents(landmarks)
+    @check_name()  // No rename can test what it replaces, so this comes just before.
     @folder.rename(draft_name, @name, durable: false)
   } catch e {
     draft.close() catch _ {}  // It fails again after a failed write, which `e` reports.

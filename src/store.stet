@@ -79,7 +79,7 @@ pub fn Store.open(take file: OwnFile) -> Store {
 
 // Gives up the file, still open, for a restart. The Store then has to be dropped.
 pub fn Store.take_file(edit self) -> OwnFile {
-  own(@file).check(@log.landmarks())
+  own(@file).check_contents(@log.landmarks())
   @file.take() else panic("it was just checked")
 }
 
