@@ -80,4 +80,5 @@ None.
 - No command salvages a damaged store, since that could abort promises. It takes a backup.
 - A store from before the mark gets one at its next checkpoint. Earlier releases then refuse it.
 - Releases from before tracing refuse a store that this one has made, checkpointed or forced an
-  outcome in.
+  outcome in. Later ones whose snapshots don't list forgotten marks refuse one that it has made or
+  checkpointed.

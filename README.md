@@ -187,8 +187,15 @@ record. It never waits. It's refused, changing nothing, for the first of these r
 7. The log has no room, or a checkpoint failed. A repair has no reservation.
 
 Work on other keys is as quick with 10,000 outcomes on record. If all of those were forced on one
-busy key and taint each other's keys, their traces add about 25 MB to each checkpoint, and a
-dismissal takes about 2 ms.
+busy key, their traces grow with each key that they taint, by about 3.5 KB in a checkpoint and 22 KB
+in memory:
+
+| They have tainted | Each other's keys | 100,000 orders that read the busy key |
+|-|-|-|
+| Added to each checkpoint | 27 MB | 360 MB |
+| Memory | 270 MB | 2.2 GB, and 3 GB during a checkpoint |
+| A start | 0.3 s | 4 s, or 8 s between the dismissals and the next checkpoint |
+| A dismissal, on average | 0.2 ms | 0.7 ms, and now and then up to 0.1 s |
 
 ## How it's stored
 

@@ -611,7 +611,7 @@ fn Engine.read(edit self, session: Str, key: Str) -> Value {
   }
 
   if @transactions[session].writes.get(key) is some(own) { return own }
-  if @store.ledger.traces.suspect.on(key) is some(outcomes) { @exposed.add_all(session, outcomes) }
+  @exposed.add_all(session, @store.ledger.traces.suspect.on(key))
   @store.ledger.value_of(key)
 }
 

@@ -60,13 +60,44 @@ pub fn Serials.add_all(edit self, more: Serials) {
   }
 }
 
-pub fn Serials.remove(edit self, serial: Serial) {
-  claim every other: Serial { @has(other) == ((old self).has(other) and other != serial) }
-  claim every at: Block {
-    if @blocks.has(at) { (old @blocks).has(at) }
+pub fn Serials.remove_all(edit self, gone: Serials) {
+  claim every serial: Serial {
+    @has(serial) == ((old self).has(serial) and not gone.has(serial))
   }
 
-  block = block_of(serial)
-  bits = (@blocks.get(block) else return) & ~bit_of(serial)
-  if bits == 0 { @blocks.swap_remove(block) } else { @blocks[block] = bits }
+  claim every block: Block {
+    if @blocks.has(block) { (old @blocks).has(block) }
+  }
+
+  for block, bits in gone.blocks {
+    invariant every at: Block {
+      removed = if _rest.has(at) { 0 } else { gone.bits_in(at) }
+      @bits_in(at) == ((old self).bits_in(at) & ~removed)
+    }
+
+    left = @bits_in(block) & ~bits
+    if left == 0 { @blocks.swap_remove(block) } else { @blocks[block] = left }
+  }
+}
+
+fn Serials.bits_in(self, block: Block) -> u64 { @blocks.get(block) else 0 }
+
+// Returns the members that are in one block.
+pub fn Serials.part(self, block: Block) -> Serials {
+  claim every serial: Serial {
+    result.has(serial) == (@has(serial) and block_of(serial) == block)
+  }
+
+  bits = @blocks.get(block) else return Serials.new()
+  Serials { blocks: Map.of_pairs([(block, bits)]) }
+}
+
+pub fn Serials.has_any(self, others: Serials) -> Bool {
+  claim every serial: Serial { result or not (@has(serial) and others.has(serial)) }
+
+  others.blocks.any((block, bits) => (@bits_in(block) & bits) != 0)
+}
+
+pub fn Serials.has_all(self, others: Serials) -> Bool {
+  others.blocks.all((block, bits) => (@bits_in(block) & bits) == bits)
 }

@@ -61,15 +61,13 @@ pub fn Traces.is_restorable(self, key: Str, id: Str) -> Bool {
 // Returns the first by id of the outcomes on record that this one is entangled with.
 pub fn Traces.first_entangled(self, id: Str) -> Text? {
   var others = @met.names_with(try @serials.get(id))
-  if @met.on(id) is some(earlier) { others.append(earlier.list().map(serial => @ids[serial])) }
+  others.append(@met.on(id).list().map(serial => @ids[serial]))
   others.min()
 }
 
 // Notes the locks of a promise that's being forced, before any of its writes.
 pub fn Traces.entangle(edit self, id: Str, held: Held) {
-  for key, _ in held {
-    if @suspect.on(key) is some(outcomes) { @met.add_all(id, outcomes) }
-  }
+  for key, _ in held { @met.add_all(id, @suspect.on(key)) }
 }
 
 // Starts a trace, once any writes of the forced outcome have been noted.
