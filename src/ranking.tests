@@ -1,6 +1,8 @@
+import random
 import system { FakeDisk }
 import ./engine { Engine }
 import ./helpers { new_engine, play, set_up }
+import ./reports { counted }
 
 with Fs, Disk, FileInfo, FileControl = FakeDisk.new()
 
@@ -60,4 +62,37 @@ test "counting a request never takes a promise's room" {
   expect replies[0] == "u: waits for a, held by prepared g"
   expect replies[1].starts_with("  the wait wasn't counted: it needs")
   set_up(edit engine, "force g abort; verdict g abort; verdict g commit; dismiss g")
+}
+
+// Sessions' waits branch and join again here, far more than in the model's scripts.
+test "the ranking counts each session behind a promise once, however it's reached" (seed: u64) {
+  var engine = new_engine(100_000), rng = random.new(seed)
+
+  // whom each waiting session's reply says that it waits for
+  var blockers = Map<Text, List<Text>>()
+  for i in 0..30 {
+    // Three share each k. A session then waits only for earlier ones, so there is no deadlock.
+    name = "s{i}"
+    set_up(edit engine, "begin {name}; put {name} own{i} 1; get {name} k{i / 3}")
+    if i < 6 { set_up(edit engine, "prepare {name} g{i}") }
+  }
+
+  for i in 6..30 {
+    key = if rng.below(2) == 0 { "own{rng.below(i)}" } else { "k{rng.below(i / 3)}" }
+    reply = play(edit engine, "put s{i} {key} 2; commit s{i}")[0]
+    holders = reply.cut_text("held by ").1 else panic("an earlier transaction has that key")
+    blockers["s{i}"] = holders.split_text(", ").map(holder => copy holder)
+  }
+
+  rows = ranking_of(edit engine)
+  for promise in 0..6 {
+    var behind = Set.of([copy "prepared g{promise}"])
+    for session, holders in blockers {
+      if holders.any(holder => behind.has(holder)) { behind.add(session) }
+    }
+
+    count = behind.size - 1
+    stalls = "{counted(2 * count, "statement")} in {counted(count, "session")},"
+    expect rows.any(row => row.contains("g{promise}: stalls {stalls}"))
+  }
 }
