@@ -344,7 +344,7 @@ fn Engine.answer(edit self, statement: Statement, edit replies: Replies) {
     :show(:values) => reports.show_values(@store.ledger, edit replies)
     :show(:locks) => reports.show_locks(@locks, edit replies)
     :show(:undecided) => {
-      ranked = ranking.rank(@store.ledger, @transactions, @waits, @backlog)
+      ranked = ranking.rank(@store.ledger, @locks, @transactions, @waits, @backlog)
       reports.show_undecided(ranked, edit replies)
     }
     :show(:forced) => reports.show_forced(@store.ledger, edit replies)

@@ -31,14 +31,14 @@ pub fn Waits.new() -> Waits { Waits {} }
 pub fn Waits.has(self, session: Str) -> Bool { @by_session.has(session) }
 
 // Returns the sessions that are waiting for `key` in a mode that conflicts with `held`.
-fn Waits.kept_out_by(self, key: Str, held: Mode) -> List<Text> {
+pub fn Waits.kept_out_by(self, key: Str, held: Mode) -> List<Text> {
   line = @by_key.get(key) else return []
   Mode.all
     .filter(mode => locks.conflict(held, mode))
     .flat_map(mode => line.asking_for(mode).values())
 }
 
-fn Waits.count_kept_out_by(self, key: Str, held: Mode) -> Int {
+pub fn Waits.count_kept_out_by(self, key: Str, held: Mode) -> Int {
   line = @by_key.get(key) else return 0
   Mode.all.filter(mode => locks.conflict(held, mode)).sum(mode => line.asking_for(mode).size)
 }
@@ -52,7 +52,7 @@ pub fn Waits.count_behind(self, held: Held) -> Size {
 
 // Returns the sessions that wait for these locks, those that wait for theirs, and so on, or none if
 // that takes looking at more than `limit` locks and waiters. `open` has each session's transaction.
-pub fn Waits.stalled_behind(self, held: Held, open: Map<Text, Work>, limit: Int) -> Set<Text>? {
+fn Waits.stalled_behind(self, held: Held, open: Map<Text, Work>, limit: Int) -> Set<Text>? {
   var steps: Int = held.size
   if steps > limit { return none }
 
