@@ -30,6 +30,7 @@ None.
     that was acknowledged.
 16. A run never changes any store but the one that it opened. README.md gives the limits of this.
 17. One run has a store at a time, by whatever name it's reached.
+18. A log's unused space never makes a run end for lack of memory.
 
 ## Other rules that a user would notice
 - A commit or a prepare that's refused rolls its transaction back. A transaction that's larger than

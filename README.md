@@ -93,6 +93,7 @@ repeat decides the new transaction.
 | 2 | The command or a line of the script is wrong, or the store is missing or in use |
 | 3 | The disk failed, the file is damaged, moved or replaced, or a reply couldn't be written |
 | 4 | A verdict contradicted a forced outcome. This outranks 1 |
+| 102 | The data or the log's records didn't fit in memory (see "How it's stored") |
 
 ## Resizing the log
 
@@ -109,9 +110,9 @@ and the new size applies to their commits and prepares. It's refused in two case
   that size has no room for new work until something finishes.
 - The file can't be saved. The log may then have either size, and `show space` tells which.
 
-As for a checkpoint, the disk needs room for the new file beside the old one, even to shrink it, and
-each is held in memory in turn. A crash may leave the unfinished file in the folder, under a hidden
-name, until the next checkpoint or resize.
+As for a checkpoint, the disk needs room for the new file beside the old one, even to shrink it. The
+log's unused space takes no memory. A crash may leave the unfinished file in the folder, under a
+hidden name, until the next checkpoint or resize.
 
 ## Tracing and repair
 
@@ -205,6 +206,11 @@ and a dismissal. So those work even when the log and the disk are both full, exc
 that copies on write, such as Btrfs or ZFS. All the data is also held in memory, and a checkpoint
 rewrites all of it. So if promises take nearly all of the log, nearly every commit or wait costs a
 rewrite. Recovery assumes that a power cut doesn't damage bytes that a write left as they were.
+
+**The data and the log's records have to fit in memory,** several times over at a start, a restart,
+a checkpoint or a resize. With 22 MB of data in 220,000 keys, those take about 130 MB, whatever the
+log's size. A run that has too little ends with a stack trace and exit code 102, as in a crash. Its
+open transactions are lost, but nothing that it acknowledged is.
 
 ## Moving and linking a store
 
@@ -302,4 +308,5 @@ after a crash or a failed write. Nor do they cover a statement that panics or ru
   other transactions and their places in line are left alone. Aborts are sent at random times to
   clients that don't wait for their replies.
 - That a run spares a store that takes its place, at any step of a resize but the last.
+- That a log's unused space takes no memory, and that dismissals and the ranking stay quick.
 - Parsing, the exit codes, and that only one run has the store at a time, by any of its names.

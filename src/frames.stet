@@ -19,15 +19,19 @@ pub fn encode(at: Size, payload: [u8]) -> List<u8> {
   frame
 }
 
-// Returns the payload of the frame at offset `at` of `file`, or none if no whole frame is there.
-pub fn payload_at(file: [u8], at: Size) -> [u8]? {
-  header = try file.slice(at, at + header_size)
+// `bytes` are a file's from offset `at`. Returns the size of the payload that their header gives,
+// or none if they don't start with one.
+pub fn size_of(bytes: [u8], at: Size) -> Size? {
+  header = try bytes.slice(0, header_size)
   if header.all(byte => byte == 0) { return none }  // Unused space is never a frame.
   if header.le32(12) != header_checksum(at, header[..12]) { return none }
+  Size.of(try header.le64(0))
+}
 
-  size = try Size.of(try header.le64(0))
-  payload = try file.slice(at + header_size, at + header_size + size)
-  if header.le32(8) == crc.crc32c(0, payload) { payload } else { none }
+// Returns the payload of the frame that they start with, or none if no whole frame is there.
+pub fn payload_of(bytes: [u8], at: Size) -> [u8]? {
+  payload = try bytes.slice(header_size, header_size + try size_of(bytes, at))
+  if bytes.le32(8) == crc.crc32c(0, payload) { payload } else { none }
 }
 
 fn header_checksum(at: Size, fields: [u8]) -> u32 {

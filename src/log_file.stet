@@ -2,7 +2,8 @@
 //
 //     magic | frame: mark | frame: log capacity, snapshot | frame: record | … | seal | zeros
 //
-// The zeros are really written, so adding a record needs no new space on the disk. A checkpoint
+// The zeros are really written, so adding a record needs no new space on the disk. They're written
+// and read a piece at a time, so they need no memory. A checkpoint
 // replaces the whole file by a rename, so the snapshot and the log always belong together.
 //
 // The seal is an empty frame. It's written once the record before it has been synced, and the next
@@ -15,6 +16,7 @@
 import io
 import ./frames
 import ./own_file { Landmark, OwnFile }
+import ./window { Window, piece_size }
 
 const magic = "prepared store 2\n"
 const unmarked_magic = "prepared store 1\n"  // Such a file has no mark until its next checkpoint.
@@ -22,7 +24,7 @@ const mark_size = frames.header_size + 8
 const capacity_size = 8
 const seal_size = frames.header_size
 
-// The log is read into memory whole, which is the reason for the upper limit.
+// The log's records are read into memory, which is the reason for the upper limit.
 pub type Capacity = Int where 1 <= it <= 1 << 30, "must be from 1 byte to 1G"
 
 // An empty record would be taken for the seal.
@@ -55,7 +57,7 @@ pub fn space_for(record: [u8]) -> Int { frames.header_size + record.size }
 
 // Makes the file, and fails if there already is one.
 pub fn create(folder: Path, capacity: Capacity, contents: Contents) {
-  own_file.create(folder, image(capacity, contents))
+  own_file.create(folder, add => write(capacity, contents, add))
 }
 
 // Frames' headers have checksums, so these tell this store from nearly any other.
@@ -71,10 +73,11 @@ fn header_of(frame: [u8], at: Size) -> Landmark {
 // Replaces the file. Whether or not this succeeds, either file may have the name afterward, so the
 // LogFile has to be opened again.
 pub fn LogFile.rewrite(self, edit own: OwnFile, capacity: Capacity, contents: Contents) {
-  own.replace(@landmarks(), image(capacity, contents))
+  own.replace(@landmarks(), add => write(capacity, contents, add))
 }
 
-fn image(capacity: Capacity, contents: Contents) -> List<u8> {
+// Passes `add` the bytes of a new file.
+fn write(capacity: Capacity, contents: Contents, add: fn([u8]) fails io.Error) {
   var file = concat([magic, mark(contents.records.sum(record => space_for(record)))])
   file.append(frames.encode(file.size, concat([u64(capacity).le_bytes(), contents.snapshot])))
   end = file.size + capacity
@@ -84,14 +87,20 @@ fn image(capacity: Capacity, contents: Contents) -> List<u8> {
   }
 
   file.append(frames.encode(file.size, []))
-  file.grow_to(end + seal_size, 0)
-  file
+  add(file)
+  write_zeros(file.size, end + seal_size, (_, zeros) => add(zeros))
+}
+
+// Passes `put` each piece of the zeros for `from..to`, with its offset.
+fn write_zeros(from: Size, to: Size, put: fn(Size, [u8]) fails io.Error) {
+  zeros = List.filled(min(to - from, piece_size), u8(0))
+  for at in from..to by piece_size { put(at, zeros.first_items(to - at)) }
 }
 
 fn mark(used: Int) -> List<u8> { frames.encode(magic.size, u64(used).le_bytes()) }
 
-fn mark_in(bytes: [u8]) -> Size? {
-  Size.of(try (try frames.payload_at(bytes, magic.size)).le64(0))
+fn mark_in(edit window: Window) -> Size? {
+  Size.of(try (try window.payload_at(magic.size)).le64(0))
 }
 
 // Reads the file, and cleans up after a crash. All that it returns is durable.
@@ -105,42 +114,41 @@ pub fn open(own: OwnFile) -> (LogFile, Contents) {
 
   own.check_name()
   own.sync_name()  // A checkpoint may have been interrupted just after its rename.
-  file = own.handle
-  bytes = file.read_all()
-  has_mark = bytes.starts_with(magic.bytes)
-  if not has_mark and not bytes.starts_with(unmarked_magic.bytes) {
+  var window = Window.new(own.handle)
+  has_mark = window.read(0, magic.size) == magic.bytes
+  if not has_mark and window.read(0, unmarked_magic.size) != unmarked_magic.bytes {
     fail Damaged { problem: "it isn't a store's file" }
   }
 
+  synced = if has_mark { mark_in(edit window) } else { none }
   head_at = if has_mark { magic.size + mark_size } else { unmarked_magic.size }
-  head = frames.payload_at(bytes, head_at) else fail Damaged { problem: "its snapshot is bad" }
+  var head = window.payload_at(head_at) else fail Damaged { problem: "its snapshot is bad" }
   start = head_at + space_for(head)
   capacity = capacity_in(head) else fail Damaged { problem: "its log has no valid size" }
-  if bytes.size != start + capacity + seal_size {
+  if window.file_size != start + capacity + seal_size {
     fail Damaged { problem: "it has the wrong size" }
   }
 
   var records = List<Payload>(), last = start, end = start
-  while frames.payload_at(bytes[..start + capacity], end) is some(record) and record.size > 0 {
-    records.push(copy record)
+  while window.payload_at(end) is some(record) and record.size > 0 {
+    if end + space_for(record) > start + capacity { break }
     (last, end) = (end, end + space_for(record))
+    records.push(record)
   }
 
   used = end - start
-  if has_mark and mark_in(bytes) is some(synced) and used < synced { fail bad_record(end) }
-  repair_end(file, bytes, last, end)
-  if has_mark and mark_in(bytes) != used { file.write_at(magic.size, mark(used)) }
+  if synced is some(least) and used < least { fail bad_record(end) }
+  repair_end(own.handle, edit window, last, end)
+  if has_mark and synced != used { own.handle.write_at(magic.size, mark(used)) }
 
-  contents = Contents { snapshot: copy head[capacity_size..], records }
+  last_at = if used > 0 { last } else { head_at }
+  head.remove_range(0, capacity_size)
+  contents = Contents { snapshot: head, records }
   log = LogFile {
     has_mark,
     start,
-    head: header_of(bytes[head_at..], head_at),
-    last: if used > 0 {
-      header_of(bytes[last..], last)
-    } else {
-      header_of(bytes[head_at..], head_at)
-    },
+    head: header_of(window.read(head_at, frames.header_size), head_at),
+    last: header_of(window.read(last_at, frames.header_size), last_at),
     capacity,
     used,
     snapshot: proof_only(contents.snapshot),
@@ -154,23 +162,34 @@ fn capacity_in(head: [u8]) -> Capacity? { Capacity.of(try Size.of(try head.le64(
 
 fn bad_record(at: Size) -> Damaged { Damaged { problem: "the record at byte {at} is bad" } }
 
-// The last whole record is `bytes[last..end]`. Leaves only the seal and zeros after it.
-fn repair_end(file: io.File, bytes: [u8], last: Size, end: Size) {
-  written = (bytes.find_last_where(byte => byte != 0) else end) + 1
-  for at in end + 1..written {
-    if frames.payload_at(bytes, at) is not none { fail bad_record(end) }
-  }
-
+// The last whole record is at `last..end`. Leaves only the seal and zeros after it.
+fn repair_end(file: io.File, edit window: Window, last: Size, end: Size) {
+  written = search_end(edit window, end)
   seal = frames.encode(end, [])
-  if bytes[end..].starts_with(seal) and written <= end + seal_size { return }
+  if window.read(end, seal_size) == seal and written <= end + seal_size { return }
 
   // If the record's sync failed, it reads back but isn't on the disk, and only writing it again
   // makes another sync save it.
-  var tail = copy bytes[last..end]
-  tail.grow_to(max(written, end) - last, 0)
-  file.write_at(last, tail)
+  file.write_at(last, window.read(last, end - last))
+  write_zeros(end, written, (at, zeros) => file.write_at(at, zeros))
   file.sync()
   file.write_at(end, seal)
+}
+
+// Returns where the file has only zeros left, from `end` on. Fails if any frame starts after `end`.
+fn search_end(edit window: Window, end: Size) -> Size {
+  var written = end
+  for piece in end..window.file_size by piece_size {
+    last_byte = window.read(piece, piece_size).find_last_where(byte => byte != 0) else continue
+    written = piece + last_byte + 1
+
+    // A header may start with zeros, in the piece before.
+    for at in max(piece - frames.header_size, end) + 1..written {
+      if window.payload_at(at) is not none { fail bad_record(end) }
+    }
+  }
+
+  written
 }
 
 // Adds a record durably. If this fails, the record may or may not be there when the file is next

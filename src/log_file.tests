@@ -132,3 +132,19 @@ test "a file that's cut short is reported" {
   io.save("db/store", bytes[..each(0..bytes.size)])
   expect saved_records() fails Damaged { .. }
 }
+
+test "records read back wherever they cross from one piece of the file to the next" {
+  records = ["x".repeat(piece_size - each(60..140)), "two", "y".repeat(2 * piece_size), "four"]
+  _ = new_log(4 * piece_size, records.map(record => copy record))
+  expect saved_records() == records
+}
+
+test "a seal is found after a lost record, wherever it crosses from one piece to the next" {
+  log = new_log(3 * piece_size, ["x".repeat(2 * piece_size - each(0..40))])
+  var bytes = io.read("db/store")
+  for at in magic.size..magic.size + mark_size { bytes[at] = 0 }
+  for at in log.start..log.start + log.used { bytes[at] = 0 }
+  io.save("db/store", bytes)
+  expect saved_records() fails Damaged { .. }
+  expect io.read("db/store") == bytes
+}

@@ -5,6 +5,7 @@
 // moved, and it's only replaced if its name there still leads to it.
 //
 // The file itself is locked, since it may have other names. A new one is locked before it's named.
+import file_changes
 import file_details
 import file_trees
 import io
@@ -24,8 +25,14 @@ pub type OwnFile {
   pub readonly handle: io.File,
 }
 
-// Makes the file, and fails if there already is one.
-pub fn create(folder: Path, bytes: [u8]) { io.save_new("{folder}/store", bytes) }
+// Makes the file from the bytes that `fill` adds, and fails if there already is one.
+pub fn create(path: Path, fill: fn(fn([u8]) fails io.Error) fails io.Error) {
+  folder = io.Folder.open_to_edit(path)
+  if folder.exists(usual_name) { fail folder.error(usual_name, :exists) }  // even on a full disk
+
+  options = file_changes.SaveOptions { mode: 0o666, overwrite: :nothing }
+  file_changes.save_many(batch => batch.stage(folder, usual_name, options, fill))
+}
 
 // Fails with :busy if another run has the file.
 pub fn OwnFile.open(path: Path) -> OwnFile {
@@ -84,7 +91,11 @@ pub fn OwnFile.sync_name(self) {
 }
 
 // Puts a new file in this one's place. Even if that fails, this is whichever has the name.
-pub fn OwnFile.replace(edit self, landmarks: [Landmark], bytes: [u8]) {
+pub fn OwnFile.replace(
+  edit self,
+  landmarks: [Landmark],
+  fill: fn(fn([u8]) fails io.Error) fails io.Error,
+) {
   @check_name()
   draft_name = ".{@name}.draft"
   @remove_drafts(draft_name)
@@ -92,7 +103,7 @@ pub fn OwnFile.replace(edit self, landmarks: [Landmark], bytes: [u8]) {
   draft = @folder.create_new(draft_name, replacing: @name)
   {
     draft.lock(0s)
-    draft.write_at(0, bytes)
+    fill(bytes => draft.add(bytes))
     draft.sync()
     @check_contents(landmarks)
     @check_name()  // No rename can test what it replaces, so this comes just before.

@@ -27,6 +27,12 @@ test "commits survive reopening, with or without a checkpoint" {
   expect reopen(edit store).ledger.values == Map.of_pairs([("b", "2")])
 }
 
+test "a store isn't made over another, and a full disk doesn't hide why" {
+  create("db", 1000)
+  Fs.free_bytes = 0
+  expect create("db", 1000) fails io.Error { reason: :exists, .. }
+}
+
 test "a full log is emptied by a checkpoint" {
   var store = new_store(100)
   for i in 0..20 { store.add(commit_of("key{i}", :present("value"))) }
