@@ -310,6 +310,28 @@ pub proof fn one_more(
     }
   }
 
+  prove every key: Text, serial: Serial {
+    ledger.forced_write(before, applied, key, serial)
+      == forced_write(snapshot, records, record, key, serial)
+  }
+
+  prove every serial: Serial {
+    ledger.ends_trace(before, applied, serial) == ends_trace(snapshot, records, record, serial)
+  }
+
+  prove every serial: Serial {
+    ledger.is_exposed(before, applied, serial) == match record {
+      :exposed_commit(_, _, to) => to.has(serial)
+      :settled(id, _) => is_exposed_after(snapshot, records, id, serial)
+      else => false
+    }
+  }
+
+  prove every key: Text, serial: Serial {
+    after.traces.suspect.has(key, serial)
+      == is_suspect_after(snapshot, records + [record], key, serial)
+  }
+
   prove leads_to_traces(snapshot, records + [record], after.traces)
 }
 

@@ -209,7 +209,7 @@ pub spec fn restored(before: Ledger, id: Str, key: Str) -> Value? {
 }
 
 // Whether the transaction whose writes a record makes was exposed to an outcome.
-spec fn is_exposed(before: Ledger, record: Record, serial: Serial) -> Bool {
+pub spec fn is_exposed(before: Ledger, record: Record, serial: Serial) -> Bool {
   match record {
     :exposed_commit(_, _, to) => to.has(serial)
     :settled(id, _) => before.traces.exposed.has(id, serial)
@@ -218,13 +218,13 @@ spec fn is_exposed(before: Ledger, record: Record, serial: Serial) -> Bool {
 }
 
 // If a record is the force that starts this trace, what its promise would write to a key.
-spec fn forced_write(before: Ledger, record: Record, key: Str, serial: Serial) -> Value? {
+pub spec fn forced_write(before: Ledger, record: Record, key: Str, serial: Serial) -> Value? {
   :settled(id, :traced_force(_)) = record else return none
   work = before.promises.get(id) else return none
   if serial == before.traces.last_serial + 1 { work.writes.get(key) } else { none }
 }
 
-spec fn ends_trace(before: Ledger, record: Record, serial: Serial) -> Bool {
+pub spec fn ends_trace(before: Ledger, record: Record, serial: Serial) -> Bool {
   record is :settled(id, :dismiss) and before.traces.serials.get(id) == serial
 }
 

@@ -104,6 +104,8 @@ fn encode_snapshot(snapshot: Snapshot) -> List<u8> {
 }
 
 fn promise_records(ledger: Ledger) -> List<Payload> {
+  claim result.sum(payload => 16 + payload.size) == carried_for(ledger)
+
   ledger.promises.map((id, work) => encode(:prepared(id, work)))
 }
 
