@@ -307,3 +307,11 @@ test "whichever step of a resize fails, the size that the store then gives survi
   // It can fail before its rename or after it.
   expect sizes_after_refusal == Set.of([1000, capacity])
 }
+
+test "a checkpoint removes the unfinished file that a crash left, in this release or an earlier" {
+  var store = new_store(1000)
+  Fs.files[each("db/.store.draft", "db/.store.44ee54ad76b0bd8e.saving~")] = [1, 2, 3]
+  Fs.files["db/.store.notes"] = []
+  store.checkpoint()
+  expect io.list_names("db") == [".store.notes", "store"]
+}
