@@ -69,7 +69,7 @@ None.
   isn't empty and has no blanks at its ends.
 - So does a pipe or a terminal that ends partway through a line, which isn't run. Only a file's last
   line may go without a line break.
-- A run that stops early exits with 2 or 3, even if it has reported a contradiction.
+- A run that stops early exits with 2, 3 or 102, even if it has reported a contradiction.
 - Only `init` makes a store.
 - If a checkpoint can't be saved, the statement that needed it is refused and the run goes on. If a
   write to the log fails, the run stops, and the next one shows whether that change was saved.
@@ -81,5 +81,5 @@ None.
 - No command salvages a damaged store, since that could abort promises. It takes a backup.
 - A store from before the mark gets one at its next checkpoint. Earlier releases then refuse it.
 - Releases from before tracing refuse a store that this one has made, checkpointed or forced an
-  outcome in. Later ones whose snapshots don't list forgotten marks refuse one that it has made or
-  checkpointed.
+  outcome in. Later releases whose dismissals visited every tainted key refuse one that it has made
+  or checkpointed. They lock only the folder, so they aren't kept out if they come by another name.

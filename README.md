@@ -248,7 +248,8 @@ sessions that it lets go on may then change more.
 - A session holds a key when it reads it, and holds it exclusively for as long as it has an
   unfinished write to it. Nobody else holds a key that's held exclusively.
 - The log always has the reserved room for every step that's still to come. Saving a verdict, a
-  forced outcome or a dismissal takes no checkpoint, and fails only if writing to the log does.
+  forced outcome or a dismissal takes no checkpoint, and fails only if adding to the log does, as it
+  also does once the file has been removed or copied over.
 - The store refuses a record for lack of room just when it wouldn't fit, with a prepare's
   reservation, beside the undecided transactions' records and all that's reserved.
 - A forced outcome lists each of the promise's writes once, with the value that it had to replace,
@@ -274,7 +275,8 @@ sessions that it lets go on may then change more.
   open. It has the same values, promises with their locks, forced outcomes, counts of blocked
   requests, log size and reserved space. Each trace has the same suspect keys, the same exposed
   promises and the same keys that nothing has written since the force.
-- Opening the file, in a new run, at a `restart` or after a checkpoint, syncs its folder.
+- Opening the file, in a new run, at a `restart` or after a checkpoint, syncs a folder. That it's
+  the one that holds the file is only tested.
 
 These proofs stop at the file. They don't cover its framing and checksums, or what the disk holds
 after a crash or a failed write. Nor do they cover a statement that panics or runs out of memory.
@@ -309,4 +311,4 @@ after a crash or a failed write. Nor do they cover a statement that panics or ru
   clients that don't wait for their replies.
 - That a run spares a store that takes its place, at any step of a resize but the last.
 - That a log's unused space takes no memory, and that dismissals and the ranking stay quick.
-- Parsing, the exit codes, and that only one run has the store at a time, by any of its names.
+- Parsing, the exit codes, and that one run has the store at a time, by any of its names.

@@ -3,8 +3,8 @@
 //     magic | frame: mark | frame: log capacity, snapshot | frame: record | … | seal | zeros
 //
 // The zeros are really written, so adding a record needs no new space on the disk. They're written
-// and read a piece at a time, so they need no memory. A checkpoint
-// replaces the whole file by a rename, so the snapshot and the log always belong together.
+// and read a piece at a time, so they need no memory. A checkpoint replaces the whole file by a
+// rename, so the snapshot and the log always belong together.
 //
 // The seal is an empty frame. It's written once the record before it has been synced, and the next
 // record overwrites it. So a frame that follows a bad one shows that the bad one was once on the

@@ -1,5 +1,5 @@
 #!/bin/sh
-# A log's unused space mustn't take memory, so each command here has to stay far below the log's size.
+# A log's unused space mustn't take memory, so each command has to stay far below the log's size.
 set -eu
 
 [ -x /usr/bin/time ] || { echo "it needs GNU time, to measure memory" > "$SKIP_FILE"; exit 0; }
