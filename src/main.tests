@@ -144,169 +144,3 @@ test "an abort that overtakes its prepare isn't a refusal, and leaves no promise
       == "undecided: 0\nlocks: 0\nvalues: 1\n  k = 1\n"
   })
 }
-
-test "one store is ranked, traced, dismissed and resized, run after run" with scenarios {
-  with_store(log_size: 4 << 20, scene: () => {
-    expect run_script(
-      [
-        "begin t; get t rate; put t o1 1; prepare t p1; begin t; get t rate; put t o2 1",
-        "prepare t p2; begin t; put t o3 1; prepare t p3; begin b; put b k1 1; put b k2 1",
-        "put b rate 2; commit b; begin r1; get r1 k1; commit r1; begin r2; get r2 k2; begin r3",
-        "get r3 o2; show undecided; verdict p1 abort; show undecided; verdict p2 abort",
-        "verdict p3 abort; commit r2; commit r3",
-      ].join("; ")
-    )
-      == replied(0, [
-        "t: begun",
-        "t: rate is absent",
-        "t: wrote o1",
-        "t: prepared as p1",
-        "t: begun",
-        "t: rate is absent",
-        "t: wrote o2",
-        "t: prepared as p2",
-        "t: begun",
-        "t: wrote o3",
-        "t: prepared as p3",
-        "b: begun",
-        "b: wrote k1",
-        "b: wrote k2",
-        "b: waits for rate, held by prepared p1, prepared p2",
-        "b: queued",
-        "r1: begun",
-        "r1: waits for k1, held by b",
-        "r1: queued",
-        "r2: begun",
-        "r2: waits for k2, held by b",
-        "r3: begun",
-        "r3: waits for o2, held by prepared p2",
-        "undecided: 3",
-        "  1. p2: stalls 6 statements in 4 sessions, has blocked 2 requests, holds 2 locks",
-        "  2. p1: stalls 5 statements in 3 sessions, has blocked 1 request, holds 2 locks",
-        "  3. p3: stalls 0 statements in 0 sessions, has blocked 0 requests, holds 1 lock",
-        "verdict p1: aborted",
-        "undecided: 2",
-        "  1. p2: stalls 6 statements in 4 sessions, has blocked 2 requests, holds 2 locks",
-        "  2. p3: stalls 0 statements in 0 sessions, has blocked 0 requests, holds 1 lock",
-        "verdict p2: aborted",
-        "b: resumed",
-        "b: wrote rate",
-        "b: committed",
-        "r1: resumed",
-        "r1: k1 = 1",
-        "r1: committed",
-        "r2: resumed",
-        "r2: k2 = 1",
-        "r3: resumed",
-        "r3: o2 is absent",
-        "verdict p3: aborted",
-        "r2: committed",
-        "r3: committed",
-      ])
-
-    expect run_script(
-      [
-        "begin t; get t total; put t total 1; prepare t g1; force g1 commit; begin t",
-        "get t total; put t total 2; prepare t g2; force g2 commit; begin t; get t total",
-        "put t total 3; prepare t g3; force g3 commit; begin o; get o total; put o order1 1",
-        "commit o; begin o; get o total; put o order2 1; commit o; checkpoint",
-        "verdict g1 commit; dismiss g1; verdict g3 commit; dismiss g3",
-      ].join("; ")
-    )
-      == replied(0, [
-        "t: begun",
-        "t: total is absent",
-        "t: wrote total",
-        "t: prepared as g1",
-        "force g1: committed, and on record until dismissed",
-        "t: begun",
-        "t: total = 1",
-        "t: wrote total",
-        "t: prepared as g2",
-        "force g2: committed, and on record until dismissed",
-        "t: begun",
-        "t: total = 2",
-        "t: wrote total",
-        "t: prepared as g3",
-        "force g3: committed, and on record until dismissed",
-        "o: begun",
-        "o: total = 3",
-        "o: wrote order1",
-        "o: committed",
-        "o: begun",
-        "o: total = 3",
-        "o: wrote order2",
-        "o: committed",
-        "checkpoint: done",
-        "verdict g1: agrees with the forced commit",
-        "dismiss g1: done; it was forced to commit, confirmed by its verdict",
-        "verdict g3: agrees with the forced commit",
-        "dismiss g3: done; it was forced to commit, confirmed by its verdict",
-      ])
-
-    expect run_script(["verdict g2 abort; show forced"].join("; ")) == replied(4, [
-      "verdict g2: DAMAGE: told to abort, but it was forced to commit",
-      `    order1: is now "1", tainted by o`,
-      `    order2: is now "1", tainted by o`,
-      `    total: was left "2", should have been "1", is now "3", tainted by prepared g3`,
-      "forced: 1",
-      "  g2: forced to commit, CONTRADICTED by its verdict",
-      `    order1: is now "1", tainted by o`,
-      `    order2: is now "1", tainted by o`,
-      `    total: was left "2", should have been "1", is now "3", tainted by prepared g3`,
-    ])
-
-    expect run_script(
-      [
-        "begin t; put t fee 5; prepare t g1; force g1 abort; restart; verdict g1 commit",
-        "repair g1; dismiss g2; dismiss g1",
-      ].join("; ")
-    )
-      == replied(4, [
-        "t: begun",
-        "t: wrote fee",
-        "t: prepared as g1",
-        "force g1: aborted, and on record until dismissed",
-        "restart: done",
-        "verdict g1: DAMAGE: told to commit, but it was forced to abort",
-        `    fee: was left absent, should have been "5", is now absent`,
-        "repair g1: restored 1 key, 0 still suspect",
-        "dismiss g2: done; it was forced to commit, CONTRADICTED by its verdict",
-        "dismiss g1: done; it was forced to abort, CONTRADICTED by its verdict",
-      ])
-
-    expect run_script(
-      [
-        "show forced; begin t; put t ann 70; prepare t h; begin u; put u bob 30; resize 64M",
-        "commit u; restart; checkpoint",
-      ].join("; ")
-    )
-      == replied(0, [
-        "forced: 0",
-        "t: begun",
-        "t: wrote ann",
-        "t: prepared as h",
-        "u: begun",
-        "u: wrote bob",
-        "resize: done, from 4194304 to 67108864 bytes",
-        "u: committed",
-        "restart: done",
-        "checkpoint: done",
-      ])
-
-    expect run_script(["resize 4K; verdict h commit; show values"].join("; ")) == replied(0, [
-      "resize: done, from 67108864 to 4096 bytes",
-      "verdict h: committed",
-      "values: 9",
-      "  ann = 70",
-      "  bob = 30",
-      "  fee = 5",
-      "  k1 = 1",
-      "  k2 = 1",
-      "  order1 = 1",
-      "  order2 = 1",
-      "  rate = 2",
-      "  total = 3",
-    ])
-  })
-}

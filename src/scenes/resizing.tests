@@ -115,6 +115,32 @@ test "one store's log is resized up and down, run after run" with scenarios {
   })
 }
 
+test "a promise and an open transaction are carried into a large log, and back out of it"
+    with scenarios {
+  with_store(log_size: 4 << 20, scene: () => {
+    busy = "begin t; put t ann 70; prepare t h; begin u; put u bob 30"
+    expect run_script("{busy}; resize 64M; commit u; restart; checkpoint") == replied(0, [
+      "t: begun",
+      "t: wrote ann",
+      "t: prepared as h",
+      "u: begun",
+      "u: wrote bob",
+      "resize: done, from 4194304 to 67108864 bytes",
+      "u: committed",
+      "restart: done",
+      "checkpoint: done",
+    ])
+
+    expect run_script("resize 4K; verdict h commit; show values") == replied(0, [
+      "resize: done, from 67108864 to 4096 bytes",
+      "verdict h: committed",
+      "values: 2",
+      "  ann = 70",
+      "  bob = 30",
+    ])
+  })
+}
+
 test "a refused resize shows in the exit code, and the run goes on" with scenarios {
   with_store(() => {
     expect run_script("begin t; put t ann 70; prepare t g").exit_code == 0
