@@ -4,14 +4,32 @@ import server/scenarios {
 }
 import ./helpers { run_script, show_all, stopped, with_store }
 
-table Change   | script: Str {
-  commit       | "begin t\nput t a 1\nput t b 2\ncommit t\n"
-  prepare      | "begin t\nget t a\nput t b 2\nprepare t new\n"
-  verdict      | "verdict g commit\n"
-  force        | "force g commit\n"
-  late_verdict | "verdict f abort\n"
-  dismiss      | "dismiss f\n"
-  checkpoint   | "checkpoint\n"
+table Change      | has_spread: Bool | script: Str {
+  commit          | false            | "begin t\nput t a 1\nput t b 2\ncommit t\n"
+  prepare         | false            | "begin t\nget t a\nput t b 2\nprepare t new\n"
+  verdict         | false            | "verdict g commit\n"
+  force           | false            | "force g commit\n"
+  late_verdict    | false            | "verdict f abort\n"
+  dismiss         | false            | "dismiss f\n"
+  checkpoint      | false            | "checkpoint\n"
+  exposed_commit  | true             | "begin t\nget t a\nput t x 1\ndelete t b\ncommit t\n"
+  exposed_verdict | true             | "verdict g commit\n"
+  exposed_force   | true             | "force g commit\n"
+  repair          | true             | "repair f\n"
+}
+
+// Leaves the forced outcome f, which awaits its verdict, and the promise g.
+fn force_and_promise() {
+  expect run_script("begin t; put t c 1; prepare t f; force f abort").exit_code == 0
+  expect run_script("begin t; get t c; put t d 1; put t e 1; prepare t g").exit_code == 0
+}
+
+// Here f has been contradicted, and has spread to a key that the promise g has read.
+fn spread_damage() {
+  force = "begin t; put t a 1; put t b 1; put t c 1; prepare t f; force f abort"
+  expect run_script(force).exit_code == 0
+  expect run_script("begin t; get t c; put t d 1; commit t; verdict f commit").exit_code == 4
+  expect run_script("begin t; get t d; put t e 1; prepare t g").exit_code == 0
 }
 
 test "whatever fails, a change is made whole or not at all" with scenarios {
@@ -19,29 +37,7 @@ test "whatever fails, a change is made whole or not at all" with scenarios {
   change = each(Change.all)
   with_store(() => {
     write_file("look", show_all)
-    expect run_script("begin t; put t c 1; prepare t f; force f abort").exit_code == 0
-    expect run_script("begin t; get t c; put t d 1; put t e 1; prepare t g").exit_code == 0
-    check_all_or_nothing("run db", input: change.script, reads: ["run db look"])
-  })
-}
-
-table Traced      | script: Str {
-  exposed_commit  | "begin t\nget t a\nput t x 1\ndelete t b\ncommit t\n"
-  exposed_verdict | "verdict g commit\n"
-  exposed_force   | "force g commit\n"
-  repair          | "repair f\n"
-}
-
-test "whatever fails, a repair or a tainted write is made whole or not at all" with scenarios {
-  set_time_limit(120s)
-  change = each(Traced.all)
-  with_store(() => {
-    write_file("look", show_all)
-    expect run_script(
-      "begin t; put t a 1; put t b 1; put t c 1; prepare t f; force f abort"
-    ).exit_code == 0
-    expect run_script("begin t; get t c; put t d 1; commit t; verdict f commit").exit_code == 4
-    expect run_script("begin t; get t d; put t e 1; prepare t g").exit_code == 0
+    if change.has_spread { spread_damage() } else { force_and_promise() }
     check_all_or_nothing("run db", input: change.script, reads: ["run db look"])
   })
 }
