@@ -61,6 +61,32 @@ test "a file's last line needs no line break" with scenarios {
   })
 }
 
+test "a value keeps its inner blanks, its quotes and its #, from a file to the next run's report"
+    with scenarios {
+  damage = `    memo: was left absent, should have been "say \"hi\"  # twice", is now absent`
+  with_store(() => {
+    expect run_script("begin t; put t stock 4; commit t").exit_code == 0
+    put = "# A transfer\r\nbegin t\r\n\r\n  put\tt memo  say \"hi\"  # twice \r\n"
+    write_file("script", "{put}prepare t g\r\nforce g abort\r\nverdict g commit\r\nshow values")
+    expect run_command("run db script") == replied(4, [
+      "t: begun",
+      "t: wrote memo",
+      "t: prepared as g",
+      "force g: aborted, and on record until dismissed",
+      "verdict g: DAMAGE: told to commit, but it was forced to abort",
+      damage,
+      "values: 1",
+      "  stock = 4",
+    ])
+
+    report = "forced: 1\n  g: forced to abort, CONTRADICTED by its verdict\n{damage}\n"
+    expect run_command("run db", input: "show forced\ndismiss g")
+      == stopped(2, "line 2: the input ended before the line did", report)
+    expect run_script("dismiss g")
+      == replied(0, ["dismiss g: done; it was forced to abort, CONTRADICTED by its verdict"])
+  })
+}
+
 test "wherever a pipe ends, just the lines that arrived whole are run" with scenarios {
   // Each kind of statement that can be cut to another is here.
   lines: List<Text> = [

@@ -79,3 +79,34 @@ test "a trace outlasts the dismissals of its neighbors, whose ids can be used ag
     ])
   })
 }
+
+test "a verdict that comes after its outcome's dismissal is refused" with scenarios {
+  promise = "begin t; put t stock 5; begin u; get u stock; begin v; get v stock; prepare t h"
+  force = "dismiss h; force h commit; show forced; dismiss h"
+  with_store(() => {
+    expect run_script("{promise}; restart; show undecided; {force}; verdict h abort; show values")
+      == replied(1, [
+        "t: begun",
+        "t: wrote stock",
+        "u: begun",
+        "u: waits for stock, held by t",
+        "v: begun",
+        "v: waits for stock, held by t",
+        "t: prepared as h",
+        "u: rolled back by the restart",
+        "v: rolled back by the restart",
+        "restart: done",
+        "undecided: 1",
+        "  1. h: stalls 0 statements in 0 sessions, has blocked 2 requests, holds 1 lock",
+        "dismiss h: refused: it isn't on record as forced",
+        "force h: committed, and on record until dismissed",
+        "forced: 1",
+        "  h: forced to commit, awaiting its verdict",
+        "dismiss h: done; it was forced to commit, awaiting its verdict",
+        "  a verdict that comes now can't be checked against it",
+        "verdict h: refused: it's neither undecided nor on record as forced",
+        "values: 1",
+        "  stock = 5",
+      ])
+  })
+}

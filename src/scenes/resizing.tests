@@ -141,6 +141,40 @@ test "a promise and an open transaction are carried into a large log, and back o
   })
 }
 
+test "a log with just the room for a promise has room for every step, and for nothing else"
+    with scenarios {
+  promise = "begin t; put t ann 70; prepare t g"
+  reader = "begin u; get u ann; commit u; show undecided"
+  steps = "force g commit; verdict g commit; verdict g abort; dismiss g"
+  with_store(log_size: 4 << 20, scene: () => {
+    expect run_script("resize 184; {promise}; resize 185; {promise}; {reader}; {steps}")
+      == replied(4, [
+        "resize: done, from 4194304 to 184 bytes",
+        "t: begun",
+        "t: wrote ann",
+        "t: refused: it needs 185 bytes of log, and 184 are available; rolled back",
+        "resize: done, from 184 to 185 bytes",
+        "t: begun",
+        "t: wrote ann",
+        "t: prepared as g",
+        "u: begun",
+        "u: waits for ann, held by prepared g",
+        "  the wait wasn't counted: it needs 22 bytes of log, and 0 are available",
+        "u: queued",
+        "undecided: 1",
+        "  1. g: stalls 2 statements in 1 session, has blocked 0 requests, holds 1 lock",
+        "force g: committed, and on record until dismissed",
+        "u: resumed",
+        "u: ann = 70",
+        "u: committed",
+        "verdict g: agrees with the forced commit",
+        "verdict g: DAMAGE: told to abort, but it was forced to commit",
+        `    ann: was left "70", should have been absent, is now "70"`,
+        "dismiss g: done; it was forced to commit, both CONTRADICTED and confirmed by verdicts",
+      ])
+  })
+}
+
 test "a refused resize shows in the exit code, and the run goes on" with scenarios {
   with_store(() => {
     expect run_script("begin t; put t ann 70; prepare t g").exit_code == 0
