@@ -2,27 +2,11 @@
 # A dismissal mustn't visit all that its outcome has tainted, and nor must its replay at the next
 # start. Each run here takes seconds, or else minutes.
 set -eu
-
-# Runs the statements that the awk program $2 prints, and checks the exit code against $1.
-play() {
-  awk 'function force(id, key) {
-      print "begin t\nget t " key "\nput t " key " " id "\nprepare t " id "\nforce " id " commit"
-    }
-    BEGIN { n = 10000; '"$2"' }' > script
-
-  code=0
-  (ulimit -t 45; "$PROGRAM" run db script > out) || code=$?  # This leaves out waits for the disk.
-  [ "$code" = "$1" ] || { echo "$2: exit code $code"; exit 1; }
-}
-
-expect_count() {
-  found=$(grep -c -- "$2" out || true)
-  [ "$found" = "$1" ] || { echo "expected $1 lines with '$2', but got $found"; exit 1; }
-}
+. "$(dirname "$0")/helpers.sh"
 
 # 10,000 outcomes are forced on one key, and 100,000 orders then read it. All but one are dismissed.
 "$PROGRAM" init db --log-size 64M
-play 0 'for (i = 0; i < n; i++) force("g" i, "total")
+play 0 'for (i = 0; i < n; i++) force_update("g" i, "total")
   for (i = 0; i < 1000; i++) {
     print "begin o\nget o total"
     for (j = 0; j < 100; j++) print "put o order" i "." j " 1"

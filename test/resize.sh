@@ -1,14 +1,7 @@
 #!/bin/sh
 # Resizes a real file: out of a log that's full of promises, up to the largest size, and back down.
 set -eu
-
-# Runs the statements that the awk program $2 prints, and checks the exit code against $1.
-play() {
-  awk "BEGIN { $2 }" > script
-  code=0
-  timeout 120 "$PROGRAM" run db script > out || code=$?
-  [ "$code" = "$1" ] || { echo "$2: expected exit code $1, but got $code"; exit 1; }
-}
+. "$(dirname "$0")/helpers.sh"
 
 expect_equal() {
   [ "$1" = "$2" ] || { echo "expected $2, but got $1"; exit 1; }

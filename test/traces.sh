@@ -2,21 +2,7 @@
 # Tracing mustn't look at every outcome for each read or write, nor keep a record for each pair of
 # outcomes. Each script here takes a few seconds, or else minutes.
 set -eu
-
-# Runs the statements that the awk program $2 prints, and checks the exit code against $1.
-play() {
-  awk 'function force(id, how) { print "prepare t " id "\nforce " id " " how }
-    BEGIN { n = 10000; '"$2"' }' > script
-
-  code=0
-  timeout 120 "$PROGRAM" run db script > out || code=$?
-  [ "$code" = "$1" ] || { echo "$2: exit code $code"; exit 1; }
-}
-
-expect_count() {
-  found=$(grep -c -- "$2" out || true)
-  [ "$found" = "$1" ] || { echo "expected $1 lines with '$2', but got $found"; exit 1; }
-}
+. "$(dirname "$0")/helpers.sh"
 
 other_work='for (i = 0; i < 500; i++) {
   print "begin w"
