@@ -1,25 +1,8 @@
 // Whole runs that trace and repair forced outcomes, with every reply.
-import io
 import system { FakeDisk }
-import ./helpers { open_engine }
-import ./replies { Replies }
-import ./script
-import ./store
+import ./helpers { run }
 
 with Fs, Disk, FileInfo, FileControl = FakeDisk.new()
-
-// Opens the store and runs statements. Returns the lines of their replies, and then the exit code.
-fn run(statements: [Str]) -> List<Text> {
-  if not io.exists("db") { store.create("db", 10_000) }
-  var engine = open_engine(), replies = Replies.new()
-  for line in statements.join("; ").split_text("; ") {
-    engine.execute(script.parse(line) else panic("a statement is missing"), edit replies)
-  }
-
-  engine.close(edit replies)
-  replies.say("exit {replies.status.exit_code}")
-  replies.take_text().lines().map(line => copy line)
-}
 
 test "a wrong price is traced to its copies, and repaired" {
   expect run([
