@@ -18,9 +18,12 @@ const keys: List<Text> = ["a", "b", "c", "d"]
 const sessions: List<Text> = ["s", "t", "u", "v"]
 const ids: List<Text> = ["f", "gg", "hhh"]
 const outcomes: List<Text> = ["commit", "abort"]
+const roomy_disk = 1_000_000  // free bytes
 
 // `arg` is a key, an id, an outcome or a size.
 data Line { verb: Text, name: Text = "", arg: Text = "", value: Text = "" }
+
+fn Line.text(self) -> Text { "{@verb} {@name} {@arg} {@value}" }
 
 // An empty value stands for none. A promise's owner is "prepared ID".
 data Transaction {
@@ -199,6 +202,10 @@ fn Model.roll_back(edit self, name: Str, reason: Str) {
 
 fn past(outcome: Str) -> Str {
   if outcome == "commit" { "committed" } else { "aborted" }
+}
+
+fn opposite(outcome: Str) -> Text {
+  if outcome == "commit" { "abort" } else { "commit" }
 }
 
 fn Model.work(edit self, line: Line) {
@@ -573,87 +580,6 @@ fn hasty_line(edit rng: random.Rng, model: Model) -> Line {
   }
 }
 
-// Runs a statement on both, and returns its replies.
-fn compare_after(line: Line, edit engine: Engine, edit model: Model) -> List<Text> {
-  replies = play(edit engine, "{line.verb} {line.name} {line.arg} {line.value}")
-  expect replies == model.execute(line)
-  expect play(edit engine, "show values") == section("values", model.value_rows())
-  expect play(edit engine, "show locks") == section("locks", model.lock_rows())
-  expect play(edit engine, "show undecided") == section("undecided", model.undecided_rows())
-  expect play(edit engine, "show forced") == model.forced_report()
-  expect play(edit engine, "show space") == model.space_report()
-  replies
-}
-
-fn toggle_full_disk(edit model: Model) {
-  io.sync("db")  // The fake disk only frees a replaced file's space at the next sync.
-  model.is_disk_full = not model.is_disk_full
-  Fs.free_bytes = if model.is_disk_full { 0 } else { 1_000_000 }
-}
-
-// Runs a random script on both, and returns the replies to each of its statements. A tight run is
-// eager, and its disk is full about half of the time.
-fn compare(log_size: Capacity, seed: u64, is_tight: Bool) -> List<List<Text>> {
-  var engine = new_engine(log_size), model = Model { log_size }, rng = random.new(seed)
-  var transcript = List<List<Text>>()
-  for _ in 0..300 {
-    if is_tight and rng.below(40) == 0 { toggle_full_disk(edit model) }
-    line = if is_tight { eager_line(edit rng, model) } else { random_line(edit rng) }
-    transcript.push(compare_after(line, edit engine, edit model))
-  }
-
-  transcript
-}
-
-test "the engine agrees with the model after every statement" {
-  // This log always has room, though it often takes a checkpoint to make it.
-  transcript = compare(800, u64(each(0..60)), is_tight: false)
-  expect not transcript.any(replies => replies.any(reply => reply.contains("bytes of log")))
-}
-
-test "they agree in a cramped log too, on a disk that's sometimes full" {
-  set_time_limit(120s)
-  var all = List<Text>(), late = List<Text>()  // Late replies are to statements that were stalled.
-  for seed in 0..80 {
-    Fs.files.clear()
-    Fs.free_bytes = 1_000_000
-    for replies in compare(Capacity(170 + 4 * seed), u64(seed), is_tight: true) {
-      all.extend(replies)
-      at = replies.find_where(reply => reply.ends_with(": resumed")) else continue
-      late.extend(replies[at..])
-    }
-  }
-
-  // The scripts have to reach the cases that are hardest to get right.
-  expect late.count(reply => reply.ends_with("are available; rolled back")) >= 10
-  expect late.count(reply => reply.ends_with("is full); rolled back")) >= 10
-  expect all.count(reply => reply.contains("wasn't counted")) >= 10
-  expect all.count(reply => reply.contains("should have been")) >= 10
-}
-
-test "they agree when aborts overtake long lines of statements, in a full log or disk too" {
-  set_time_limit(120s)
-  var aborts = List<List<Text>>()  // the replies to each abort that overtook a prepare
-  for seed in 0..60 {
-    Fs.files.clear()
-    Fs.free_bytes = 1_000_000
-    log_size = Capacity(if seed % 2 == 0 { 10_000 } else { 200 + 4 * seed })
-    var engine = new_engine(log_size), rng = random.new(u64(seed))
-    var model = Model { log_size, is_disk_full: seed % 4 == 1 }
-    if model.is_disk_full { Fs.free_bytes = 0 }
-    for _ in 0..300 {
-      line = hasty_line(edit rng, model)
-      replies = compare_after(line, edit engine, edit model)
-      if replies[0].ends_with("before it was prepared") { aborts.push(replies) }
-    }
-  }
-
-  // The scripts have to reach the cases that are hardest to get right.
-  expect aborts.count(replies => replies.count(reply => reply.contains("canceled")) >= 3) >= 10
-  expect aborts.count(replies => replies.count(reply => reply.ends_with("resumed")) >= 2) >= 10
-  expect aborts.count(replies => replies.any(reply => reply.contains("waits for"))) >= 5
-}
-
 // Mostly runs short transactions, forces them, contradicts those outcomes and repairs them. There
 // are few values, so that a write often leaves its key as it was.
 fn forceful_line(edit rng: random.Rng, model: Model) -> Line {
@@ -686,24 +612,145 @@ fn forceful_line(edit rng: random.Rng, model: Model) -> Line {
   }
 }
 
-fn opposite(outcome: Str) -> Text {
-  if outcome == "commit" { "abort" } else { "commit" }
+// Half of these are within a byte of the least that the log can be.
+fn resize_line(edit rng: random.Rng, model: Model) -> Line {
+  least = model.carried() + model.reserved()
+  size = if rng.below(2) == 0 { least - 1 + rng.below(3) } else { rng.below(1500) }
+  Line { verb: "resize", arg: "{max(size, 1)}" }
+}
+
+type Style = random | eager | hasty | forceful
+type DiskSpace = roomy | full | sometimes_full
+
+// What sort of random script to run, and on what.
+data Trial {
+  log_size: Capacity,
+  style: Style,
+  disk: DiskSpace = :roomy,
+  has_resizes: Bool = false,
+  statements: Int = 300,
+}
+
+fn Trial.next_line(self, edit rng: random.Rng, model: Model) -> Line {
+  if @has_resizes and rng.below(8) == 0 { return resize_line(edit rng, model) }
+  match @style {
+    :random => random_line(edit rng)
+    :eager => eager_line(edit rng, model)
+    :hasty => hasty_line(edit rng, model)
+    :forceful => forceful_line(edit rng, model)
+  }
+}
+
+// Runs a statement on both, and returns its replies.
+fn compare_after(line: Line, edit engine: Engine, edit model: Model) -> List<Text> {
+  replies = play(edit engine, line.text())
+  expect replies == model.execute(line)
+  expect play(edit engine, "show values") == section("values", model.value_rows())
+  expect play(edit engine, "show locks") == section("locks", model.lock_rows())
+  expect play(edit engine, "show undecided") == section("undecided", model.undecided_rows())
+  expect play(edit engine, "show forced") == model.forced_report()
+  expect play(edit engine, "show space") == model.space_report()
+  replies
+}
+
+fn set_disk(edit model: Model, is_full: Bool) {
+  io.sync("db")  // The fake disk only frees a replaced file's space at the next sync.
+  model.is_disk_full = is_full
+  Fs.free_bytes = if is_full { 0 } else { roomy_disk }
+}
+
+// Runs a random script on a new engine and a new model. `watch` is given each statement's replies,
+// and the model as that statement left it.
+fn compare(trial: Trial, seed: u64, watch: fn([Text], Model)) {
+  Fs.files.clear()
+  Fs.free_bytes = roomy_disk
+  var engine = new_engine(trial.log_size), rng = random.new(seed)
+  var model = Model { log_size: trial.log_size }
+  if trial.disk == :full { set_disk(edit model, is_full: true) }
+  for _ in 0..trial.statements {
+    if trial.disk == :sometimes_full and rng.below(40) == 0 {
+      set_disk(edit model, is_full: not model.is_disk_full)
+    }
+
+    replies = compare_after(trial.next_line(edit rng, model), edit engine, edit model)
+    watch(replies, model)
+  }
+}
+
+// Does that once for each seed below `count`, so that a test can count what they reach together.
+fn compare_seeds(count: Size, trial_for: fn(Size) -> Trial, watch: fn([Text], Model)) {
+  for seed in 0..count { compare(trial_for(seed), u64(seed), watch) }
+}
+
+test "the engine agrees with the model after every statement" {
+  // This log always has room, though it often takes a checkpoint to make it.
+  compare(Trial { log_size: 800, style: :random }, u64(each(0..60)), (replies, _) => {
+    expect not replies.any(reply => reply.contains("bytes of log"))
+  })
+}
+
+fn cramped_trial(log_size: Capacity) -> Trial {
+  Trial { log_size, style: :eager, disk: :sometimes_full }
+}
+
+test "they agree in a cramped log too, on a disk that's sometimes full" {
+  set_time_limit(120s)
+  var all = List<Text>(), late = List<Text>()  // Late replies are to statements that were stalled.
+  compare_seeds(
+    80,
+    seed => cramped_trial(Capacity(170 + 4 * seed)),
+    (replies, _) => {
+      all.extend(replies)
+      if replies.find_where(reply => reply.ends_with(": resumed")) is some(at) {
+        late.extend(replies[at..])
+      }
+    },
+  )
+
+  // The scripts have to reach the cases that are hardest to get right.
+  expect late.count(reply => reply.ends_with("are available; rolled back")) >= 10
+  expect late.count(reply => reply.ends_with("is full); rolled back")) >= 10
+  expect all.count(reply => reply.contains("wasn't counted")) >= 10
+  expect all.count(reply => reply.contains("should have been")) >= 10
+}
+
+fn hasty_trial(seed: Size) -> Trial {
+  Trial {
+    log_size: Capacity(if seed % 2 == 0 { 10_000 } else { 200 + 4 * seed }),
+    style: :hasty,
+    disk: if seed % 4 == 1 { :full } else { :roomy },
+  }
+}
+
+test "they agree when aborts overtake long lines of statements, in a full log or disk too" {
+  set_time_limit(120s)
+  var aborts = List<List<Text>>()  // the replies to each abort that overtook a prepare
+  compare_seeds(60, hasty_trial, (replies, _) => {
+    if replies[0].ends_with("before it was prepared") { aborts.push(copy replies) }
+  })
+
+  // The scripts have to reach the cases that are hardest to get right.
+  expect aborts.count(replies => replies.count(reply => reply.contains("canceled")) >= 3) >= 10
+  expect aborts.count(replies => replies.count(reply => reply.ends_with("resumed")) >= 2) >= 10
+  expect aborts.count(replies => replies.any(reply => reply.contains("waits for"))) >= 5
+}
+
+fn forceful_trial(seed: Size) -> Trial {
+  Trial {
+    log_size: Capacity(if seed % 2 == 0 { 2000 } else { 200 + 6 * seed }),
+    style: :forceful,
+    disk: if seed % 4 == 1 { :sometimes_full } else { :roomy },
+    statements: 400,
+  }
 }
 
 test "they agree on where forced outcomes spread and on their repairs, in a full log or disk too" {
   set_time_limit(120s)
   var all = List<Text>()
-  for seed in 0..60 {
-    Fs.files.clear()
-    Fs.free_bytes = 1_000_000
-    log_size = Capacity(if seed % 2 == 0 { 2000 } else { 200 + 6 * seed })
-    var engine = new_engine(log_size), model = Model { log_size }, rng = random.new(u64(seed))
-    for _ in 0..400 {
-      if seed % 4 == 1 and rng.below(40) == 0 { toggle_full_disk(edit model) }
-      all.append(compare_after(forceful_line(edit rng, model), edit engine, edit model))
-      all.append(model.forced_report())
-    }
-  }
+  compare_seeds(60, forceful_trial, (replies, model) => {
+    all.extend(replies)
+    all.append(model.forced_report())
+  })
 
   // The scripts have to reach the cases that are hardest to get right.
   for words in [": is now", ", tainted by s", ", tainted by prepared", ", replaced", ", repaired"] {
@@ -715,35 +762,23 @@ test "they agree on where forced outcomes spread and on their repairs, in a full
   }
 }
 
-// Half of these are within a byte of the least that the log can be.
-fn resize_line(edit rng: random.Rng, model: Model) -> Line {
-  least = model.carried() + model.reserved()
-  size = if rng.below(2) == 0 { least - 1 + rng.below(3) } else { rng.below(1500) }
-  Line { verb: "resize", arg: "{max(size, 1)}" }
+fn resizing_trial(seed: Size) -> Trial {
+  Trial {
+    log_size: 600,
+    style: [Style.eager, :hasty, :forceful][seed % 3],
+    disk: if seed % 2 == 1 { :sometimes_full } else { :roomy },
+    has_resizes: true,
+  }
 }
 
 test "they agree while the log is resized, on a disk that's sometimes full" {
   set_time_limit(120s)
   var all = List<Text>(), busy_resizes = 0
-  for seed in 0..45 {
-    Fs.files.clear()
-    Fs.free_bytes = 1_000_000
-    var engine = new_engine(600), model = Model { log_size: 600 }, rng = random.new(u64(seed))
-    for _ in 0..300 {
-      if seed % 2 == 1 and rng.below(40) == 0 { toggle_full_disk(edit model) }
-      line = match seed % 3 {
-        _ if rng.below(8) == 0 => resize_line(edit rng, model)
-        0 => eager_line(edit rng, model)
-        1 => hasty_line(edit rng, model)
-        else => forceful_line(edit rng, model)
-      }
-
-      replies = compare_after(line, edit engine, edit model)
-      is_busy = not model.stalled.is_empty() and not model.forced.is_empty()
-      if is_busy and replies[0].starts_with("resize: done") { busy_resizes += 1 }
-      all.extend(replies)
-    }
-  }
+  compare_seeds(45, resizing_trial, (replies, model) => {
+    is_busy = not model.stalled.is_empty() and not model.forced.is_empty()
+    if is_busy and replies[0].starts_with("resize: done") { busy_resizes += 1 }
+    all.extend(replies)
+  })
 
   // The scripts have to reach the cases that are hardest to get right.
   expect busy_resizes >= 10
@@ -755,7 +790,7 @@ test "they agree while the log is resized, on a disk that's sometimes full" {
 type SmallLog = Int where 1 <= it <= 600
 
 test "they agree for any size of log" (log_size: SmallLog, seed: u64) {
-  _ = compare(log_size, seed, is_tight: true)
+  compare(cramped_trial(log_size), seed, (_, _) => {})
 }
 
 test "in a cramped log, only new work is refused, and finishing gives all the room back" {
@@ -763,7 +798,7 @@ test "in a cramped log, only new work is refused, and finishing gives all the ro
   var engine = new_engine(log_size), rng = random.new(u64(each(0..10)))
   for _ in 0..300 {
     line = random_line(edit rng)
-    replies = play(edit engine, "{line.verb} {line.name} {line.arg} {line.value}")
+    replies = play(edit engine, line.text())
     if line.verb is "verdict" | "force" | "dismiss" {
       expect not replies[0].contains("bytes of log")
     }
@@ -779,7 +814,7 @@ test "in a cramped log, only new work is refused, and finishing gives all the ro
   }
 
   expect play(edit engine, "show undecided; show forced") == ["undecided: 0", "forced: 0"]
-  Fs.free_bytes = 1_000_000
+  Fs.free_bytes = roomy_disk
   expect play(edit engine, "checkpoint; show space").last() == "  {log_size} free"
 }
 
@@ -792,7 +827,7 @@ test "a promise's count is of all the requests that were ever seen waiting for i
   for _ in 0..300 {
     line = eager_line(edit rng, model)
     _ = model.execute(line)
-    for reply in play(edit engine, "{line.verb} {line.name} {line.arg} {line.value}") {
+    for reply in play(edit engine, line.text()) {
       if reply.contains(": waits for ") { waits.increment(reply.cut(':').0) }
       if reply.cut_text(": prepared as ").1 is some(id) { seen[id] = Set() }
     }
