@@ -14,7 +14,7 @@ import ./ranking
 import ./replies { Replies }
 import ./reports
 import ./script { Action, Statement }
-import ./serials { Serial }
+import ./serials { Serial, Serials }
 import ./store { Refusal, Store }
 import ./waits { Waits }
 
@@ -623,16 +623,9 @@ fn Engine.commit(edit self, session: Str, edit replies: Replies) {
     keeps_values(old @store.ledger, @store.ledger)
   }
 
-  exposed_to = @exposed.clear(session)
-  Work { writes, .. } = @end(session)
+  (Work { writes, .. }, exposed_to) = @end(session)
   if not writes.is_empty() {
-    record: Record = if exposed_to.is_empty() {
-      :committed(writes)
-    } else {
-      :exposed_commit(writes, session, exposed_to)
-    }
-
-    @store.add(record) catch Refusal(refusal) {
+    @store.add(Record.of_commit(writes, session, exposed_to)) catch Refusal(refusal) {
       return replies.refuse(session, "{reports.refusal_text(refusal)}; rolled back")
     }
   }
@@ -677,19 +670,12 @@ fn Engine.prepare(edit self, session: Str, id: Str, edit replies: Replies) {
     }
   }
 
-  exposed_to = @exposed.clear(session)
-  work = @end(session)
+  (work, exposed_to) = @end(session)
   if @store.ledger.knows(id) {
     return replies.refuse(session, "the id {id} is in use; rolled back")
   }
 
-  record: Record = if exposed_to.is_empty() {
-    :prepared(id, work)
-  } else {
-    :exposed_prepare(id, work, exposed_to)
-  }
-
-  @store.add(record) catch Refusal(refusal) {
+  @store.add(Record.of_prepare(id, work, exposed_to)) catch Refusal(refusal) {
     return replies.refuse(session, "{reports.refusal_text(refusal)}; rolled back")
   }
 
@@ -885,14 +871,15 @@ fn Engine.decide(edit self, id: Str, step: Step) {
   release(edit @locks, edit @waits, :promise(id), held)
 }
 
-// Removes a session's transaction, and releases its locks.
-fn Engine.end(edit self, session: Str) -> Work {
+// Removes a session's transaction, and releases its locks. Returns its work, and the outcomes that
+// it was exposed to.
+fn Engine.end(edit self, session: Str) -> (Work, Serials) {
   claim identical(@store.ledger, old @store.ledger)
 
   work = @transactions.swap_remove(session) else panic("the session has a transaction")
-  @exposed.clear(session)
+  exposed_to = @exposed.clear(session)
   release(edit @locks, edit @waits, :session(session), work.held)
-  work
+  (work, exposed_to)
 }
 
 fn release(edit table: LockTable, edit waits: Waits, owner: Owner, held: Held) {

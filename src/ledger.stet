@@ -81,6 +81,18 @@ pub type Record =
 
 pub Record is Bytes { is_saved = true }
 
+pub fn Record.of_commit(take writes: Writes, session: Str, take exposed_to: Serials) -> Record {
+  if exposed_to.is_empty() {
+    :committed(writes)
+  } else {
+    :exposed_commit(writes, session, exposed_to)
+  }
+}
+
+pub fn Record.of_prepare(id: Str, take work: Work, take exposed_to: Serials) -> Record {
+  if exposed_to.is_empty() { :prepared(id, work) } else { :exposed_prepare(id, work, exposed_to) }
+}
+
 // What a checkpoint saves outside the log. Promises stay in the log, but their exposures don't.
 pub data Snapshot {
   values: Map<Text, Text> = Map(),
