@@ -18,6 +18,8 @@ import ./serials { Serial, Serials }
 import ./store { Refusal, Store }
 import ./waits { Waits }
 
+part engine/sessions, engine/transactions
+
 pub type Engine {
   store: Store,
   locks: LockTable,
@@ -390,303 +392,6 @@ fn Engine.restart(edit self, edit replies: Replies) {
   replies.say("restart: done")
 }
 
-// A session is like a client that blocks: its statements run in order, and stall while it waits.
-fn Engine.submit(edit self, session: Str, action: Action, edit replies: Replies) {
-  if @waits.has(session) {
-    @backlog.push(session, action)
-    replies.say("{session}: queued")
-  } else if not @attempt(session, action, edit replies) {
-    @backlog.push(session, action)
-  }
-}
-
-fn Engine.resume_waiters(edit self, edit replies: Replies) {
-  claim only_adds_promises(old @store.ledger, @store.ledger)
-  claim @store.capacity() == old @store.capacity()
-  claim if old replies.status == :contradicted { replies.status == :contradicted }
-
-  while @waits.next_ready(@locks) is some(session) {
-    replies.say("{session}: resumed")
-    @waits.remove(session)
-    while @backlog.first(session) is some(action) and @attempt(session, action, edit replies) {
-      @backlog.drop_first(session)
-    }
-  }
-}
-
-// Unlike an abort, this doesn't wait for its turn.
-fn Engine.cancel(edit self, session: Str, edit replies: Replies) {
-  if not @transactions.has(session) { return replies.refuse(session, "no transaction is open") }
-  @waits.remove(session)
-  dropped = @backlog.drop_all(session)
-  _ = @end(session)
-  replies.say("{session}: canceled, with {reports.counted(dropped, "stalled statement")}")
-}
-
-// Performs an action or refuses it. Returns false if the session has to wait instead.
-fn Engine.attempt(edit self, session: Str, action: Action, edit replies: Replies) -> Bool {
-  claim only_adds_promises(old @store.ledger, @store.ledger)
-  claim @store.capacity() == old @store.capacity()
-  claim if old replies.status == :contradicted { replies.status == :contradicted }
-  claim if succeeds and action is :prepare(id) and not Replies.refuse called {
-    is_promised(old @transactions, session, @store.ledger, id)
-  }
-
-  is_open = @transactions.has(session)
-  if is_open and action is :begin {
-    replies.refuse(session, "a transaction is open")
-  } else if not is_open and action is not :begin {
-    replies.refuse(session, "no transaction is open")
-  } else if lock_for(action) is some((key, mode)) and not @lock(session, key, mode) {
-    if @waits.would_deadlock(session, key, mode, @locks, @transactions) {
-      _ = @end(session)
-      replies.refuse(session, "waiting for {key} would deadlock; rolled back")
-    } else {
-      @wait(session, key, mode, edit replies)
-      return false
-    }
-  } else {
-    @perform(session, action, edit replies)
-  }
-
-  true
-}
-
-fn Engine.wait(edit self, session: Str, key: Str, mode: Mode, edit replies: Replies) {
-  claim only_adds_promises(old @store.ledger, @store.ledger)
-  claim @store.capacity() == old @store.capacity()
-
-  blockers = @locks.blockers(:session(session), key, mode)
-  @waits.add(session, key, mode)
-  replies.say("{session}: waits for {key}, held by {reports.owners_text(blockers)}")
-
-  ids = blockers.filter_map(owner => if owner is :promise(id) { copy id } else { none })
-  if not ids.is_empty() { @count_waits(:blocked(ids), edit replies) }
-}
-
-// The count only serves the ranking, so the work goes on if it can't be saved.
-fn Engine.count_waits(edit self, record: Record, edit replies: Replies) {
-  proved require record is :blocked(_) | :inherited(_, _) and @store.ledger.accepts(record)
-  claim every id: Text {
-    identical(@store.ledger.promises.get(id), (old @store.ledger).promises.get(id))
-  }
-
-  claim identical(@store.ledger.forced, old @store.ledger.forced)
-  claim keeps_values(old @store.ledger, @store.ledger)
-  claim replies.status == old replies.status
-  claim @store.capacity() == old @store.capacity()
-  claim every id: Text, serial: Serial {
-    @store.ledger.traces.exposed.has(id, serial)
-      == (old @store.ledger).traces.exposed.has(id, serial)
-  }
-
-  @store.add(record) catch Refusal(refusal) {
-    replies.say("  the wait wasn't counted: {reports.refusal_text(refusal)}")
-  }
-}
-
-// A session holds each key that it reads, and holds exclusively each that it writes.
-spec fn may_perform(table: LockTable, session: Str, action: Action) -> Bool {
-  match action {
-    :get(key) => table.mode(:session(session), key) is not none
-    :put(key, _) | :delete(key) => table.mode(:session(session), key) == :exclusive
-    :begin | :commit | :abort | :prepare(_) => true
-  }
-}
-
-fn Engine.perform(edit self, session: Str, action: Action, edit replies: Replies) {
-  require @transactions.has(session) == (action is not :begin)
-  proved require may_perform(@locks, session, action)
-  claim only_adds_promises(old @store.ledger, @store.ledger)
-  claim @store.capacity() == old @store.capacity()
-  claim if old replies.status == :contradicted { replies.status == :contradicted }
-
-  // A transaction's writes are just those that its session has asked for.
-  claim every other: Text, key: Text {
-    pending_write(@transactions, other, key) == match action {
-      _ if other != session => pending_write(old @transactions, other, key)
-      :put(named, text) if named == key => Value.present(text)
-      :delete(named) if named == key => Value.absent
-      :get(_) | :put(_, _) | :delete(_) => pending_write(old @transactions, session, key)
-      :begin | :commit | :abort | :prepare(_) => none
-    }
-  }
-
-  // A commit makes all of them, unless it's refused. No other action changes a value.
-  claim if succeeds and action is :commit and not Replies.refuse called {
-    makes_writes(old @store.ledger, (old @transactions)[session].writes, @store.ledger)
-  } else {
-    keeps_values(old @store.ledger, @store.ledger)
-  }
-
-  // A prepare promises all of them, unless it's refused. No other action makes a promise.
-  claim every id: Text {
-    is_made = identical(@store.ledger.promises.get(id), (old @transactions).get(session))
-    is_as_it_was = identical(@store.ledger.promises.get(id), (old @store.ledger).promises.get(id))
-    if action != :prepare(id) or Replies.refuse called {
-      is_as_it_was
-    } else {
-      is_made or (fails and is_as_it_was)
-    }
-  }
-
-  // Reading a suspect key exposes a transaction until it ends, unless it reads its own write.
-  claim every other: Text, serial: Serial {
-    was = (old @exposed).has(other, serial)
-    @exposed.has(other, serial) == match action {
-      _ if other != session => was
-      :get(key) if pending_write(old @transactions, session, key) is none =>
-        was or (old @store.ledger).traces.suspect.has(key, serial)
-      :begin | :get(_) | :put(_, _) | :delete(_) => was
-      :commit | :abort | :prepare(_) => false
-    }
-  }
-
-  // A commit passes its exposure on to the keys that it wrote, and a prepare to its promise.
-  claim if succeeds and not Replies.refuse called {
-    every key: Text, serial: Serial {
-      was = (old @exposed).has(session, serial)
-      match action {
-        :commit if pending_write(old @transactions, session, key) is not none =>
-          @store.ledger.traces.suspect.has(key, serial) == was
-        :prepare(id) if was => @store.ledger.traces.exposed.has(id, serial)
-        else => true
-      }
-    }
-  }
-
-  match action {
-    :begin => {
-      @transactions[session] = Work {}
-      replies.say("{session}: begun")
-    }
-    :get(key) => match @read(session, key) {
-      :present(text) => replies.say("{session}: {key} = {text}")
-      :absent => replies.say("{session}: {key} is absent")
-    }
-    :put(key, text) => {
-      @transactions[session].writes[key] = :present(text)
-      replies.say("{session}: wrote {key}")
-    }
-    :delete(key) => {
-      @transactions[session].writes[key] = :absent
-      replies.say("{session}: deleted {key}")
-    }
-    :commit => @commit(session, edit replies)
-    :prepare(id) => @prepare(session, id, edit replies)
-    :abort => {
-      _ = @end(session)
-      replies.say("{session}: aborted")
-    }
-  }
-}
-
-fn lock_for(action: Action) -> (Str, Mode)? {
-  match action {
-    :get(key) => (key, :shared)
-    :put(key, _) | :delete(key) => (key, :exclusive)
-    :begin | :commit | :abort | :prepare(_) => none
-  }
-}
-
-fn Engine.lock(edit self, session: Str, key: Str, mode: Mode) -> Bool {
-  claim every other: Text, at: Text {
-    pending_write(@transactions, other, at) == pending_write(old @transactions, other, at)
-  }
-
-  if not @locks.acquire(:session(session), key, mode) { return false }
-  edit held = @transactions[session].held.get_or_insert(key, mode)
-  if mode == :exclusive { held = :exclusive }
-  true
-}
-
-fn Engine.read(edit self, session: Str, key: Str) -> Value {
-  claim identical(@store.ledger, old @store.ledger) and identical(@transactions, old @transactions)
-  claim every other: Text, serial: Serial {
-    @exposed.has(other, serial)
-      == ((old @exposed).has(other, serial)
-        or (other == session
-          and pending_write(@transactions, session, key) is none
-          and @store.ledger.traces.suspect.has(key, serial)))
-  }
-
-  if @transactions[session].writes.get(key) is some(own) { return own }
-  @exposed.add_all(session, @store.ledger.traces.suspect.on(key))
-  @store.ledger.value_of(key)
-}
-
-fn Engine.commit(edit self, session: Str, edit replies: Replies) {
-  require @transactions.has(session)
-  claim if succeeds and not Replies.refuse called {
-    makes_writes(old @store.ledger, (old @transactions)[session].writes, @store.ledger)
-  } else {
-    keeps_values(old @store.ledger, @store.ledger)
-  }
-
-  (Work { writes, .. }, exposed_to) = @end(session)
-  if not writes.is_empty() {
-    @store.add(Record.of_commit(writes, session, exposed_to)) catch Refusal(refusal) {
-      return replies.refuse(session, "{reports.refusal_text(refusal)}; rolled back")
-    }
-  }
-
-  replies.say("{session}: committed")
-}
-
-// A refusal is a vote against committing, so it rolls the transaction back.
-fn Engine.prepare(edit self, session: Str, id: Str, edit replies: Replies) {
-  claim only_adds_promises(old @store.ledger, @store.ledger)
-  claim @store.capacity() == old @store.capacity()
-  claim if old replies.status == :contradicted { replies.status == :contradicted }
-  claim every other: Text, key: Text {
-    pending_write(@transactions, other, key)
-      == if other == session { none } else { pending_write(old @transactions, other, key) }
-  }
-
-  claim keeps_values(old @store.ledger, @store.ledger)
-  claim every other: Text {
-    (other == id and not Replies.refuse called)
-      or identical(@store.ledger.promises.get(other), (old @store.ledger).promises.get(other))
-  }
-
-  claim Replies.refuse called
-    or is_promised(old @transactions, session, @store.ledger, id)
-    or (fails and identical(@store.ledger, old @store.ledger))
-
-  claim every other: Text, serial: Serial {
-    @exposed.has(other, serial) == ((old @exposed).has(other, serial) and other != session)
-  }
-
-  claim if succeeds and not Replies.refuse called {
-    every serial: Serial {
-      if (old @exposed).has(session, serial) { @store.ledger.traces.exposed.has(id, serial) }
-    }
-  }
-
-  // A new promise holds just the locks that its session held.
-  claim if @store.ledger.promises.has(id) and not (old @store.ledger).promises.has(id) {
-    every key: Text {
-      @locks.mode(:promise(id), key) == (old @locks).mode(:session(session), key)
-    }
-  }
-
-  (work, exposed_to) = @end(session)
-  if @store.ledger.knows(id) {
-    return replies.refuse(session, "the id {id} is in use; rolled back")
-  }
-
-  @store.add(Record.of_prepare(id, work, exposed_to)) catch Refusal(refusal) {
-    return replies.refuse(session, "{reports.refusal_text(refusal)}; rolled back")
-  }
-
-  // The locks pass to the promise before any waiter can resume.
-  if not @locks.acquire_all(:promise(id), work.held) { panic("the session had these locks") }
-  replies.say("{session}: prepared as {id}")
-
-  waiting = @waits.count_behind(work.held)
-  if waiting > 0 { @count_waits(:inherited(id, waiting), edit replies) }
-}
-
 // This, `force` and `dismiss` have to work however full the log and the disk are.
 fn Engine.hear_verdict(edit self, id: Str, verdict: Outcome, edit replies: Replies) {
   claim never uses files except [Store.settle]
@@ -869,17 +574,6 @@ fn Engine.decide(edit self, id: Str, step: Step) {
   held = @store.ledger.promises[id].held
   @store.settle(id, step)
   release(edit @locks, edit @waits, :promise(id), held)
-}
-
-// Removes a session's transaction, and releases its locks. Returns its work, and the outcomes that
-// it was exposed to.
-fn Engine.end(edit self, session: Str) -> (Work, Serials) {
-  claim identical(@store.ledger, old @store.ledger)
-
-  work = @transactions.swap_remove(session) else panic("the session has a transaction")
-  exposed_to = @exposed.clear(session)
-  release(edit @locks, edit @waits, :session(session), work.held)
-  (work, exposed_to)
 }
 
 fn release(edit table: LockTable, edit waits: Waits, owner: Owner, held: Held) {
