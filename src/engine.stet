@@ -3,6 +3,8 @@
 //
 // A statement that's refused gets a reply. If a call fails, the disk has failed or the store
 // has been moved, and the Engine has to be dropped.
+//
+// This file hands each statement to its part, in engine/, and claims what every statement keeps to.
 import ./backlog { Backlog }
 import ./history
 import ./ledger { Ledger, Outcome, Record, Step, Value, Work, Writes }
@@ -18,9 +20,7 @@ import ./serials { Serial, Serials }
 import ./store { Refusal, Store }
 import ./waits { Waits }
 
-part engine/verdicts, engine/repairs
-
-part engine/sessions, engine/transactions
+part engine/sessions, engine/transactions, engine/verdicts, engine/repairs, engine/restarts
 
 pub type Engine {
   store: Store,
@@ -44,156 +44,10 @@ pub type Engine {
     }
   }
 
-spec fn recorded_lock(transactions: Map<Text, Work>, name: Str, key: Str) -> Mode? {
-  if transactions.get(name) is some(work) { work.held.get(key) } else { none }
-}
-
-spec fn pending_write(transactions: Map<Text, Work>, name: Str, key: Str) -> Value? {
-  if transactions.get(name) is some(work) { work.writes.get(key) } else { none }
-}
-
-spec fn keeps_promise(before: Ledger, after: Ledger, id: Str) -> Bool {
-  if before.promises.has(id) {
-    after.promises.has(id) and identical(after.promises[id], before.promises[id])
-  }
-}
-
-spec fn keeps_forced(before: Ledger, after: Ledger, id: Str) -> Bool {
-  if before.forced.get(id) is some(entry) {
-    after.forced.get(id) is some(kept)
-      and kept.outcome == entry.outcome
-      and kept.changes == entry.changes
-      and (kept.is_contradicted or not entry.is_contradicted)
-  }
-}
-
-// This is all that ordinary work may do to promises and forced outcomes.
-spec fn only_adds_promises(before: Ledger, after: Ledger) -> Bool {
-  identical(after.forced, before.forced) and every id: Text { keeps_promise(before, after, id) }
-}
-
-spec fn is_promised(transactions: Map<Text, Work>, session: Str, after: Ledger, id: Str) -> Bool {
-  transactions.has(session) and identical(after.promises.get(id), transactions.get(session))
-}
-
-spec fn keeps_values(before: Ledger, after: Ledger) -> Bool {
-  every key: Text { after.value_of(key) == before.value_of(key) }
-}
-
-spec fn makes_writes(before: Ledger, writes: Writes, after: Ledger) -> Bool {
-  every key: Text {
-    after.value_of(key) == (writes.get(key) else before.value_of(key))
-  }
-}
-
-// Only a resize changes the log's size. What a restart finds is left to `is_restored`.
-spec fn may_have_size(before: Store, statement: Statement, after: Store) -> Bool {
-  after.capacity() == before.capacity()
-    or (statement is :resize(capacity) and after.capacity() == capacity)
-    or statement is :restart
-}
-
-// The same ledger, the same size of log and the same locks for each promise, with no session left.
-spec fn is_restored(before: Engine, after: Engine) -> Bool {
-  opaque
-  history.are_alike(before.store.ledger, after.store.ledger)
-    and after.store.capacity() == before.store.capacity()
-    and after.transactions.is_empty()
-    and every id: Text, key: Text {
-      after.locks.mode(:promise(id), key) == before.locks.mode(:promise(id), key)
-    }
-}
-
-spec fn are_compatible(promises: Map<Text, Work>) -> Bool {
-  opaque
-  every id: Text, other: Text, key: Text {
-    if id != other and recorded_lock(promises, id, key) == :exclusive {
-      recorded_lock(promises, other, key) is none
-    }
-  }
-}
-
-// A ledger that's like an engine's records that engine's locks, and so none that conflict.
-proof fn records_same_locks(before: Engine, state: Ledger) {
-  require history.are_alike(before.store.ledger, state)
-  claim every id: Text, key: Text {
-    recorded_lock(state.promises, id, key) == before.locks.mode(:promise(id), key)
-  }
-
-  claim are_compatible(state.promises)
-
-  prove every id: Text, key: Text {
-    recorded_lock(state.promises, id, key) == before.locks.mode(:promise(id), key)
-  } by {
-    prove before.store.ledger.promises.get(id) == state.promises.get(id)
-  }
-
-  // They were all in one table, where an exclusive lock has no other holder.
-  prove every id: Text, other: Text, key: Text {
-    if id != other and recorded_lock(state.promises, id, key) == :exclusive {
-      recorded_lock(state.promises, other, key) is none
-    }
-  } by {
-    // The second promise is just another owner.
-    locks.exclusive_is_alone(before.locks, key, :promise(id), :promise(other))
-  }
-}
-
-pub fn Engine.open(take file: OwnFile) -> Engine {
-  // Whenever an engine is stopped between statements, the next one takes up where it left off.
-  claim every before: Engine {
-    if store.was_read_back(before.store) { succeeds and is_restored(before, result) }
-  }
-
-  claim if succeeds { log_file.open returned _ }
-
-  store = Store.open(file)
-  prove every before: Engine {
-    if history.are_alike(before.store.ledger, store.ledger) {
-      are_compatible(store.ledger.promises) and every id: Text, key: Text {
-        recorded_lock(store.ledger.promises, id, key) == before.locks.mode(:promise(id), key)
-      }
-    }
-  } by {
-    records_same_locks(before, store.ledger)
-  }
-
-  locks = restore_locks(store.ledger.promises)
-  Engine {
-    store,
-    locks,
-    transactions: Map(),
-    exposed: Marks.new(),
-    waits: Waits.new(),
-    backlog: Backlog.new(),
-  }
-}
-
-fn restore_locks(promises: Map<Text, Work>) -> LockTable {
-  claim if are_compatible(promises) { succeeds }
-  claim if succeeds {
-    every name: Text, key: Text {
-      result.mode(:promise(name), key) == recorded_lock(promises, name, key)
-        and result.mode(:session(name), key) is none
-    }
-  }
-
-  var locks = LockTable.new()
-  for id, work in promises {
-    invariant every session: Text, key: Text { locks.mode(:session(session), key) is none }
-    invariant every other: Text, key: Text {
-      locks.mode(:promise(other), key)
-        == if _rest.has(other) { none } else { recorded_lock(promises, other, key) }
-    }
-
-    if not locks.acquire_all(:promise(id), work.held) {
-      fail Damaged { problem: "two prepared transactions have conflicting locks" }
-    }
-  }
-
-  locks
-}
-
+// Answers a statement, and then runs the stalled statements that it has let go on.
+//
+// Some of these claims repeat those of `answer`, but say more. There they hold just after the
+// statement, and here they still hold after all that the resumed sessions have done.
 pub fn Engine.execute(edit self, statement: Statement, edit replies: Replies) {
   claim Engine.answer(statement: statement) called
   claim if statement is :restart and store.was_read_back(old @store) {
@@ -363,18 +217,58 @@ fn Engine.resize(edit self, capacity: Capacity, edit replies: Replies) {
   replies.say("resize: done, from {was} to {capacity} bytes")
 }
 
-// Forgets all that's in memory and saves nothing first, as a crash would.
-fn Engine.restart(edit self, edit replies: Replies) {
-  claim if store.was_read_back(old @store) { succeeds and is_restored(old self, self) }
-  claim if succeeds { log_file.open returned _ }
-
-  lost = @transactions.keys().sorted()
-  self = Engine.open(@store.take_file())
-  for session in lost { replies.say("{session}: rolled back by the restart") }
-  replies.say("restart: done")
-}
-
 fn release(edit table: LockTable, edit waits: Waits, owner: Owner, held: Held) {
   table.release_all(owner, held)
   for key, _ in held { waits.note_release(key) }
+}
+
+// The rest of this file defines the terms that the claims here and in the parts share.
+
+spec fn recorded_lock(transactions: Map<Text, Work>, name: Str, key: Str) -> Mode? {
+  if transactions.get(name) is some(work) { work.held.get(key) } else { none }
+}
+
+spec fn pending_write(transactions: Map<Text, Work>, name: Str, key: Str) -> Value? {
+  if transactions.get(name) is some(work) { work.writes.get(key) } else { none }
+}
+
+spec fn keeps_promise(before: Ledger, after: Ledger, id: Str) -> Bool {
+  if before.promises.has(id) {
+    after.promises.has(id) and identical(after.promises[id], before.promises[id])
+  }
+}
+
+spec fn keeps_forced(before: Ledger, after: Ledger, id: Str) -> Bool {
+  if before.forced.get(id) is some(entry) {
+    after.forced.get(id) is some(kept)
+      and kept.outcome == entry.outcome
+      and kept.changes == entry.changes
+      and (kept.is_contradicted or not entry.is_contradicted)
+  }
+}
+
+// This is all that ordinary work may do to promises and forced outcomes.
+spec fn only_adds_promises(before: Ledger, after: Ledger) -> Bool {
+  identical(after.forced, before.forced) and every id: Text { keeps_promise(before, after, id) }
+}
+
+spec fn is_promised(transactions: Map<Text, Work>, session: Str, after: Ledger, id: Str) -> Bool {
+  transactions.has(session) and identical(after.promises.get(id), transactions.get(session))
+}
+
+spec fn keeps_values(before: Ledger, after: Ledger) -> Bool {
+  every key: Text { after.value_of(key) == before.value_of(key) }
+}
+
+spec fn makes_writes(before: Ledger, writes: Writes, after: Ledger) -> Bool {
+  every key: Text {
+    after.value_of(key) == (writes.get(key) else before.value_of(key))
+  }
+}
+
+// Only a resize changes the log's size. What a restart finds is left to `is_restored`.
+spec fn may_have_size(before: Store, statement: Statement, after: Store) -> Bool {
+  after.capacity() == before.capacity()
+    or (statement is :resize(capacity) and after.capacity() == capacity)
+    or statement is :restart
 }
