@@ -25,10 +25,10 @@ part engine/sessions, engine/transactions, engine/verdicts, engine/repairs, engi
 pub type Engine {
   store: Store,
   locks: LockTable,
-  transactions: Map<Text, Work>,  // the open ones, by their session's name
-  exposed: Marks,  // the sessions whose open transactions are exposed to each outcome
-  waits: Waits,
-  backlog: Backlog,
+  transactions: Map<Text, Work> = Map(),  // the open ones, by their session's name
+  exposed: Marks = Marks.new(),  // the sessions whose open transactions are exposed to each outcome
+  waits: Waits = Waits.new(),
+  backlog: Backlog = Backlog.new(),
 }
   // A prepared transaction holds exactly the locks in its record, and none once it's decided.
   claim every id: Text, key: Text {

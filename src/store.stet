@@ -21,7 +21,7 @@ pub type Refusal =
   | checkpoint_failed(reason: Text)
 
 pub type Store {
-  file: OwnFile?,  // none once a restart has taken it
+  file: OwnFile,
   log: LogFile,
   pub readonly ledger: Ledger,
   pub readonly carried: Int,  // the log space that the promises' own records take
@@ -30,6 +30,17 @@ pub type Store {
   // What's in the file leads to the ledger that's in memory.
   claim is_saved(@log.snapshot, @log.records, @past, @ledger)
   // The log always has room for every step that's still to come.
+  claim @log.used + @ledger.reserved <= @log.capacity
+  claim @carried == carried_for(@ledger)
+
+// What reading a file has found, which is all of a Store but the file.
+pub type Recovered {
+  log: LogFile,
+  pub readonly ledger: Ledger,
+  carried: Int,
+  past: ProofOnly<Past>,
+}
+  claim is_saved(@log.snapshot, @log.records, @past, @ledger)
   claim @log.used + @ledger.reserved <= @log.capacity
   claim @carried == carried_for(@ledger)
 
@@ -70,20 +81,32 @@ pub fn Store.open(take file: OwnFile) -> Store {
     }
   }
 
+  Recovered { log, ledger, carried, past } = recover(file)
+  Store { file, log, ledger, carried, past }
+}
+
+// Fails if another store has been copied over the file. Reading it again would just accept that.
+pub fn Store.check_not_overwritten(self) { @file.check_contents(@log.landmarks()) }
+
+// Reads the file as a new run would, though it stays open and locked.
+pub fn Store.read_again(self) -> Recovered { recover(@file) }
+
+// Forgets all but the file, and goes on from what `read_again` has found.
+pub fn Store.start_over(edit self, take recovered: Recovered) {
+  Recovered { log, ledger, carried, past } = take recovered
+  @log = log
+  @ledger = ledger
+  @carried = carried
+  @past = past
+}
+
+fn recover(file: OwnFile) -> Recovered {
   (log, contents) = log_file.open(file)
   (ledger, past) = replay(contents)
   check_room(log, ledger)
   carried = promise_records(ledger).sum(payload => log_file.space_for(payload))
-  Store { file, log, ledger, carried, past }
+  Recovered { log, ledger, carried, past }
 }
-
-// Gives up the file, still open, for a restart. The Store then has to be dropped.
-pub fn Store.take_file(edit self) -> OwnFile {
-  own(@file).check_contents(@log.landmarks())
-  @file.take() else panic("it was just checked")
-}
-
-fn own(file: OwnFile?) -> edit OwnFile { file else panic("a Store that's in use has its file") }
 
 fn check_room(log: LogFile, ledger: Ledger) {
   if log.used + ledger.reserved > log.capacity {
@@ -147,7 +170,7 @@ pub fn Store.add(edit self, record: Record) {
   if needed > @free() { @checkpoint() }
 
   spec was = self
-  @log.append(own(@file), payload)
+  @log.append(@file, payload)
   @ledger.apply(record)
   if record is :prepared(_, _) { @carried += space }
   if record is :exposed_prepare(id, work, _) { @carried += carried_space(id, work) }
@@ -176,7 +199,7 @@ pub fn Store.settle(edit self, id: Str, step: Step) {
   if log_file.space_for(payload) > ledger.step_space(id) { panic("a step fits in its space") }
 
   spec was = self
-  @log.append(own(@file), payload)
+  @log.append(@file, payload)
   if @ledger.promises.get(id) is some(work) { @carried -= carried_space(id, work) }
 
   @ledger.apply(record)
@@ -223,12 +246,10 @@ fn Store.rewrite(edit self, capacity: Capacity) {
   }
 
   var problem: Text? = none
-  @log.rewrite(edit own(edit @file), capacity, contents) catch io.Error(e) {
-    problem = "{e.reason}"
-  }
+  @log.rewrite(edit @file, capacity, contents) catch io.Error(e) { problem = "{e.reason}" }
 
   // A rewrite can fail after its rename. Both files hold the same ledger, so either will do.
-  (log, found) = log_file.open(own(@file))
+  (log, found) = log_file.open(@file)
   may_be_old_file = problem is not none and log.capacity == @log.capacity
   if log.capacity != capacity and not may_be_old_file {
     fail Damaged { problem: "its log has changed size" }

@@ -5,9 +5,9 @@ with Fs, Disk, FileInfo, FileControl = FakeDisk.new()
 
 fn open_store() -> Store { Store.open(OwnFile.open("db")) }
 
-// Ends this store's run, and opens the file as the next run would.
-fn reopen(edit store: Store) -> Store {
-  store.file = none
+// Gives up this store's lock, and opens the file as the next run would.
+fn reopen(store: Store) -> Store {
+  store.file.handle.unlock()
   open_store()
 }
 
@@ -24,7 +24,7 @@ test "commits survive reopening, with or without a checkpoint" {
   store.add(commit_of("b", :present("2")))
   if each(false, true) { store.checkpoint() }
   store.add(commit_of("a", :absent))
-  expect reopen(edit store).ledger.values == Map.of_pairs([("b", "2")])
+  expect reopen(store).ledger.values == Map.of_pairs([("b", "2")])
 }
 
 test "a store isn't made over another, and a full disk doesn't hide why" {
@@ -36,7 +36,7 @@ test "a store isn't made over another, and a full disk doesn't hide why" {
 test "a full log is emptied by a checkpoint" {
   var store = new_store(100)
   for i in 0..20 { store.add(commit_of("key{i}", :present("value"))) }
-  expect reopen(edit store).ledger.values.size == 20
+  expect reopen(store).ledger.values.size == 20
 }
 
 test "a record that's larger than the log is refused" {
@@ -51,7 +51,7 @@ test "the store goes on after a checkpoint has failed" {
   Fs.free_bytes = 0
   expect store.checkpoint() fails Refusal.checkpoint_failed(_)
   store.add(commit_of("b", :present("2")))
-  expect reopen(edit store).ledger.values == Map.of_pairs([("a", "1"), ("b", "2")])
+  expect reopen(store).ledger.values == Map.of_pairs([("a", "1"), ("b", "2")])
 }
 
 fn promise_of(id: Str) -> Record {
@@ -77,7 +77,7 @@ test "a promise and its reservation are carried through checkpoints" {
   store.checkpoint()
   expect store.free() == available
 
-  reopened = reopen(edit store)
+  reopened = reopen(store)
   expect reopened.ledger.promises == promises and reopened.available() == available
   expect not reopened.ledger.values.has("g")
 }
@@ -87,13 +87,13 @@ test "every promise can be kept when both the log and the disk are full" {
   ids = fill(edit store)
   expect ids.size > 0
   Fs.free_bytes = 0
-  store = reopen(edit store)
+  store = reopen(store)
   longest: List<Step> = [:traced_force(:commit), :verdict(:commit), :verdict(:abort), :dismiss]
   for step in if each(true, false) { longest } else { [:verdict(:commit)] } {
     for id in ids { store.settle(id, step) }
   }
 
-  expect reopen(edit store).ledger.values.keys() == ids
+  expect reopen(store).ledger.values.keys() == ids
   expect store.available() == store.capacity()
 }
 
@@ -122,7 +122,7 @@ test "a forced outcome is carried through checkpoints, with what's left of its r
   store.settle("g", :verdict(:commit))
   if each(false, true) { store.checkpoint() }
 
-  reopened = reopen(edit store)
+  reopened = reopen(store)
   changes = [ledger.Change { key: "g", before: :absent, promised: :present("1") }].list()
   expect reopened.ledger.forced["g"]
     == ledger.Forced { outcome: :abort, changes, is_contradicted: true }
@@ -163,7 +163,7 @@ test "a promise survives a power cut after a checkpoint whose rename couldn't be
   expect io.read("db/store") != earlier
 
   Fs.syncs_before_failure = none
-  expect_promise_to_survive(reopen(edit store))
+  expect_promise_to_survive(reopen(store))
 }
 
 // More than it takes to make a store, or to checkpoint one.
@@ -198,7 +198,7 @@ test "whichever step of a checkpoint fails, the same run's promise survives a po
   store.add(commit_of("a", :present("1")))
   Fs.failing_changes = [each(0..max_changes)]
   store.checkpoint() catch e {
-    if e is not Refusal(_) { store = reopen(edit store) }  // Only a refusal lets the run go on.
+    if e is not Refusal(_) { store = reopen(store) }  // Only a refusal lets the run go on.
   }
 
   Fs.failing_changes = []
@@ -238,13 +238,13 @@ test "a log can shrink to just what its promises and forced outcomes need, and n
 
   store.resize(least)
   Fs.free_bytes = 0
-  store = reopen(edit store)
+  store = reopen(store)
   store.settle("g", :traced_force(:commit))
   for id in ["f", "g"] {
     for step in [Step.verdict(:commit), :verdict(:abort), :dismiss] { store.settle(id, step) }
   }
 
-  expect reopen(edit store).ledger.values.keys() == ["g"]
+  expect reopen(store).ledger.values.keys() == ["g"]
 }
 
 test "a resize that the disk has no room for leaves the old log in use, and no other file" {
@@ -292,7 +292,7 @@ test "whichever step of a resize fails, the size that the store then gives survi
         if e is Refusal(_) {
           sizes_after_refusal.add(store.capacity())
         } else {
-          store = reopen(edit store)
+          store = reopen(store)
         }
       }
 

@@ -10,25 +10,8 @@ pub fn Engine.open(take file: OwnFile) -> Engine {
   claim if succeeds { log_file.open returned _ }
 
   store = Store.open(file)
-  prove every before: Engine {
-    if history.are_alike(before.store.ledger, store.ledger) {
-      are_compatible(store.ledger.promises) and every id: Text, key: Text {
-        recorded_lock(store.ledger.promises, id, key) == before.locks.mode(:promise(id), key)
-      }
-    }
-  } by {
-    records_same_locks(before, store.ledger)
-  }
-
-  locks = restore_locks(store.ledger.promises)
-  Engine {
-    store,
-    locks,
-    transactions: Map(),
-    exposed: Marks.new(),
-    waits: Waits.new(),
-    backlog: Backlog.new(),
-  }
+  locks = restore_locks(store.ledger)
+  Engine { store, locks }
 }
 
 // Forgets all that's in memory and saves nothing first, as a crash would.
@@ -36,20 +19,50 @@ fn Engine.restart(edit self, edit replies: Replies) {
   claim if store.was_read_back(old @store) { succeeds and is_restored(old self, self) }
   claim if succeeds { log_file.open returned _ }
 
+  // Nothing is left of the sessions: each field but these two is as in a new engine.
+  claim if succeeds { identical(self, Engine { store: @store, locks: @locks }) }
+
+  @store.check_not_overwritten()
+  recovered = @store.read_again()
+  locks = restore_locks(recovered.ledger)
+
   lost = @transactions.keys().sorted()
-  self = Engine.open(@store.take_file())
+  @store.start_over(recovered)
+  @locks = locks
+  @transactions = Map()
+  @exposed = Marks.new()
+  @waits = Waits.new()
+  @backlog = Backlog.new()
   for session in lost { replies.say("{session}: rolled back by the restart") }
   replies.say("restart: done")
 }
 
-fn restore_locks(promises: Map<Text, Work>) -> LockTable {
-  claim if are_compatible(promises) { succeeds }
-  claim if succeeds {
-    every name: Text, key: Text {
-      result.mode(:promise(name), key) == recorded_lock(promises, name, key)
-        and result.mode(:session(name), key) is none
+fn restore_locks(state: Ledger) -> LockTable {
+  claim if succeeds { holds_only(result, state.promises) }
+  claim every before: Engine {
+    if history.are_alike(before.store.ledger, state) {
+      succeeds and every id: Text, key: Text {
+        result.mode(:promise(id), key) == before.locks.mode(:promise(id), key)
+      }
     }
   }
+
+  prove every before: Engine {
+    if history.are_alike(before.store.ledger, state) {
+      are_compatible(state.promises) and every id: Text, key: Text {
+        recorded_lock(state.promises, id, key) == before.locks.mode(:promise(id), key)
+      }
+    }
+  } by {
+    records_same_locks(before, state)
+  }
+
+  lock_promises(state.promises)
+}
+
+fn lock_promises(promises: Map<Text, Work>) -> LockTable {
+  claim if are_compatible(promises) { succeeds }
+  claim if succeeds { holds_only(result, promises) }
 
   var locks = LockTable.new()
   for id, work in promises {
@@ -76,6 +89,14 @@ spec fn is_restored(before: Engine, after: Engine) -> Bool {
     and every id: Text, key: Text {
       after.locks.mode(:promise(id), key) == before.locks.mode(:promise(id), key)
     }
+}
+
+// Whether the table has the locks that these promises record, and no others.
+spec fn holds_only(table: LockTable, promises: Map<Text, Work>) -> Bool {
+  every name: Text, key: Text {
+    table.mode(:promise(name), key) == recorded_lock(promises, name, key)
+      and table.mode(:session(name), key) is none
+  }
 }
 
 spec fn are_compatible(promises: Map<Text, Work>) -> Bool {
