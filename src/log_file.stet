@@ -115,6 +115,35 @@ pub fn open(own: OwnFile) -> (LogFile, Contents) {
   own.check_name()
   own.sync_name()  // A checkpoint may have been interrupted just after its rename.
   var window = Window.new(own.handle)
+  (layout, snapshot) = read_head(edit window)
+  (records, last, end) = read_records(edit window, layout)
+  clean_up_after_crash(own.handle, edit window, layout, last, end)
+
+  log = LogFile {
+    has_mark: layout.has_mark,
+    start: layout.start,
+    head: landmark_at(edit window, layout.head_at),
+    last: landmark_at(edit window, if records.is_empty() { layout.head_at } else { last }),
+    capacity: layout.capacity,
+    used: end - layout.start,
+    snapshot: proof_only(snapshot),
+    records: proof_only(records),
+  }
+
+  (log, Contents { snapshot, records })
+}
+
+// What the part of a file before its log says.
+data Layout {
+  has_mark: Bool,
+  synced: Size?,  // what the mark says, unless it's missing or torn
+  head_at: Size,  // the offset of the snapshot's frame
+  start: Size,    // the log's offset
+  capacity: Capacity,
+}
+
+// Finds out which format the file has, and returns its layout and its snapshot.
+fn read_head(edit window: Window) -> (Layout, List<u8>) {
   has_mark = window.read(0, magic.size) == magic.bytes
   if not has_mark and window.read(0, unmarked_magic.size) != unmarked_magic.bytes {
     fail Damaged { problem: "it isn't a store's file" }
@@ -129,41 +158,44 @@ pub fn open(own: OwnFile) -> (LogFile, Contents) {
     fail Damaged { problem: "it has the wrong size" }
   }
 
-  var records = List<Payload>(), last = start, end = start
+  head.remove_range(0, capacity_size)
+  (Layout { has_mark, synced, head_at, start, capacity }, head)
+}
+
+// Returns the log's whole records, and the offsets at which the last of them starts and ends.
+fn read_records(edit window: Window, layout: Layout) -> (List<Payload>, Size, Size) {
+  claim if succeeds {
+    result.2 == layout.start + result.0.sum(record => frames.header_size + record.size)
+  }
+
+  var records = List<Payload>(), last = layout.start, end = layout.start
   while window.payload_at(end) is some(record) and record.size > 0 {
-    if end + space_for(record) > start + capacity { break }
+    if end + space_for(record) > layout.start + layout.capacity { break }
     (last, end) = (end, end + space_for(record))
     records.push(record)
   }
 
-  used = end - start
-  if synced is some(least) and used < least { fail bad_record(end) }
-  repair_end(own.handle, edit window, last, end)
-  if has_mark and synced != used { own.handle.write_at(magic.size, mark(used)) }
+  if layout.synced is some(least) and end - layout.start < least { fail bad_record(end) }
+  (records, last, end)
+}
 
-  last_at = if used > 0 { last } else { head_at }
-  head.remove_range(0, capacity_size)
-  contents = Contents { snapshot: head, records }
-  log = LogFile {
-    has_mark,
-    start,
-    head: header_of(window.read(head_at, frames.header_size), head_at),
-    last: header_of(window.read(last_at, frames.header_size), last_at),
-    capacity,
-    used,
-    snapshot: proof_only(contents.snapshot),
-    records: proof_only(contents.records),
-  }
-
-  (log, contents)
+fn landmark_at(edit window: Window, at: Size) -> Landmark {
+  header_of(window.read(at, frames.header_size), at)
 }
 
 fn capacity_in(head: [u8]) -> Capacity? { Capacity.of(try Size.of(try head.le64(0))) }
 
 fn bad_record(at: Size) -> Damaged { Damaged { problem: "the record at byte {at} is bad" } }
 
-// The last whole record is at `last..end`. Leaves only the seal and zeros after it.
-fn repair_end(file: io.File, edit window: Window, last: Size, end: Size) {
+// The last whole record is at `last..end`. Drops a torn one after it, and updates the mark.
+fn clean_up_after_crash(file: io.File, edit window: Window, layout: Layout, last: Size, end: Size) {
+  reseal(file, edit window, last, end)
+  used = end - layout.start
+  if layout.has_mark and layout.synced != used { file.write_at(magic.size, mark(used)) }
+}
+
+// Leaves only the seal and zeros after the record at `last..end`.
+fn reseal(file: io.File, edit window: Window, last: Size, end: Size) {
   written = search_end(edit window, end)
   seal = frames.encode(end, [])
   if window.read(end, seal_size) == seal and written <= end + seal_size { return }
