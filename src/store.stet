@@ -134,6 +134,16 @@ fn promise_records(ledger: Ledger) -> List<Payload> {
 
 fn carried_space(id: Str, work: Work) -> Int { log_file.space_for(encode(:prepared(id, work))) }
 
+// Returns how much a checkpoint will carry for a record that takes `space` in the log now.
+fn space_to_carry(record: Record, space: Int) -> Int {
+  match record {
+    :prepared(_, _) => space  // It's carried as it is, so it needn't be encoded again.
+    :exposed_prepare(id, work, _) => carried_space(id, work)  // Its exposure goes in the snapshot.
+    :committed(_) | :exposed_commit(_, _, _) | :repaired(_) => 0
+    :settled(_, _) | :blocked(_) | :inherited(_, _) => 0
+  }
+}
+
 pub fn Store.capacity(self) -> Int { @log.capacity }
 
 // Returns how much of the log can be used without a checkpoint.
@@ -172,8 +182,7 @@ pub fn Store.add(edit self, record: Record) {
   spec was = self
   @log.append(@file, payload)
   @ledger.apply(record)
-  if record is :prepared(_, _) { @carried += space }
-  if record is :exposed_prepare(id, work, _) { @carried += carried_space(id, work) }
+  @carried += space_to_carry(record, space)
   proof still_saved(was.log.snapshot, was.log.records, @past, was.ledger, payload, record, @ledger)
   @past = proof_only(@past.then(record))
 }
