@@ -13,6 +13,12 @@ import unix { FileControl }
 
 const usual_name = "store"
 
+// This has to spell the name out. A path takes `{usual_name}` for data, and then refuses some links
+// that stay in the folder. As a Literal, it would hide the path from the check of our limits.
+fn path_in(folder: Path) -> Path { "{folder}/store" }
+
+expect path_in("db").display() == "db/{usual_name}"
+
 // The file's name leads to another file or to none, or the file has been overwritten.
 pub data Moved {}
 
@@ -36,7 +42,7 @@ pub fn create(path: Path, fill: fn(fn([u8]) fails io.Error) fails io.Error) {
 
 // Fails with :busy if another run has the file.
 pub fn OwnFile.open(path: Path) -> OwnFile {
-  handle = io.open_to_write("{path}/store", create: false)
+  handle = io.open_to_write(path_in(path), create: false)
   handle.lock(0s)
   (folder, name) = locate(path)
   own = OwnFile { folder, name, handle }
@@ -51,7 +57,7 @@ fn locate(path: Path) -> (io.Folder, Text) {
   if folder.stat(usual_name)?.kind != :link { return (folder, usual_name) }
 
   // This program's limits refuse a link that leads out of the folder.
-  target = io.real_path("{path}/store")
+  target = io.real_path(path_in(path))
   inside = target.strip_prefix(io.real_path(path)) else fail folder.error(usual_name, :denied)
   match inside.trim_prefix("/").cut_last('/') {
     (below, some(name)) => (folder.subfolder(below), name)
