@@ -7,7 +7,7 @@ import ./engine { Engine }
 import ./log_file { Damaged }
 import ./own_file { Moved, OwnFile }
 import ./replies { Replies }
-import ./script
+import ./script { Statement }
 import ./store
 
 // A store that takes part in distributed commit.
@@ -30,7 +30,13 @@ const broken: u8 = 3
 
 fn main() -> u8 {
   command = cli.read<Command>("prepared") catch e { return cli.report(e) }
-  perform(command) catch stop {
+  perform(command) catch e {
+    stop = match e {
+      Stop(stop) => stop
+      Damaged(damage) => damaged(damage)
+      Moved(_) => moved()
+    }
+
     io.report(stop.exit_code, "prepared: {system.unquoted_line(stop.message)}")
   }
 }
@@ -61,13 +67,7 @@ fn run(folder: Path, file: Path?) -> u8 {
 
   // An OwnFile has a lock of its own, but earlier releases only know of this one.
   _lock = io.lock("{folder}/", 0s) catch e { fail cannot_open(folder, e) }
-  var engine = Engine.open(OwnFile.open(folder)) catch e {
-    fail match e {
-      io.Error(error) => cannot_open(folder, error)
-      Damaged(damage) => damaged(damage)
-      Moved(_) => moved()
-    }
-  }
+  var engine = Engine.open(OwnFile.open(folder)) catch io.Error(e) { fail cannot_open(folder, e) }
 
   var replies = Replies.new(), line_number = 0
   loop {
@@ -83,21 +83,24 @@ fn run(folder: Path, file: Path?) -> u8 {
     }
 
     statement = parsed else continue
-    engine.execute(statement, edit replies) catch e {
-      send(edit replies)
-      fail match e {
-        io.Error(error) => interrupted(line_number, error)
-        Damaged(damage) => damaged(damage)
-        Moved(_) => moved()
-      }
+    answer(edit engine, statement, edit replies) catch io.Error(e) {
+      fail interrupted(line_number, e)
     }
-
-    send(edit replies)
   }
 
   engine.close(edit replies)
   send(edit replies)
   replies.status.exit_code
+}
+
+// Runs a statement and sends its replies. Those that came before a failure are sent too.
+fn answer(edit engine: Engine, statement: Statement, edit replies: Replies) {
+  engine.execute(statement, edit replies) catch e {
+    send(edit replies)
+    fail e
+  }
+
+  send(edit replies)
 }
 
 // Returns whether a pipe ends partway through its next line. Its writer may have died, and half a
