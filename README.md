@@ -275,8 +275,8 @@ sessions that it lets go on may then change more.
   open. It has the same values, promises with their locks, forced outcomes, counts of blocked
   requests, log size and reserved space. Each trace has the same suspect keys, the same exposed
   promises and the same keys that nothing has written since the force.
-- Opening the file, in a new run, at a `restart` or after a checkpoint, syncs a folder. That it's
-  the one that holds the file is only tested.
+- Opening the file, in a new run, at a `restart` or after a checkpoint, syncs the folder that holds
+  it, even if it's reached through a link.
 
 These proofs stop at the file. They don't cover its framing and checksums, or what the disk holds
 after a crash or a failed write. Nor do they cover a statement that panics or runs out of memory.

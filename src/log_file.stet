@@ -109,8 +109,9 @@ pub fn open(own: OwnFile) -> (LogFile, Contents) {
     result.0.snapshot == result.1.snapshot and result.0.records == result.1.records
   }
 
-  // Records that are added to a file whose name isn't on the disk would be lost with that name.
-  claim if succeeds { io.Folder.sync returned _ }
+  // It syncs the folder that holds the file. Records that are added to a file whose name isn't on
+  // the disk would be lost with that name.
+  claim if succeeds { own.was_found_in_folder() and own.was_folder_synced() }
 
   own.check_name()
   own.sync_name()  // A checkpoint may have been interrupted just after its rename.

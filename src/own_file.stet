@@ -30,6 +30,7 @@ pub type OwnFile {
   name: Text,
   pub readonly handle: io.File,
 }
+  claim not @name.has('/')
 
 // Makes the file from the bytes that `fill` adds, and fails if there already is one.
 pub fn create(path: Path, fill: fn(fn([u8]) fails io.Error) fails io.Error) {
@@ -66,6 +67,8 @@ fn locate(path: Path) -> (io.Folder, Text) {
 }
 
 pub fn OwnFile.check_name(self) {
+  claim if succeeds { @was_found_in_folder() }
+
   named = @folder.stat(@name) else fail Moved {}
   if not named.is_same_file(@handle.stat()) { fail Moved {} }
 }
@@ -87,7 +90,7 @@ pub fn OwnFile.sync(self) {
 }
 
 pub fn OwnFile.sync_name(self) {
-  claim if succeeds { io.Folder.sync returned _ }
+  claim if succeeds { @was_folder_synced() }
 
   // A handle whose sync has failed never syncs again, so this opens another.
   match FileControl.reopen(@folder.handle) {
@@ -129,6 +132,26 @@ fn OwnFile.remove_drafts(self, draft_name: Str) {
   for name in @folder.list_names() {
     if name == draft_name or (name.starts_with(".{@name}.") and file_trees.is_unfinished(name)) {
       @folder.remove(name, durable: false)
+    }
+  }
+}
+
+// Whether the file has been seen directly in `@folder`, under its name.
+pub spec fn OwnFile.was_found_in_folder(self) -> Bool {
+  not @name.has('/') and any io.Folder.stat(folder, name) returned found {
+    identical(folder, @folder) and name == @name and any io.File.stat(file) returned own {
+      identical(file, @handle) and found is some(named) and named.is_same_file(own)
+    }
+  }
+}
+
+// Whether `@folder` itself has been synced, through a handle that was opened again from it.
+pub spec fn OwnFile.was_folder_synced(self) -> Bool {
+  any FileControl.reopen(opened) returned :ok(handle) {
+    identical(opened, @folder.handle) and any file_details.folder_of(file) returned folder {
+      identical(file.handle, handle) and any io.Folder.sync(synced, below) returned _ {
+        identical(synced, folder) and below == ""
+      }
     }
   }
 }

@@ -1,3 +1,4 @@
+import file_details
 import system { FakeDisk }
 import ./ledger { Outcome, Value, Work }
 
@@ -177,6 +178,23 @@ test "wherever a run dies in a checkpoint, the next run's promise survives a pow
   store.checkpoint()
   expect Fs.changes_tried - before < max_changes
 
+  with Fs, Disk, FileInfo, FileControl = Disk.at_snapshot() {
+    expect_promise_to_survive(open_store())
+  }
+}
+
+test "through a link into a subfolder, a promise survives a power cut after any checkpoint" {
+  create("db/inner", 1000)
+  file_details.make_symlink("inner/store", "db/store")
+  io.sync("db")
+  var store = open_store()
+  store.add(commit_of("a", :present("1")))
+  before = Fs.changes_tried
+  Disk.snapshot_at = each(0..max_changes)
+  store.checkpoint()
+  expect Fs.changes_tried - before < max_changes
+
+  if each(false, true) { return expect_promise_to_survive(store) }
   with Fs, Disk, FileInfo, FileControl = Disk.at_snapshot() {
     expect_promise_to_survive(open_store())
   }
