@@ -2,7 +2,9 @@
 //
 // Thousands of promises may stall the same sessions, so each waiter is only looked at once. It
 // waits for one key, and so can only be reached in two ways through a *fork*, which is a key that
-// has waiters and several holders. The forks cut the waits into branches that don't overlap.
+// has waiters and several holders. The forks cut the waits into branches that don't overlap. A
+// promise's *trunk* is the branch that starts at its own locks. It stalls that trunk, and the
+// branch of each fork that the trunk leads to, directly or through other forks.
 import ./backlog { Backlog }
 import ./ledger { Ledger, Work }
 import ./locks { Held, LockTable }
@@ -37,33 +39,43 @@ pub fn rank(
   waits: Waits,
   backlog: Backlog,
 ) -> List<Blocker> {
-  var survey = Survey { table, open, waits, backlog }, branches = List<Branch>()
-  trunks = ledger.promises.map((_, work) => survey.follow(work.held, []))
-  while branches.size < survey.forks.size {
-    waiters = waits.kept_out_by(survey.forks.key_at(branches.size), :shared)
-    branches.push(survey.follow(Map(), waiters))
-  }
+  var survey = Survey { table, open, waits, backlog }
+  trunks = ledger.promises.map((id, work) => (id[..], survey.trunk_of(work.held)))
 
+  // Following a fork may find more of them. Each one's branch goes at its position.
+  var branches = List<Branch>()
+  while branches.size < survey.forks.size { branches.push(survey.branch_of(branches.size)) }
+
+  // Thousands of trunks may lead to the same forks, so each set of forks is only added up once.
   var totals = Map<List<Int>, Stalled>(), blockers = List<Blocker>()
-  for id, work in ledger.promises {
-    trunk = trunks[blockers.size]
+  for (id, trunk) in trunks {
     beyond = totals.get_or_insert_by(trunk.forks, () => total_behind(trunk.forks, branches))
     blockers.push(Blocker {
       id,
       statements: trunk.stalled.statements + beyond.statements,
       sessions: trunk.stalled.sessions + beyond.sessions,
       requests: ledger.requests_blocked_by(id),
-      locks: work.held.size,
+      locks: ledger.promises[id].held.size,
     })
   }
 
   blockers.sorted_by(each => (-each.statements, -each.requests, -each.locks, each.id[..]))
 }
 
-// Returns the branch that starts with these locks and these waiters.
-fn Survey.follow(edit self, held: Held, take waiters: List<Text>) -> Branch {
-  var stalled = Stalled {}, forks = Set<Int>()
+fn Survey.trunk_of(edit self, held: Held) -> Branch {
+  var waiters = List<Text>(), forks = Set<Int>()
   @find_waiters(held, edit waiters, edit forks)
+  @follow(waiters, forks)
+}
+
+// A key with several holders is held shared, so a fork's waiters are those that want to write it.
+fn Survey.branch_of(edit self, fork: Int) -> Branch {
+  @follow(@waits.kept_out_by(@forks.key_at(fork), :shared), Set())
+}
+
+// Finishes a branch, from the waiters and the forks that it's known to have.
+fn Survey.follow(edit self, take waiters: List<Text>, take forks: Set<Int>) -> Branch {
+  var stalled = Stalled {}
   while waiters.pop() is some(session) {
     stalled.sessions += 1
     stalled.statements += @backlog.stalled_in(session)
