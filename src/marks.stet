@@ -67,7 +67,11 @@ pub fn Marks.add_all(edit self, name: Str, more: Serials) {
   }
 
   if more.is_empty() { return }
-  if @forgotten.has_any(more) { @sweep_all() }  // Or their old marks would count again.
+
+  // No run adds a forgotten serial, since traces.stet never uses one again. But a Marks can't know
+  // that, and `more` may come from a record in the file. This keeps the claim above true of any
+  // serial, whose old marks would otherwise count again, so callers have nothing to prove.
+  if @forgotten.has_any(more) { @sweep_all() }
 
   spec listed = @by_block
   for block, _ in more.blocks {
@@ -98,7 +102,9 @@ pub fn Marks.clear(edit self, name: Str) -> ignorable Serials {
   marks
 }
 
-// Removes a serial from every name. Returns the names that a sweep has found to have no marks left.
+// Removes a serial from every name. Returns the names that a sweep has found to have no marks left,
+// so that a caller who keeps something for each marked name can drop it without a search of its
+// own. A name may only be returned by a later call, when its block is swept.
 pub fn Marks.forget(edit self, serial: Serial) -> ignorable List<Text> {
   claim every name: Text, other: Serial {
     @has(name, other) == ((old self).has(name, other) and other != serial)

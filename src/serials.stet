@@ -29,8 +29,11 @@ pub fn Serials.of(serial: Serial) -> Serials {
 
 pub fn Serials.is_empty(self) -> Bool { @blocks.is_empty() }
 
+// A block with no members isn't kept.
+fn Serials.bits_in(self, block: Block) -> u64 { @blocks.get(block) else 0 }
+
 pub fn Serials.has(self, serial: Serial) -> Bool {
-  @blocks.get(block_of(serial)) is some(bits) and (bits & bit_of(serial)) != 0
+  (@bits_in(block_of(serial)) & bit_of(serial)) != 0
 }
 
 pub fn Serials.list(self) -> List<Serial> {
@@ -52,11 +55,11 @@ pub fn Serials.add_all(edit self, more: Serials) {
 
   for block, bits in more.blocks {
     invariant every at: Block {
-      added = if _rest.has(at) { 0 } else { more.blocks.get(at) else 0 }
-      (@blocks.get(at) else 0) == (((old @blocks).get(at) else 0) | added)
+      added = if _rest.has(at) { 0 } else { more.bits_in(at) }
+      @bits_in(at) == ((old self).bits_in(at) | added)
     }
 
-    @blocks[block] = (@blocks.get(block) else 0) | bits
+    @blocks[block] = @bits_in(block) | bits
   }
 }
 
@@ -79,8 +82,6 @@ pub fn Serials.remove_all(edit self, gone: Serials) {
     if left == 0 { @blocks.swap_remove(block) } else { @blocks[block] = left }
   }
 }
-
-fn Serials.bits_in(self, block: Block) -> u64 { @blocks.get(block) else 0 }
 
 // Returns the members that are in one block.
 pub fn Serials.part(self, block: Block) -> Serials {

@@ -173,5 +173,7 @@ pub fn Traces.dismiss(edit self, id: Str) {
   @untouched.forget(serial)
   @repaired.forget(serial)
   @exposed.forget(serial)
+
+  // A key that's no longer suspect needs no writer, which would stay in every snapshot.
   for key in @suspect.forget(serial) { @writers.swap_remove(key) }
 }
