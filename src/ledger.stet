@@ -112,12 +112,18 @@ pub type Ledger {
   pub readonly traces: Traces,
 }
   claim every id, _ in @promises { not @forced.has(id) }
+  // Each promise has room for four steps: a force, a verdict each way and a dismissal. Each forced
+  // outcome has room for those that are left.
   claim @reserved
     == @promises.keys().sum(id => 4 * exact_step_space(id))
       + @forced.entry_list().sum(each => exact_steps_left(each.value) * exact_step_space(each.key))
 
+// The claims check `step_space` against this, so it's written apart on purpose, in plain numbers.
+// The 34 bytes are a frame's header (16), three cases (3 each) and the id's size (up to 9).
 pub spec fn exact_step_space(id: Str) -> Int { 34 + id.size }
 
+// They check `Forced.steps_left` against this, in the same way. The steps are the dismissal, and
+// one for each of the two verdicts that hasn't been heard.
 pub spec fn exact_steps_left(entry: Forced) -> Int {
   if entry.is_confirmed and entry.is_contradicted {
     1

@@ -44,13 +44,19 @@ pub type Recovered {
   claim @log.used + @ledger.reserved <= @log.capacity
   claim @carried == carried_for(@ledger)
 
+// The claims check the code's sums of log space against these three. They use plain numbers on
+// purpose: if they called `space_for` or `reservation`, one slip would change both sides.
+
+// A record takes its own bytes, and 16 for its frame's header.
 spec fn record_space(record: Record) -> Int { 16 + bytes.written(record).size }
 
+// A checkpoint carries each promise as a plain prepare, without its exposure.
 spec fn carried_for(state: Ledger) -> Int {
   state.promises.entry_list().sum(each => record_space(:prepared(each.key, each.value)))
 }
 
 // Whether the record, and a prepare's reservation, fit in a log that has only the promises in it.
+// A reservation is for 4 steps, and each takes 34 bytes beside the id (see `exact_step_space`).
 spec fn has_room(capacity: Int, state: Ledger, record: Record) -> Bool {
   reservation = if record is :prepared(id, _) | :exposed_prepare(id, _, _) {
     4 * (34 + id.size)
@@ -127,6 +133,7 @@ fn encode_snapshot(snapshot: Snapshot) -> List<u8> {
 }
 
 fn promise_records(ledger: Ledger) -> List<Payload> {
+  // The 16 is a frame's header, as in `record_space`.
   claim result.sum(payload => 16 + payload.size) == carried_for(ledger)
 
   ledger.promises.map((id, work) => encode(:prepared(id, work)))
