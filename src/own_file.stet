@@ -25,12 +25,13 @@ pub data Moved {}
 // Some bytes that the run has left in its file. They show whether another was copied over it.
 pub data Landmark { at: Size, bytes: List<u8> }
 
+type Name = Text where not it.has('/')
+
 pub type OwnFile {
   folder: io.Folder,  // where the file really is, if the store's folder only has a link to it
-  name: Text,
+  name: Name,
   pub readonly handle: io.File,
 }
-  claim not @name.has('/')
 
 // Makes the file from the bytes that `fill` adds, and fails if there already is one.
 pub fn create(path: Path, fill: fn(fn([u8]) fails io.Error) fails io.Error) {
@@ -53,7 +54,7 @@ pub fn OwnFile.open(path: Path) -> OwnFile {
   own
 }
 
-fn locate(path: Path) -> (io.Folder, Text) {
+fn locate(path: Path) -> (io.Folder, Name) {
   folder = io.Folder.open_to_edit(path)
   if folder.stat(usual_name)?.kind != :link { return (folder, usual_name) }
 
