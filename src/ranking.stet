@@ -40,7 +40,7 @@ pub fn rank(
   backlog: Backlog,
 ) -> List<Blocker> {
   var survey = Survey { table, open, waits, backlog }
-  trunks = ledger.promises.map((id, work) => (id[..], survey.trunk_of(work.held)))
+  trunks = ledger.promises.map((id, work) => (id[..], work.held.size, survey.trunk_of(work.held)))
 
   // Following a fork may find more of them. Each one's branch goes at its position.
   var branches = List<Branch>()
@@ -48,14 +48,14 @@ pub fn rank(
 
   // Thousands of trunks may lead to the same forks, so each set of forks is only added up once.
   var totals = Map<List<Int>, Stalled>(), blockers = List<Blocker>()
-  for (id, trunk) in trunks {
+  for (id, lock_count, trunk) in trunks {
     beyond = totals.get_or_insert_by(trunk.forks, () => total_behind(trunk.forks, branches))
     blockers.push(Blocker {
       id,
       statements: trunk.stalled.statements + beyond.statements,
       sessions: trunk.stalled.sessions + beyond.sessions,
       requests: ledger.requests_blocked_by(id),
-      locks: ledger.promises[id].held.size,
+      locks: lock_count,
     })
   }
 

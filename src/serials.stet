@@ -29,8 +29,8 @@ pub fn Serials.of(serial: Serial) -> Serials {
 
 pub fn Serials.is_empty(self) -> Bool { @blocks.is_empty() }
 
-// A block with no members isn't kept.
-fn Serials.bits_in(self, block: Block) -> u64 { @blocks.get(block) else 0 }
+// A block with no members isn't kept. This is inline because tracing a busy key is slower without.
+inline fn Serials.bits_in(self, block: Block) -> u64 { @blocks.get(block) else 0 }
 
 pub fn Serials.has(self, serial: Serial) -> Bool {
   (@bits_in(block_of(serial)) & bit_of(serial)) != 0
