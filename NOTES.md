@@ -68,8 +68,8 @@ None.
   makes no checkpoint.
 
 ### Scripts
-- Scripts are UTF-8 with no control characters but tabs. Names and keys are single words, and a value
-  isn't empty and has no blanks at its ends.
+- Scripts are UTF-8 with no control characters but tabs. Names and keys are single words, and a
+  value isn't empty and has no blanks at its ends.
 - A line that can't be parsed stops the run, so that the rest of its transaction can't commit. So
   does a pipe or a terminal that ends partway through a line, which isn't run.
 - A run that stops early exits with 2, 3 or 102, even if it has reported a contradiction.
