@@ -282,7 +282,7 @@ test/ on the built program:
     stet prove --thorough
     stet test --thorough --scripts
 
-That leaves out slow/dismissals.sh, which takes over a minute. Run it by hand, in an empty folder:
+That leaves out slow/dismissals.sh, which takes about a minute. Run it by hand, in an empty folder:
 
     stet build -o prepared
     top=$PWD
